@@ -1,0 +1,16 @@
+# Notes
+
+## Open questions
+- **Which services?** SPEC.md names none, and gives no schema. So every service gets the one form of XML that README.md shows, and its limits come from a file that the kitchen writes.
+- **How many separate dishes are too many?** Any dish would fit if each possible order could be a dish of its own. So beside its limits on nesting and options, a service has to say how many items one dish may become.
+- **Do the services take discounts?** An option may have a negative price, as in "No cheese, -0.50", and it's exported as it is.
+- **Can a customer pick one option twice,** as in two pots of the same sauce? It's assumed that they can't, in the kitchen or on a service.
+
+## Rules that must always hold
+1. Whatever a customer orders on a service is one order that the kitchen accepts.
+2. The customer pays the kitchen's price for that order, to the cent.
+3. A customer can't skip a choice that the kitchen requires.
+4. If a dish is on a service, every way to order it from the kitchen is there too, once.
+5. No menu breaks its service's limits.
+6. No dish goes missing without an explanation.
+7. The cooks' table always matches the menu beside it.
