@@ -1,4 +1,4 @@
-// Menus and dishes as the kitchen sees them.
+// Menus as the kitchen sees them, and the orders that it accepts.
 
 pub type Money = Decimal(2)
 
@@ -25,3 +25,31 @@ pub data Dish { parts: List<Part> } where parts.size > 0
 pub data Menu { name: Text, dishes: List<Dish> }
 
 pub fn Dish.name(self) -> Str { @parts[whole_dish].name }
+
+pub spec fn times_picked(part: Int, picks: [PartId]) -> Int { picks.count(pick => pick == part) }
+
+pub spec fn options_picked(choice: Choice, picks: [PartId]) -> Int {
+  picks.count(pick => choice.options.has(pick))
+}
+
+// A valid order has the dish, and no part twice. It answers every choice of the parts that it has,
+// and no choice of the others.
+pub spec fn is_valid_order(dish: Dish, picks: [PartId]) -> Bool {
+  times_picked(whole_dish, picks) == 1
+    and picks.count(pick => pick >= dish.parts.size) == 0
+    and every id in 0..dish.parts.size { is_part_valid(id, dish.parts[id].choices, picks) }
+}
+
+pub spec fn is_part_valid(id: Int, choices: [Choice], picks: [PartId]) -> Bool {
+  times_picked(id, picks) <= 1 and every choice in choices {
+    if times_picked(id, picks) == 1 {
+      choice.min <= options_picked(choice, picks) <= choice.max
+    } else {
+      options_picked(choice, picks) == 0
+    }
+  }
+}
+
+pub spec fn cents_due(dish: Dish, picks: [PartId]) -> Int {
+  picks.sum(pick => if 0 <= pick < dish.parts.size { dish.parts[pick].price.units } else { 0 })
+}

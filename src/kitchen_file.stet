@@ -123,7 +123,8 @@ fn DishBuilder.add_choice(edit self, key: Str, above: [Step]) -> Choice {
   for option in choice.options {
     price = choice.price_of(option, above)
     step = Step { key, choice: choice.name, option: option.name }
-    options.push(@add_part(option.name, price, option.choices + choice.then, above + [step]))
+    keys = option.choices + copy choice.then
+    options.push(@add_part(option.name, price, keys, above + [step]))
   }
 
   // "Up to three" still makes sense on a day with two options.

@@ -1,0 +1,80 @@
+// A slow model for the tests, which lists orders one by one, and some dishes to try it on.
+import ./kitchen { Choice, Dish, Money, Part, PartId }
+import ./offers { Offer }
+
+// The picks of an order, and its price in cents.
+pub type Sale = (List<PartId>, Int)
+
+pub fn kitchen_sales(dish: Dish) -> List<Sale> { in_order(part_sales(dish, 0)) }
+
+pub fn service_sales(items: [Offer]) -> List<Sale> {
+  in_order(items.flat_map(item => offer_sales(item)))
+}
+
+fn in_order(sales: [Sale]) -> List<Sale> { sales.map(sale => (sale.0.sorted(), sale.1)).sorted() }
+
+fn part_sales(dish: Dish, id: PartId) -> List<Sale> {
+  var sales: List<Sale> = [([id], dish.parts[id].price.units)]
+  for choice in dish.parts[id].choices {
+    options = choice.options.map(option => part_sales(dish, option))
+    sales = paired(sales, answers(options, choice.min, choice.max))
+  }
+
+  sales
+}
+
+fn offer_sales(offer: Offer) -> List<Sale> {
+  var sales: List<Sale> = [(offer.picks, offer.price.units)]
+  for group in offer.groups {
+    options = group.options.map(option => offer_sales(option))
+    sales = paired(sales, answers(options, group.min, group.max))
+  }
+
+  sales
+}
+
+fn answers(options: [List<Sale>], least: Int, most: Int) -> List<Sale> {
+  if options.is_empty() or most == 0 {
+    return if least <= 0 { [([], 0)] } else { [] }
+  }
+
+  answers(options[1..], least, most)
+    + paired(options[0], answers(options[1..], least - 1, most - 1))
+}
+
+fn paired(firsts: [Sale], seconds: [Sale]) -> List<Sale> {
+  firsts.flat_map(a => seconds.map(b => (copy a.0 + copy b.0, a.1 + b.1)))
+}
+
+pub fn plain_dish() -> Dish {
+  Dish { parts: [Part { name: "Meal", path: "Meal", price: 9 }] }
+}
+
+// Adds a choice below `owner`. Each option costs ten cents for each part that came before it.
+pub fn add_choice(
+  edit dish: Dish,
+  owner: PartId,
+  name: Str,
+  least: Size,
+  most: Size,
+  options: Str,
+) {
+  var ids = List<PartId>()
+  for option in options.words() {
+    ids.push(dish.parts.size)
+    path = "{dish.parts[owner].path} > {name}: {option}".replace("Meal > ", "")
+    dish.parts.push(Part { name: option, path, price: Money.units(10 * dish.parts.size) })
+  }
+
+  dish.parts[owner].choices.push(Choice { name, min: least, max: most, options: ids })
+}
+
+// The parts are Meal 0, Fries 1, Salad 2, Small 3 and Large 4, and then the sauces for each size.
+pub fn meal() -> Dish {
+  var dish = plain_dish()
+  add_choice(edit dish, 0, "Side", 1, 1, "Fries Salad")
+  add_choice(edit dish, 1, "Size", 1, 1, "Small Large")
+  add_choice(edit dish, 3, "Sauce", 0, 1, "Ketchup Aioli")
+  add_choice(edit dish, 4, "Sauce", 0, 1, "Ketchup Aioli")
+  dish
+}

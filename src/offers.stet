@@ -1,0 +1,69 @@
+// Menus as a delivery service sees them, and the orders that it lets a customer place.
+import ./kitchen { Money, PartId }
+import ./services { Limits }
+
+// An item on a service's menu, or an option in one of its groups. Ordering it adds `price` to the
+// bill, and `picks` to the kitchen's order.
+pub data Offer {
+  name: Text = "",
+  price: Money = 0,
+  picks: List<PartId> = [],
+  groups: List<Group> = [],
+}
+
+// The bounds mean that every group can be answered, so every item can be ordered.
+pub data Group { name: Text, min: Size, max: Size, options: List<Offer> }
+  where min <= max, 1 <= max <= options.size
+
+pub fn fit_within(items: [Offer], limits: Limits) -> Bool {
+  1 <= items.size <= limits.max_items_per_dish
+    and items.all(item => item.fits(limits.max_depth, limits.max_options))
+}
+
+fn Offer.fits(self, depth: Int, max_options: Int) -> Bool {
+  @groups.all(group => {
+    depth >= 1
+      and group.options.size <= max_options
+      and group.options.all(option => option.fits(depth - 1, max_options))
+  })
+}
+
+// A customer's order for an offer. For each option of each group, it has none if the option wasn't
+// chosen, and otherwise the order for that option.
+pub data Order { groups: List<List<Order?>> }
+
+pub spec fn is_allowed(offer: Offer, order: Order) -> Bool {
+  order.groups.size == offer.groups.size
+    and every i in 0..offer.groups.size { is_answered(offer.groups[i], order.groups[i]) }
+}
+
+pub spec fn is_answered(group: Group, answers: [Order?]) -> Bool {
+  answers.size == group.options.size
+    and group.min <= answers.count(answer => answer is not none) <= group.max
+    and every i in 0..group.options.size {
+      if answers[i] is some(order) { is_allowed(group.options[i], order) }
+    }
+}
+
+// The lines of an order's receipt: the offer itself, and each option chosen at any depth below it.
+pub spec fn receipt(offer: Offer, order: Order) -> [Offer] {
+  [offer] + group_lines(offer.groups, order.groups)
+}
+
+pub spec fn group_lines(groups: [Group], answers: [List<Order?>]) -> [Offer] {
+  if groups.size == 0 or answers.size != groups.size { return [] }
+  last = groups.size - 1
+  group_lines(groups[..last], answers[..last]) + option_lines(groups[last].options, answers[last])
+}
+
+pub spec fn option_lines(options: [Offer], answers: [Order?]) -> [Offer] {
+  if options.size == 0 or answers.size != options.size { return [] }
+  last = options.size - 1
+  earlier = option_lines(options[..last], answers[..last])
+  if answers[last] is some(order) { earlier + receipt(options[last], order) } else { earlier }
+}
+
+// The kitchen order that the cooks get by looking up each line of a receipt.
+pub spec fn translated(lines: [Offer]) -> [PartId] { lines.flat_map(line => line.picks) }
+
+pub spec fn cents_charged(lines: [Offer]) -> Int { lines.sum(line => line.price.units) }
