@@ -1,4 +1,5 @@
 // A slow model for the tests, which lists orders one by one, and some dishes to try it on.
+import random
 import ./kitchen { Choice, Dish, Money, Part, PartId }
 import ./offers { Offer }
 
@@ -76,5 +77,20 @@ pub fn meal() -> Dish {
   add_choice(edit dish, 1, "Size", 1, 1, "Small Large")
   add_choice(edit dish, 3, "Sauce", 0, 1, "Ketchup Aioli")
   add_choice(edit dish, 4, "Sauce", 0, 1, "Ketchup Aioli")
+  dish
+}
+
+// Returns a dish of any shape, with few enough orders to list.
+pub fn random_dish(seed: u64) -> Dish {
+  var rng = random.new(seed), dish = plain_dish()
+  for number in 0..1 + rng.below(7) {
+    size = 1 + rng.below(6)
+    most = if rng.below(2) == 0 { 1 } else { 1 + rng.below(size) }
+    options = List.filled_by(size, at => "o{dish.parts.size + at}").join(" ")
+    owner = rng.below(dish.parts.size)
+    add_choice(edit dish, owner, "c{number}", rng.below(most + 1), most, options)
+    if part_sales(dish, 0).size > 150 { break }
+  }
+
   dish
 }

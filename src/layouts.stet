@@ -1,0 +1,188 @@
+// Ways to put a part or a choice on a service's menu.
+//
+// A layout stands for one or more variants, which between them allow each kitchen order exactly
+// once. The variants of a whole dish are its items. A bad layout can have billions, so they're
+// counted first, and only those of the chosen layout are built.
+import ./kitchen { Part, PartId }
+import ./offers { Group, Offer }
+
+// A count that's too large for an Int stays at this.
+pub const countless = Int.max_value()
+
+pub type Layout { pub readonly name: Text, pub readonly count: Int, shape: Frozen<Shape> }
+
+type Shape = part(Offer, choices: List<Layout>) | split(Split)
+
+// Has a variant for each way to share a choice's picks among its settled options and its lists.
+pub data Split {
+  min: Size,
+  max: Size,
+  settled: List<Layout> = [],      // A variant either comes with one of these options, or doesn't.
+  lists: List<List<Layout>> = [],  // Each is shown as a group. Its options have one variant each.
+}
+
+// Has a variant for each combination of its choices' variants.
+pub fn of_part(id: PartId, part: Part, take choices: List<Layout>) -> Layout {
+  base = Offer { price: part.price, picks: [id] }
+  Layout { name: part.name, count: product(choices), shape: Frozen.of(:part(base, choices)) }
+}
+
+pub fn of_split(name: Str, take split: Split) -> Layout {
+  Layout { name, count: split.count(), shape: Frozen.of(:split(split)) }
+}
+
+// Cuts a list into the fewest pieces that fit, of about the same size.
+pub fn even_pieces<T: Copy>(items: [T], max_size: Int) -> List<List<T>> {
+  count = items.size.ceil_div(max_size)
+  List.filled_by(count, at => copy items[at * items.size / count..(at + 1) * items.size / count])
+}
+
+fn product(layouts: [Layout]) -> Int {
+  var count = 1
+  for layout in layouts { count = count.saturating_mul(layout.count) }
+  count
+}
+
+// A choice's variant is named for what sets it apart, and has no name if nothing does.
+pub fn Layout.variants(self) -> List<Offer> {
+  match @shape {
+    :part(base, choices) => part_variants(@name, base, choices)
+    :split(split) => split.variants(@name, is_alone: @count == 1)
+  }
+}
+
+fn part_variants(name: Str, base: Offer, choices: [Layout]) -> List<Offer> {
+  var variants: List<Offer> = [base]
+  for choice in choices {
+    var answers = choice.variants()
+    for edit answer in answers {
+      if answer.name.is_empty() and choice.count > 1 { answer.name = "None" }
+      if not answer.name.is_empty() { answer.name = "{choice.name}: {answer.name}" }
+    }
+
+    variants = pair_up(variants, answers, ", ")
+  }
+
+  for edit variant in variants {
+    variant.name = if variant.name.is_empty() { name } else { "{name} ({variant.name})" }
+  }
+
+  variants
+}
+
+// Joins each of the first offers to each of the second.
+fn pair_up(firsts: [Offer], seconds: [Offer], separator: Str) -> List<Offer> {
+  firsts.flat_map(first => seconds.map(second => joined(first, second, separator)))
+}
+
+fn joined(first: Offer, second: Offer, separator: Str) -> Offer {
+  between = if first.name.is_empty() or second.name.is_empty() { "" } else { separator }
+  Offer {
+    name: "{first.name}{between}{second.name}",
+    price: first.price + second.price,
+    picks: first.picks + second.picks,
+    groups: first.groups + second.groups,
+  }
+}
+
+// How many picks a variant takes from one source: a settled option, or after those, a list.
+data Share { source: Size, picks: Size }
+
+// The most picks that each source can give. The last list isn't a source, since its group's own min
+// and max can take whatever the others leave.
+fn Split.capacities(self) -> List<Int> {
+  List.filled(@settled.size, 1) + @lists[..max(@lists.size - 1, 0)].map(list => Int(list.size))
+}
+
+fn Split.fewest_shared(self) -> Int { max(@min - (@lists.last()?.size else 0), 0) }
+
+fn Split.count(self) -> Int {
+  var ways = List.filled(@max + 1, 0)  // By the number of picks from the sources so far.
+  ways[0] = 1
+  for source, capacity in @capacities() {
+    variants = if source < @settled.size { @settled[source].count } else { 1 }
+    for total in reverse 1..=@max {
+      for picks in 1..=min(capacity, total) {
+        ways[total] = ways[total].saturating_add(ways[total - picks].saturating_mul(variants))
+      }
+    }
+  }
+
+  var count = 0
+  for each in ways[@fewest_shared()..] { count = count.saturating_add(each) }
+  count
+}
+
+// Lists the ways to take from `least` to `most` picks from the sources that start at `first`.
+fn sharings(capacities: [Int], first: Size, least: Int, most: Int) -> List<List<Share>> {
+  var found: List<List<Share>> = if least <= 0 { [[]] } else { [] }
+  if most == 0 or capacities[first..].sum() < least { return found }
+  for source in first..capacities.size {
+    for picks in 1..=min(capacities[source], most) {
+      for rest in take sharings(capacities, source + 1, least - picks, most - picks) {
+        found.push([Share { source, picks }] + rest)
+      }
+    }
+  }
+
+  found
+}
+
+fn Split.variants(self, name: Str, is_alone: Bool) -> List<Offer> {
+  var ways = sharings(@capacities(), 0, @fewest_shared(), @max)
+
+  // The variants that leave most to the last list go last, to keep the kitchen's order.
+  if not @lists.is_empty() { ways.sort_by(shares => -shares.sum(share => share.picks)) }
+
+  ways.flat_map(shares => {
+    var variants: List<Offer> = [Offer {}]
+    for share in shares {
+      variants = pair_up(variants, @share_variants(name, share), " + ")
+    }
+
+    taken = shares.sum(share => share.picks)
+    if @lists.last() is some(list) and taken < @max {
+      var rest = @listed(name, list, max(@min - taken, 0), min(@max - taken, list.size))
+      if is_alone { rest.name = "" }
+      variants = pair_up(variants, [rest], " + ")
+    }
+
+    variants
+  })
+}
+
+fn Split.share_variants(self, name: Str, share: Share) -> List<Offer> {
+  if share.source >= @settled.size {
+    return [@listed(name, @lists[share.source - @settled.size], share.picks, share.picks)]
+  }
+
+  // A settled option's groups move up a level, so their names have to say what they're for.
+  option = @settled[share.source]
+  var variants = option.variants()
+  for edit variant in variants {
+    for edit group in variant.groups { group.name = "{option.name} / {group.name}" }
+  }
+
+  variants
+}
+
+fn Split.listed(self, name: Str, list: [Layout], least: Size, most: Size) -> Offer {
+  group = Group {
+    name: if @lists.size == 1 { name } else { "{name} ({span(list)})" },
+    min: least,
+    max: most,
+    options: list.flat_map(option => option.variants()),
+  }
+
+  amount = if least == most { "{most}" } else { "{least} to {most}" }
+  Offer { name: if @max == 1 { span(list) } else { "{amount} of {span(list)}" }, groups: [group] }
+}
+
+// Names a run of options by its ends.
+pub fn span(options: [Layout]) -> Text {
+  match options {
+    [only] => only.name
+    [first, second] => "{first.name} or {second.name}"
+    else => "{options[0].name} to {options[options.size - 1].name}"
+  }
+}

@@ -1,0 +1,87 @@
+import ./audit
+import ./model { add_choice, kitchen_sales, meal, plain_dish, random_dish, service_sales }
+import ./offers { Offer }
+
+fn outline(offer: Offer) -> Text {
+  var text = "{offer.name} {offer.price}"
+  for group in offer.groups {
+    options = group.options.map(option => outline(option)).join("; ")
+    text.add(" [{group.name} {group.min}-{group.max}: {options}]")
+  }
+
+  text
+}
+
+fn planned(dish: Dish, depth: Size, options: Size, items: Size = 99) -> List<Text> {
+  limits = Limits { max_depth: depth, max_options: options, max_items_per_dish: items }
+  plan(dish, limits).variants().map(item => outline(item))
+}
+
+fn with_choice(name: Str, least: Size, most: Size, options: Str) -> Dish {
+  var dish = plain_dish()
+  add_choice(edit dish, 0, name, least, most, options)
+  dish
+}
+
+test "a dish that fits is left as it is" {
+  small = "Small 0.30 [Sauce 0-1: Ketchup 0.50; Aioli 0.60]"
+  large = "Large 0.40 [Sauce 0-1: Ketchup 0.70; Aioli 0.80]"
+  expect planned(meal(), depth: each(3, 1_000_000_000), options: each(2, 50))
+    == ["Meal 9.00 [Side 1-1: Fries 0.10 [Size 1-1: {small}; {large}]; Salad 0.20]"]
+}
+
+test "choices that are too deep become separate dishes" {
+  expect planned(meal(), depth: 1, options: 2) == [
+    "Meal (Side: Fries (Size: Small)) 9.40 [Fries / Small / Sauce 0-1: Ketchup 0.50; Aioli 0.60]",
+    "Meal (Side: Fries (Size: Large)) 9.50 [Fries / Large / Sauce 0-1: Ketchup 0.70; Aioli 0.80]",
+    "Meal (Side: Salad) 9.20",
+  ]
+}
+
+test "with no groups at all, each order is a dish" {
+  expect planned(with_choice("Extras", 0, 2, "Egg Ham"), depth: 0, options: 9) == [
+    "Meal (Extras: None) 9.00",
+    "Meal (Extras: Egg) 9.10",
+    "Meal (Extras: Egg + Ham) 9.30",
+    "Meal (Extras: Ham) 9.20",
+  ]
+}
+
+test "a long required list is shared among dishes, and stays required in each" {
+  expect planned(with_choice("Drink", 1, 1, "A B C D E"), depth: 1, options: 4) == [
+    "Meal (Drink: A or B) 9.00 [Drink (A or B) 1-1: A 0.10; B 0.20]",
+    "Meal (Drink: C to E) 9.00 [Drink (C to E) 1-1: C 0.30; D 0.40; E 0.50]",
+  ]
+}
+
+test "more items than an Int can count are planned without being built" {
+  dish = with_choice("Toppings", 0, 100, "t ".repeat(200))
+  limits = Limits { max_depth: 0, max_options: 9, max_items_per_dish: 9 }
+  expect plan(dish, limits).count == layouts.countless
+}
+
+fn have_distinct_names(siblings: [Offer]) -> Bool {
+  siblings.all(offer => not offer.name.is_empty())
+    and Set.of(siblings.map(offer => offer.name)).size == siblings.size
+    and siblings.all(offer => offer.groups.all(group => have_distinct_names(group.options)))
+}
+
+type Levels = Int where 0 <= it <= 4
+type Few = Int where 1 <= it <= 8
+
+test "any dish keeps exactly its orders and prices, within any limits" (
+  seed: u64,
+  max_depth: Levels,
+  max_options: Few,
+  max_items_per_dish: Few,
+) {
+  dish = random_dish(seed)
+  limits = Limits { max_depth, max_options, max_items_per_dish }
+  layout = plan(dish, limits)
+  items = layout.variants()
+  expect service_sales(items) == kitchen_sales(dish)
+  expect items.size == layout.count
+  expect offers.fit_within(items, Limits { ..limits, max_items_per_dish: items.size })
+  expect items.all(item => audit.passes(dish, item))
+  expect have_distinct_names(items)
+}
