@@ -11,15 +11,20 @@ pub const countless = Int.max_value()
 
 pub type Layout { pub readonly name: Text, pub readonly count: Int, shape: Frozen<Shape> }
 
-type Shape = part(Offer, choices: List<Layout>) | split(Split)
+type Shape = part(Offer, choices: List<Layout>) | split(Split) | pick_one(PickOne)
 
 // Has a variant for each way to share a choice's picks among its settled options and its lists.
+// A listed option may have several variants only if `max` is 1, or a customer could pick it twice.
 pub data Split {
   min: Size,
   max: Size,
   settled: List<Layout> = [],      // A variant either comes with one of these options, or doesn't.
-  lists: List<List<Layout>> = [],  // Each is shown as a group. Its options have one variant each.
+  lists: List<List<Layout>> = [],  // Each is shown as a group of its options' variants.
 }
+
+// Shows another layout's variants as the options of one group. If there are too many for that, each
+// page of them is a variant.
+pub data PickOne { of: Layout, is_required: Bool, page_size: Int }
 
 // Has a variant for each combination of its choices' variants.
 pub fn of_part(id: PartId, part: Part, take choices: List<Layout>) -> Layout {
@@ -29,6 +34,12 @@ pub fn of_part(id: PartId, part: Part, take choices: List<Layout>) -> Layout {
 
 pub fn of_split(name: Str, take split: Split) -> Layout {
   Layout { name, count: split.count(), shape: Frozen.of(:split(split)) }
+}
+
+pub fn of_pick_one(take pick: PickOne) -> Layout {
+  entries = pick.of.count
+  count = if entries == countless { countless } else { entries.ceil_div(pick.page_size) }
+  Layout { name: pick.of.name, count, shape: Frozen.of(:pick_one(pick)) }
 }
 
 // Cuts a list into the fewest pieces that fit, of about the same size.
@@ -48,6 +59,7 @@ pub fn Layout.variants(self) -> List<Offer> {
   match @shape {
     :part(base, choices) => part_variants(@name, base, choices)
     :split(split) => split.variants(@name, is_alone: @count == 1)
+    :pick_one(pick) => pick.variants()
   }
 }
 
@@ -68,6 +80,23 @@ fn part_variants(name: Str, base: Offer, choices: [Layout]) -> List<Offer> {
   }
 
   variants
+}
+
+fn PickOne.variants(self) -> List<Offer> {
+  var entries = @of.variants()
+  for edit entry in entries {
+    if entry.name.is_empty() { entry.name = "None" }
+  }
+
+  pages = even_pieces(entries, @page_size)
+  List.filled_by(pages.size, at => {
+    // One page is enough for the customer who wants nothing.
+    least = if at == 0 and not @is_required { 0 } else { 1 }
+    Offer {
+      name: if pages.size == 1 { "" } else { "list {at + 1} of {pages.size}" },
+      groups: [Group { name: @of.name, min: least, max: 1, options: pages[at] }],
+    }
+  })
 }
 
 // Joins each of the first offers to each of the second.

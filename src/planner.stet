@@ -3,15 +3,19 @@
 // A dish's choices multiply its items independently, so each takes the layout with the fewest
 // variants. Of equals it takes the first, which is the one closest to the kitchen's own menu.
 import ./kitchen { Dish, PartId, whole_dish }
-import ./layouts { Layout, Split, even_pieces }
+import ./layouts { Layout, PickOne, Split, even_pieces }
 import ./services { Limits }
 
 // The layout keeps to the limits on nesting and options, but may have too many items.
 pub fn plan(dish: Dish, limits: Limits) -> Layout {
-  Planner { max_options: limits.max_options }.plan(dish, limits.max_depth)
+  // A name such as "Meal (Side: list 1 of 2)" tells a customer little, so pages are a last resort.
+  planner = Planner { max_options: limits.max_options, may_page: false }
+  readable = planner.plan(dish, limits.max_depth)
+  if readable.count <= limits.max_items_per_dish { return readable }
+  Planner { ..planner, may_page: true }.plan(dish, limits.max_depth)
 }
 
-data Planner { max_options: Int }
+data Planner { max_options: Int, may_page: Bool }
 
 // The best layout for each number of levels of groups, from none until more wouldn't help.
 data Ladder { rungs: List<Layout> }
@@ -45,8 +49,12 @@ fn Planner.plan_part(self, dish: Dish, id: PartId, max_depth: Int) -> Ladder {
 fn Planner.plan_question(self, question: Question, max_depth: Int) -> Ladder {
   var rungs: List<Layout> = [question.settled(0)]
   for depth in 1..=max_depth {
-    candidates = @candidates(question, depth)
-    best = candidates.min_by(layout => layout.count) else panic("any choice can be settled")
+    var best = @asked_directly(question, depth)
+    if best.count > 1 and depth >= 2 {
+      // A spare level can ask first which part of the choice the customer wants.
+      best = fewer(best, @pick_one(@asked_directly(question, depth - 1), is_required: true))
+    }
+
     if depth > height(question.options) and best.count >= rungs[depth - 1].count { break }
     rungs.push(best)
   }
@@ -54,10 +62,17 @@ fn Planner.plan_question(self, question: Question, max_depth: Int) -> Ladder {
   Ladder { rungs }
 }
 
-fn Planner.candidates(self, question: Question, depth: Int) -> List<Layout> {
+fn Planner.asked_directly(self, question: Question, depth: Int) -> Layout {
   listed = @listed(question, depth)
-  if listed.count == 1 { return [listed] }
-  [question.settled(depth), listed]
+  if listed.count == 1 { return listed }
+
+  var best = fewer(question.settled(depth), listed)
+  if question.max == 1 { best = fewer(best, @combined(question, depth)) }
+  fewer(best, @spelled_out(question, depth))
+}
+
+fn fewer(take preferred: Layout, take other: Layout?) -> Layout {
+  if other is some(layout) and layout.count < preferred.count { layout } else { preferred }
 }
 
 // Makes a variant for each answer, so the choice needs no group, and frees a level for those below.
@@ -66,20 +81,62 @@ fn Question.settled(self, depth: Int) -> Layout {
   layouts.of_split(@name, Split { min: @min, max: @max, settled })
 }
 
-// Shows the options that fit in a group, and settles the others. If they all fit in one group, this
-// is the choice just as the kitchen wrote it.
+// Shows in groups the options that need just one entry, and settles the others. If they all fit in
+// one group, this is the choice as the kitchen wrote it.
 fn Planner.listed(self, question: Question, depth: Int) -> Layout {
-  settled = question.too_deep(depth).map(option => copy option.at(depth))
-  lists = @lists(question, depth)
-  layouts.of_split(question.name, Split { min: question.min, max: question.max, settled, lists })
+  question.split(depth, 1, shown => even_pieces(shown, @max_options))
 }
 
-fn Planner.lists(self, question: Question, depth: Int) -> List<List<Layout>> {
-  options = question.options.map(option => copy option.at(depth - 1))
-  even_pieces(options.filter(option => option.count == 1), @max_options)
+// Gives an option an entry for each of its variants, as in "Fries (Size: Large)".
+fn Planner.combined(self, question: Question, depth: Int) -> Layout {
+  require question.max == 1
+
+  question.split(depth, @max_options, shown => pack(shown, @max_options))
 }
 
-// The options that would need several entries in a group.
-fn Question.too_deep(self, depth: Int) -> List<Ladder> {
-  @options.filter(option => option.at(depth - 1).count > 1)
+// Lists the options that need at most `max_entries`, and settles the others.
+fn Question.split(
+  self,
+  depth: Int,
+  max_entries: Int,
+  arrange: fn([Layout]) -> List<List<Layout>>,
+) -> Layout {
+  var shown = List<Layout>(), settled = List<Layout>()
+  for option in @options {
+    below = option.at(depth - 1)
+    if below.count <= max_entries {
+      shown.push(copy below)
+    } else {
+      settled.push(copy option.at(depth))
+    }
+  }
+
+  layouts.of_split(@name, Split { min: @min, max: @max, settled, lists: arrange(shown) })
+}
+
+// Fills lists in order, keeping each option's variants together.
+fn pack(options: [Layout], max_entries: Int) -> List<List<Layout>> {
+  var lists = List<List<Layout>>(), room = 0
+  for option in options {
+    if option.count > room {
+      lists.push([])
+      room = max_entries
+    }
+
+    lists[lists.size - 1].push(option)
+    room -= option.count
+  }
+
+  lists
+}
+
+// Gives each whole answer an entry, as in "Egg (Style: Fried) + Ham".
+fn Planner.spelled_out(self, question: Question, depth: Int) -> Layout? {
+  answers = Question { ..question, min: max(question.min, 1) }.settled(depth - 1)
+  @pick_one(answers, is_required: question.min > 0)
+}
+
+fn Planner.pick_one(self, take of: Layout, is_required: Bool) -> Layout? {
+  if of.count > @max_options and not @may_page { return none }
+  layouts.of_pick_one(PickOne { of, is_required, page_size: @max_options })
 }

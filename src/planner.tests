@@ -30,6 +30,52 @@ test "a dish that fits is left as it is" {
     == ["Meal 9.00 [Side 1-1: Fries 0.10 [Size 1-1: {small}; {large}]; Salad 0.20]"]
 }
 
+test "a choice that's too deep is combined with the one above it" {
+  expect planned(meal(), depth: 1, options: 7) == [
+    "Meal 9.00 [Side 1-1: Fries (Size: Small (Sauce: None)) 0.40; "
+      + "Fries (Size: Small (Sauce: Ketchup)) 0.90; Fries (Size: Small (Sauce: Aioli)) 1.00; "
+      + "Fries (Size: Large (Sauce: None)) 0.50; Fries (Size: Large (Sauce: Ketchup)) 1.20; "
+      + "Fries (Size: Large (Sauce: Aioli)) 1.30; Salad 0.20]",
+  ]
+}
+
+test "the limit on options decides which two levels are combined" {
+  expect planned(meal(), depth: 2, options: 6)[0].contains("[Size 1-1: Small (Sauce: None) 0.30; ")
+  expect planned(meal(), depth: 2, options: 5) == [
+    "Meal 9.00 [Side 1-1: Fries (Size: Small) 0.40 [Small / Sauce 0-1: Ketchup 0.50; Aioli 0.60]; "
+      + "Fries (Size: Large) 0.50 [Large / Sauce 0-1: Ketchup 0.70; Aioli 0.80]; Salad 0.20]",
+  ]
+}
+
+test "where several may be picked, combining doesn't let one option be picked twice" {
+  var dish = with_choice("Sides", 2, 2, "Egg Ham Rice")
+  add_choice(edit dish, 1, "Style", 1, 1, "Fried Boiled")
+  expect planned(dish, depth: 1, options: 5) == [
+    "Meal 9.00 [Sides 1-1: Egg (Style: Fried) + Ham 0.70; Egg (Style: Boiled) + Ham 0.80; "
+      + "Egg (Style: Fried) + Rice 0.80; Egg (Style: Boiled) + Rice 0.90; Ham + Rice 0.50]",
+  ]
+}
+
+test "a spare level puts a long list under headings" {
+  expect planned(with_choice("Drink", 1, 1, "A B C D"), depth: 2, options: 3) == [
+    "Meal 9.00 [Drink 1-1: A or B 0.00 [Drink (A or B) 1-1: A 0.10; B 0.20]; "
+      + "C or D 0.00 [Drink (C or D) 1-1: C 0.30; D 0.40]]",
+  ]
+}
+
+test "pages are used only to save a dish that would be left out" {
+  expect planned(meal(), depth: 1, options: 4, items: 3).size == 3
+  expect planned(meal(), depth: 1, options: 4, items: 2).map(item => "{item.cut('[').0}")
+    == ["Meal (Side: list 1 of 2) 9.00 ", "Meal (Side: list 2 of 2) 9.00 "]
+}
+
+test "an optional choice can be skipped on just one of its pages" {
+  var dish = with_choice("Side", 0, 1, "Fries")
+  add_choice(edit dish, 1, "Size", 1, 1, "Small Medium Large Huge")
+  items = plan(dish, Limits { max_depth: 1, max_options: 2, max_items_per_dish: 2 }).variants()
+  expect items.map(item => item.groups[0].min) == [0, 1]
+}
+
 test "choices that are too deep become separate dishes" {
   expect planned(meal(), depth: 1, options: 2) == [
     "Meal (Side: Fries (Size: Small)) 9.40 [Fries / Small / Sauce 0-1: Ketchup 0.50; Aioli 0.60]",
