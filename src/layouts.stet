@@ -11,7 +11,11 @@ pub const countless = Int.max_value()
 
 pub type Layout { pub readonly name: Text, pub readonly count: Int, shape: Frozen<Shape> }
 
-type Shape = part(Offer, choices: List<Layout>) | split(Split) | pick_one(PickOne)
+type Shape =
+  | part(Offer, choices: List<Layout>)
+  | split(Split)
+  | pick_one(PickOne)
+  | sections(List<Section>)
 
 // Has a variant for each way to share a choice's picks among its settled options and its lists.
 // A listed option may have several variants only if `max` is 1, or a customer could pick it twice.
@@ -25,6 +29,9 @@ pub data Split {
 // Shows another layout's variants as the options of one group. If there are too many for that, each
 // page of them is a variant.
 pub data PickOne { of: Layout, is_required: Bool, page_size: Int }
+
+// Some of a choice's options, which are asked about apart from the others.
+pub data Section { title: Text, layout: Layout }
 
 // Has a variant for each combination of its choices' variants.
 pub fn of_part(id: PartId, part: Part, take choices: List<Layout>) -> Layout {
@@ -40,6 +47,11 @@ pub fn of_pick_one(take pick: PickOne) -> Layout {
   entries = pick.of.count
   count = if entries == countless { countless } else { entries.ceil_div(pick.page_size) }
   Layout { name: pick.of.name, count, shape: Frozen.of(:pick_one(pick)) }
+}
+
+pub fn of_sections(name: Str, take sections: List<Section>) -> Layout {
+  count = product(sections.map(section => section.layout))
+  Layout { name, count, shape: Frozen.of(:sections(sections)) }
 }
 
 // Cuts a list into the fewest pieces that fit, of about the same size.
@@ -60,15 +72,15 @@ pub fn Layout.variants(self) -> List<Offer> {
     :part(base, choices) => part_variants(@name, base, choices)
     :split(split) => split.variants(@name, is_alone: @count == 1)
     :pick_one(pick) => pick.variants()
+    :sections(sections) => section_variants(sections)
   }
 }
 
 fn part_variants(name: Str, base: Offer, choices: [Layout]) -> List<Offer> {
   var variants: List<Offer> = [base]
   for choice in choices {
-    var answers = choice.variants()
+    var answers = choice.answers(if_none: "None")
     for edit answer in answers {
-      if answer.name.is_empty() and choice.count > 1 { answer.name = "None" }
       if not answer.name.is_empty() { answer.name = "{choice.name}: {answer.name}" }
     }
 
@@ -82,13 +94,27 @@ fn part_variants(name: Str, base: Offer, choices: [Layout]) -> List<Offer> {
   variants
 }
 
-fn PickOne.variants(self) -> List<Offer> {
-  var entries = @of.variants()
-  for edit entry in entries {
-    if entry.name.is_empty() { entry.name = "None" }
+fn section_variants(sections: [Section]) -> List<Offer> {
+  var variants: List<Offer> = [Offer {}]
+  for section in sections {
+    variants = pair_up(variants, section.layout.answers(if_none: "no {section.title}"), " + ")
   }
 
-  pages = even_pieces(entries, @page_size)
+  variants
+}
+
+// Returns a choice's variants. If there are several, the one that picks nothing needs a name too.
+fn Layout.answers(self, if_none: Str) -> List<Offer> {
+  var answers = @variants()
+  for edit answer in answers {
+    if answer.name.is_empty() and @count > 1 { answer.name = if_none }
+  }
+
+  answers
+}
+
+fn PickOne.variants(self) -> List<Offer> {
+  pages = even_pieces(@of.answers(if_none: "None"), @page_size)
   List.filled_by(pages.size, at => {
     // One page is enough for the customer who wants nothing.
     least = if at == 0 and not @is_required { 0 } else { 1 }

@@ -3,7 +3,7 @@
 // A dish's choices multiply its items independently, so each takes the layout with the fewest
 // variants. Of equals it takes the first, which is the one closest to the kitchen's own menu.
 import ./kitchen { Dish, PartId, whole_dish }
-import ./layouts { Layout, PickOne, Split, even_pieces }
+import ./layouts { Layout, PickOne, Section, Split, even_pieces }
 import ./services { Limits }
 
 // The layout keeps to the limits on nesting and options, but may have too many items.
@@ -67,7 +67,12 @@ fn Planner.asked_directly(self, question: Question, depth: Int) -> Layout {
   if listed.count == 1 { return listed }
 
   var best = fewer(question.settled(depth), listed)
-  if question.max == 1 { best = fewer(best, @combined(question, depth)) }
+  if question.max == 1 {
+    best = fewer(best, @combined(question, depth))
+  } else if question.min == 0 and question.max == question.options.size {
+    best = fewer(best, @divided(question, depth))
+  }
+
   fewer(best, @spelled_out(question, depth))
 }
 
@@ -128,6 +133,21 @@ fn pack(options: [Layout], max_entries: Int) -> List<List<Layout>> {
   }
 
   lists
+}
+
+// If any number of options may be picked, they don't limit each other, so they can be asked about
+// in separate groups.
+fn Planner.divided(self, question: Question, depth: Int) -> Layout {
+  simple = question.options.filter(option => option.at(depth - 1).count == 1)
+  deep = question.options.filter(option => option.at(depth - 1).count > 1)
+  pieces = even_pieces(simple, @max_options) + even_pieces(deep, 1)
+  sections = pieces.map(options => {
+    title = layouts.span(options.map(option => copy option.at(0)))
+    piece = Question { name: "{question.name} ({title})", min: 0, max: options.size, options }
+    Section { title, layout: @plan_question(piece, depth).at(depth) }
+  })
+
+  layouts.of_sections(question.name, sections)
 }
 
 // Gives each whole answer an entry, as in "Egg (Style: Fried) + Ham".

@@ -56,6 +56,20 @@ test "where several may be picked, combining doesn't let one option be picked tw
   ]
 }
 
+test "a long list of free choices is divided into groups" {
+  expect planned(with_choice("Toppings", 0, 4, "A B C D"), depth: 1, options: 3)
+    == ["Meal 9.00 [Toppings (A or B) 0-2: A 0.10; B 0.20] [Toppings (C or D) 0-2: C 0.30; D 0.40]"]
+}
+
+test "an extra with a choice of its own gets its own group" {
+  var dish = with_choice("Extras", 0, 3, "Egg Ham Rice")
+  add_choice(edit dish, 1, "Style", 1, 1, "Fried Boiled")
+  expect planned(dish, depth: 1, options: 3) == [
+    "Meal 9.00 [Extras (Ham or Rice) 0-2: Ham 0.20; Rice 0.30] "
+      + "[Extras (Egg) 0-1: Egg (Style: Fried) 0.50; Egg (Style: Boiled) 0.60]",
+  ]
+}
+
 test "a spare level puts a long list under headings" {
   expect planned(with_choice("Drink", 1, 1, "A B C D"), depth: 2, options: 3) == [
     "Meal 9.00 [Drink 1-1: A or B 0.00 [Drink (A or B) 1-1: A 0.10; B 0.20]; "
