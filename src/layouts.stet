@@ -66,6 +66,12 @@ fn product(layouts: [Layout]) -> Int {
   count
 }
 
+// For a part's layout, returns the layout of each of its choices, in order.
+pub fn Layout.choices(self) -> [Layout] {
+  :part(_, choices) = @shape else panic("only a part has choices")
+  choices
+}
+
 // A choice's variant is named for what sets it apart, and has no name if nothing does.
 pub fn Layout.variants(self) -> List<Offer> {
   match @shape {

@@ -1,0 +1,94 @@
+// What becomes of each dish on a service: it's listed, or else left out with the reasons.
+import ./audit
+import ./kitchen { Choice, Dish, whole_dish }
+import ./layouts { Layout }
+import ./offers { Offer }
+import ./planner
+import ./services { Limits }
+
+// The items that stand for one dish. Only this module can make one, and only these are exported.
+pub type Listing { pub readonly dish: Dish, pub readonly items: List<Offer> }
+  claim every item in @items { audit.is_faithful(@dish, item) }
+
+pub data LeftOut { dish: Text, reason: Text, causes: List<Text> }
+pub type Outcome = listed(Listing) | left_out(LeftOut)
+
+pub fn fit(dish: Dish, limits: Limits) -> Outcome {
+  claim match result {
+    :listed(listing) => listing.dish == dish and offers.fit_within(listing.items, limits)
+    :left_out(left_out) => left_out.dish == dish.name()
+  }
+
+  layout = planner.plan(dish, limits)
+  if layout.count > limits.max_items_per_dish or layout.count == layouts.countless {
+    return :left_out(explain(dish, layout, limits))
+  }
+
+  items = layout.variants()
+  if not offers.fit_within(items, limits) { panic("the planner broke a service's limits") }
+  for at, item in items {
+    invariant every earlier in items[..at] { audit.is_faithful(dish, earlier) }
+
+    if not audit.passes(dish, item) { panic("the planner changed an order or its price") }
+  }
+
+  :listed(Listing { dish, items })
+}
+
+fn explain(dish: Dish, layout: Layout, limits: Limits) -> LeftOut {
+  var causes = List<Text>()
+  for at, choice in dish.parts[whole_dish].choices {
+    ways = layout.choices()[at].count
+    if ways > 1 {
+      excesses = excesses_of(dish, choice, limits).join(", and ")
+      causes.push("{choice.name} splits it {in_words(ways)} ways, because {excesses}.")
+    }
+  }
+
+  reason = "it would take {in_words(layout.count)} items (the limit is {limits.max_items_per_dish})"
+  LeftOut { dish: dish.name(), reason, causes }
+}
+
+fn in_words(count: Int) -> Text {
+  if count == layouts.countless { "over 9 quintillion" } else { count.with_commas() }
+}
+
+// Says which of the service's limits the choice breaks, as the kitchen wrote it.
+fn excesses_of(dish: Dish, choice: Choice, limits: Limits) -> List<Text> {
+  var excesses = List<Text>()
+  chain = deepest_chain(dish, choice)
+  if limits.max_depth == 0 {
+    return ["the service has no options"]
+  } else if chain.size > limits.max_depth {
+    excesses.push(
+      "{chain.join(" > ")} is {chain.size} levels deep (the limit is {limits.max_depth})"
+    )
+  }
+
+  add_long_choices(dish, choice, limits.max_options, edit excesses)
+  excesses
+}
+
+fn deepest_chain(dish: Dish, choice: Choice) -> List<Text> {
+  var deepest = List<Text>()
+  for option in choice.options {
+    for below in dish.parts[option].choices {
+      chain = deepest_chain(dish, below)
+      if chain.size > deepest.size { deepest = chain }
+    }
+  }
+
+  [choice.name] + deepest
+}
+
+fn add_long_choices(dish: Dish, choice: Choice, limit: Int, edit excesses: List<Text>) {
+  if choice.options.size > limit {
+    _ = excesses.push_unique(
+      "{choice.name} has {choice.options.size} options (the limit is {limit})"
+    )
+  }
+
+  for option in choice.options {
+    for below in dish.parts[option].choices { add_long_choices(dish, below, limit, edit excesses) }
+  }
+}

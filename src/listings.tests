@@ -1,0 +1,41 @@
+import ./model { add_choice, meal, plain_dish, random_dish }
+
+fn meal_with_drink() -> Dish {
+  var dish = meal()
+  add_choice(edit dish, 0, "Napkin", 0, 1, "Yes")
+  add_choice(edit dish, 0, "Drink", 1, 1, "A B C D E F G")
+  dish
+}
+
+test "a dish that needs just as many items as the service allows is listed" {
+  outcome = fit(meal_with_drink(), Limits { max_depth: 1, max_options: 2, max_items_per_dish: 12 })
+  expect outcome is :listed(listing) and listing.items.size == 12
+}
+
+test "a dish that needs one more is left out, and each choice to blame is named" {
+  expect fit(meal_with_drink(), Limits { max_depth: 1, max_options: 2, max_items_per_dish: 11 })
+    == :left_out(LeftOut {
+      dish: "Meal",
+      reason: "it would take 12 items (the limit is 11)",
+      causes: [
+        "Side splits it 3 ways, because Side > Size > Sauce is 3 levels deep (the limit is 1).",
+        "Drink splits it 4 ways, because Drink has 7 options (the limit is 2).",
+      ],
+    })
+}
+
+test "a dish with countless items is left out under the largest limit" {
+  var dish = plain_dish()
+  add_choice(edit dish, 0, "Toppings", 0, 70, "t ".repeat(70))
+  outcome = fit(dish, Limits { max_depth: 0, max_options: 1, max_items_per_dish: Int.max_value() })
+  expect outcome is :left_out(left_out)
+    and left_out.causes
+      == ["Toppings splits it over 9 quintillion ways, because the service has no options."]
+}
+
+test "a dish is never left out without a cause" (seed: u64, limits: Limits) {
+  if fit(random_dish(seed), limits) is :left_out(left_out) {
+    expect not left_out.causes.is_empty()
+    expect left_out.causes.all(cause => not cause.ends_with("because ."))
+  }
+}
