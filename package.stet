@@ -5,3 +5,4 @@ limits src/main.stet
   may read args
 
 foreign src/toml_reader sandboxed
+foreign src/xml_writer sandboxed

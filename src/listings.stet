@@ -1,7 +1,8 @@
 // What becomes of each dish on a service: it's listed, or else left out with the reasons.
 import ./audit
-import ./kitchen { Choice, Dish, whole_dish }
+import ./kitchen { Choice, Dish, Menu, whole_dish }
 import ./layouts { Layout }
+import ./names { Slug }
 import ./offers { Offer }
 import ./planner
 import ./services { Limits }
@@ -13,11 +14,32 @@ pub type Listing { pub readonly dish: Dish, pub readonly items: List<Offer> }
 pub data LeftOut { dish: Text, reason: Text, causes: List<Text> }
 pub type Outcome = listed(Listing) | left_out(LeftOut)
 
-pub fn fit(dish: Dish, limits: Limits) -> Outcome {
-  claim match result {
-    :listed(listing) => listing.dish == dish and offers.fit_within(listing.items, limits)
+// One of the kitchen's menus, on one service.
+pub data ServiceMenu { service: Slug, key: Slug, name: Text, outcomes: List<Outcome> }
+
+spec fn is_about(outcome: Outcome, dish: Dish) -> Bool {
+  match outcome {
+    :listed(listing) => listing.dish == dish
     :left_out(left_out) => left_out.dish == dish.name()
   }
+}
+
+pub fn fit_menu(key: Slug, menu: Menu, service: Slug, limits: Limits) -> ServiceMenu {
+  // No dish goes missing.
+  claim result.outcomes.size == menu.dishes.size
+  claim every at in 0..menu.dishes.size { is_about(result.outcomes[at], menu.dishes[at]) }
+
+  ServiceMenu {
+    service,
+    key,
+    name: menu.name,
+    outcomes: menu.dishes.map(dish => fit(dish, limits)),
+  }
+}
+
+fn fit(dish: Dish, limits: Limits) -> Outcome {
+  claim is_about(result, dish)
+  claim if result is :listed(listing) { offers.fit_within(listing.items, limits) }
 
   layout = planner.plan(dish, limits)
   if layout.count > limits.max_items_per_dish or layout.count == layouts.countless {

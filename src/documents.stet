@@ -1,0 +1,101 @@
+// Writes a service's XML menu and the cooks' table. One walk makes both, so each item and option in
+// the menu has its row in the table.
+import codec
+import csv
+import sha256
+import ./kitchen { Dish, Money, whole_dish }
+import ./listings { ServiceMenu }
+import ./offers { Group, Offer }
+import ./xml_writer { Element, XmlWriter }
+
+pub data Documents { xml: Text, cooks_table: Text }
+
+pub fn write(menu: ServiceMenu) -> Documents {
+  var writer = MenuWriter {}, items = List<Element>()
+  for outcome in menu.outcomes {
+    :listed(listing) = outcome else continue
+    for item in listing.items {
+      place = Place { dish: listing.dish, item: item.name, parent_id: "{menu.service}/{menu.key}" }
+      items.push(writer.add_offer(item, place))
+    }
+  }
+
+  root = Element {
+    tag: "menu",
+    attributes: [("id", menu.key), ("name", menu.name), ("service", menu.service)],
+    children: items,
+  }
+
+  Documents { xml: XmlWriter.to_document(root), cooks_table: to_csv(writer.rows) }
+}
+
+// The first five fields are what the service shows, and the last two are what the cooks make.
+data Row {
+  id: Text,
+  item: Text,
+  group: Text,
+  option: Text,
+  price: Money,
+  dish: Text,
+  choices: Text,
+}
+
+fn to_csv(rows: [Row]) -> Text {
+  var sheet = csv.Writer.for_people(',')
+  sheet.write_row(["id", "item", "group", "option", "price", "kitchen dish", "kitchen choices"])
+  for row in rows {
+    sheet.write_row([row.id, row.item, row.group, row.option, "{row.price}", row.dish, row.choices])
+  }
+
+  "\u{feff}{sheet.take_text()}"  // Excel needs this mark to read UTF-8.
+}
+
+data MenuWriter { rows: List<Row> = [], ids: Set<Text> = Set() }
+
+// Where an offer is in the menu. An item is in no group.
+data Place { dish: read Dish, item: Str, parent_id: Text, group: Text? = none }
+
+fn MenuWriter.add_offer(edit self, offer: Offer, place: Place) -> Element {
+  paths = offer.picks.filter(pick => pick != whole_dish).map(pick => place.dish.parts[pick].path)
+  tag = if place.group is none { "item" } else { "option" }
+  id = @new_id(tag, [place.parent_id, offer.name, place.dish.name(), paths.join("\n")])
+  @rows.push(Row {
+    id,
+    item: place.item,
+    group: place.group else "",
+    option: if place.group is none { "" } else { offer.name },
+    price: offer.price,
+    dish: place.dish.name(),
+    choices: paths.join("; "),
+  })
+
+  Element {
+    tag,
+    attributes: [("id", id), ("name", offer.name), ("price", "{offer.price}")],
+    children: offer.groups.map(group => @add_group(group, Place { ..place, parent_id: id })),
+  }
+}
+
+fn MenuWriter.add_group(edit self, group: Group, place: Place) -> Element {
+  id = @new_id("group", [place.parent_id, group.name])
+  inside = Place { ..place, parent_id: id, group: group.name }
+  Element {
+    tag: "group",
+    attributes: [("id", id), ("name", group.name), ("min", "{group.min}"), ("max", "{group.max}")],
+    children: group.options.map(option => @add_offer(option, inside)),
+  }
+}
+
+// An id comes from its meaning and not its position. So if a service is still showing last week's
+// menu, today's table either gives the same food for an id or doesn't have it.
+fn MenuWriter.new_id(edit self, tag: Str, meaning: [Text]) -> Text {
+  base = "{tag[..1]}-{codec.hex(sha256.sha256(meaning.join("\n"))[..6])}"
+  var id = copy base, number = 1
+  while @ids.has(id) {
+    number += 1
+    id = "{base}-{number}"
+  }
+
+  @ids.add(id)
+  id
+}

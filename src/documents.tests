@@ -1,0 +1,57 @@
+import ./kitchen { Menu }
+import ./model { add_choice, meal, plain_dish }
+import ./services { Limits }
+
+fn written(dish: Dish) -> Documents {
+  limits = Limits { max_depth: 1, max_options: 9, max_items_per_dish: 1 }
+  write(listings.fit_menu("lunch", Menu { name: "Lunch", dishes: [dish] }, "dashly", limits))
+}
+
+fn rows_for(dish: Dish) -> List<List<Text>> { csv.rows(written(dish).cooks_table, ',') }
+
+fn with_sides(options: Str) -> Dish {
+  var dish = plain_dish()
+  add_choice(edit dish, 0, "Side", 1, 1, options)
+  dish
+}
+
+test "the menu is escaped, and has the table's ids" {
+  dish = with_sides(`<Pâté&"Toast">`)
+  rows = rows_for(dish)
+  lines = written(dish).xml.lines().map(line => "{line.trim()}")
+  expect lines[1] == `<menu id="lunch" name="Lunch" service="dashly">`
+  expect lines[2] == "<item id=\"{rows[1][0]}\" name=\"Meal\" price=\"9.00\">"
+  expect lines[3].ends_with(`name="Side" min="1" max="1">`)
+  name = "&lt;Pâté&amp;&quot;Toast&quot;&gt;"
+  expect lines[4] == "<option id=\"{rows[2][0]}\" name=\"{name}\" price=\"0.10\" />"
+}
+
+test "a combined option's row has each of the kitchen's choices" {
+  expect rows_for(meal())[7][1..] == [
+    "Meal",
+    "Side",
+    "Fries (Size: Large (Sauce: Aioli))",
+    "1.30",
+    "Meal",
+    "Side: Fries; Side: Fries > Size: Large; Side: Fries > Size: Large > Sauce: Aioli",
+  ]
+}
+
+test "an id stays with its food when the menu changes" {
+  before = rows_for(with_sides("Fries Salad"))
+  after = rows_for(with_sides("Rice Fries"))
+  expect after[3][0] == before[2][0]
+  expect not before.any(row => row[0] == after[2][0])
+}
+
+test "things that look alike still get their own ids" {
+  var writer = MenuWriter {}
+  first = writer.new_id("group", ["Sauce"])
+  expect writer.new_id("group", ["Sauce"]) == "{first}-2"
+}
+
+test "a spreadsheet reads a discount as a number, and doesn't run a name" {
+  var dish = with_sides("=1+1")
+  dish.parts[1].price = -0.05
+  expect rows_for(dish)[2][3..5] == ["'=1+1", "-0.05"]
+}
