@@ -53,7 +53,7 @@ test "a price is never guessed" {
   expect mistake_after(`["extras"]`, `["size", "sauce"]`)
     == "menus.burgers: Burger: Sauce is priced by size, so put it in the `then` of [choices.size]"
   expect mistake_after("price = 0.75", "prise = 0.75")
-    == "choices.side.options[1].prise: prise isn't allowed here. Did you mean price?"
+    == "choices.side.options[1].prise: isn't allowed here. Did you mean price?"
   expect mistake_after(", price = 8.25", "") == "menus.chicken.dishes[0].price: is needed"
 }
 

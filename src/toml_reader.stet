@@ -13,8 +13,11 @@ pub data Mistake { message: Text }
 pub fn decode<T: Json + Owned>(source: Str) -> T {
   document = TomlReader.to_json(source)
   json.decode_strict<T>(document) catch e {
-    // That line is the JSON's, which the user never sees.
-    reason = "{e.reason}"
-    fail Mistake { message: "{e.path}: {reason.trim_prefix("line 1: ")}" }
+    fail Mistake { message: "{e.path}: {without_position("{e.reason}")}" }
   }
+}
+
+// For an unknown key, the decoder gives a line or a column of the JSON, which the user never sees.
+fn without_position(reason: Str) -> Str {
+  reason[(reason.find_bytes("isn't allowed here") else 0)..]
 }

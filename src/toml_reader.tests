@@ -23,9 +23,9 @@ test "an amount that isn't whole cents is refused" {
 
 test "a mistake says where it is" {
   expect mistake_in("\namount = ?") == "Invalid value (at line 2, column 10)"
+  expect mistake_in("[services]") == "services: isn't allowed here"
   expect mistake_in("") == "amount: is needed"
-  expect mistake_in("amount = 1\namonut = 2")
-    == "amonut: amonut isn't allowed here. Did you mean amount?"
+  expect mistake_in("amount = 1\namonut = 2") == "amonut: isn't allowed here. Did you mean amount?"
 }
 
 test "a byte-order mark is skipped" { expect decode<Sample>("\u{feff}amount = 1").amount == 1 }
