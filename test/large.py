@@ -1,0 +1,33 @@
+#!/usr/bin/env python3
+"""Runs $PROGRAM on a large kitchen, whose dishes each have over a trillion possible orders."""
+import os
+import subprocess
+from pathlib import Path
+
+
+def choice(key, count, *settings):
+    options = ", ".join(f"{{name = '{key} {n}', price = 0.{n:02}}}" for n in range(count))
+    return "\n".join([f"[choices.{key}]", f"name = '{key}'", f"options = [{options}]", *settings])
+
+
+dishes = ", ".join(
+    f"{{name = 'Meal {n}', price = 9.50, choices = ['side', 'drink', 'topping']}}" for n in range(40)
+)
+Path("kitchen").write_text("\n".join([
+    *(f"menus.m{n} = {{name = 'Menu {n}', dishes = [{dishes}]}}" for n in range(5)),
+    choice("side", 8, "then = ['size']"),
+    choice("size", 3, "then = ['sauce']"),
+    choice("sauce", 8, "min = 0", "max = 2"),
+    choice("drink", 40),
+    choice("topping", 30, "min = 0", "max = 30"),
+]))
+Path("services").write_text("\n".join(
+    f"services.depth{depth} = {{max_depth = {depth}, max_options = 25, max_items_per_dish = 50}}"
+    for depth in range(4)
+))
+
+run = subprocess.run([os.environ["PROGRAM"], "kitchen", "services", "out"], capture_output=True, text=True)
+assert run.returncode == 1, run.stderr
+assert run.stdout.count(": 40 of 40 dishes exported") == 15
+assert run.stdout.count(": 0 of 40 dishes exported") == 5
+assert run.stdout.count("became 48 items") == 200
