@@ -14,3 +14,15 @@
 5. No menu breaks its service's limits.
 6. No dish goes missing without an explanation.
 7. The cooks' table always matches the menu beside it.
+
+## Other rules
+- An earlier export is never replaced, since the cooks need its tables until its menus are taken down. A new one appears whole or not at all, and its parent folder has to exist.
+- An id keeps meaning the same food from one export to the next. A change of price keeps it.
+- One mistake in either input file stops the whole run. An unknown key and a fraction of a cent are mistakes.
+- A dish's own price is required, and can't be negative.
+- The key of a menu or a service names a file, so it's made of a-z, 0-9, - and _.
+- A name is one line. It can't be repeated among a menu's dishes, a choice's options, or the choices of one dish or option.
+- A choice's `max` may be more than its number of options, but its `min` may not.
+- A choice with `priced_by` is refused wherever it's used without that choice above it.
+- Items with names such as "Meal (Side: list 1 of 2)" are made only for a dish that would otherwise be left out.
+- A menu whose dishes are all left out is still written, with no items.

@@ -11,22 +11,22 @@ import ./xml_writer { Element, XmlWriter }
 pub data Documents { xml: Text, cooks_table: Text }
 
 pub fn write(menu: ServiceMenu) -> Documents {
-  var writer = MenuWriter {}, items = List<Element>()
+  var writer = MenuWriter {}
+  writer.elements.push(Element {
+    level: 0,
+    tag: "menu",
+    attributes: [("id", menu.key), ("name", menu.name), ("service", menu.service)],
+  })
+
   for outcome in menu.outcomes {
     :listed(listing) = outcome else continue
     for item in listing.items {
       place = Place { dish: listing.dish, item: item.name, parent_id: "{menu.service}/{menu.key}" }
-      items.push(writer.add_offer(item, place))
+      writer.add_offer(item, place)
     }
   }
 
-  root = Element {
-    tag: "menu",
-    attributes: [("id", menu.key), ("name", menu.name), ("service", menu.service)],
-    children: items,
-  }
-
-  Documents { xml: XmlWriter.to_document(root), cooks_table: to_csv(writer.rows) }
+  Documents { xml: XmlWriter.to_document(writer.elements), cooks_table: to_csv(writer.rows) }
 }
 
 // The first five fields are what the service shows, and the last two are what the cooks make.
@@ -50,12 +50,12 @@ fn to_csv(rows: [Row]) -> Text {
   "\u{feff}{sheet.take_text()}"  // Excel needs this mark to read UTF-8.
 }
 
-data MenuWriter { rows: List<Row> = [], ids: Set<Text> = Set() }
+data MenuWriter { elements: List<Element> = [], rows: List<Row> = [], ids: Set<Text> = Set() }
 
 // Where an offer is in the menu. An item is in no group.
-data Place { dish: read Dish, item: Str, parent_id: Text, group: Text? = none }
+data Place { dish: read Dish, item: Str, parent_id: Text, group: Text? = none, level: Size = 1 }
 
-fn MenuWriter.add_offer(edit self, offer: Offer, place: Place) -> Element {
+fn MenuWriter.add_offer(edit self, offer: Offer, place: Place) {
   paths = offer.picks.filter(pick => pick != whole_dish).map(pick => place.dish.parts[pick].path)
   tag = if place.group is none { "item" } else { "option" }
   id = @new_id(tag, [place.parent_id, offer.name, place.dish.name(), paths.join("\n")])
@@ -69,21 +69,26 @@ fn MenuWriter.add_offer(edit self, offer: Offer, place: Place) -> Element {
     choices: paths.join("; "),
   })
 
-  Element {
+  @elements.push(Element {
+    level: place.level,
     tag,
     attributes: [("id", id), ("name", offer.name), ("price", "{offer.price}")],
-    children: offer.groups.map(group => @add_group(group, Place { ..place, parent_id: id })),
-  }
+  })
+
+  inside = Place { ..place, parent_id: id, level: place.level + 1 }
+  for group in offer.groups { @add_group(group, inside) }
 }
 
-fn MenuWriter.add_group(edit self, group: Group, place: Place) -> Element {
+fn MenuWriter.add_group(edit self, group: Group, place: Place) {
   id = @new_id("group", [place.parent_id, group.name])
-  inside = Place { ..place, parent_id: id, group: group.name }
-  Element {
+  @elements.push(Element {
+    level: place.level,
     tag: "group",
     attributes: [("id", id), ("name", group.name), ("min", "{group.min}"), ("max", "{group.max}")],
-    children: group.options.map(option => @add_offer(option, inside)),
-  }
+  })
+
+  inside = Place { ..place, parent_id: id, group: group.name, level: place.level + 1 }
+  for option in group.options { @add_offer(option, inside) }
 }
 
 // An id comes from its meaning and not its position. So if a service is still showing last week's

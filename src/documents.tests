@@ -1,9 +1,10 @@
+import glue
 import ./kitchen { Menu }
 import ./model { add_choice, meal, plain_dish }
 import ./services { Limits }
 
-fn written(dish: Dish) -> Documents {
-  limits = Limits { max_depth: 1, max_options: 9, max_items_per_dish: 1 }
+fn written(dish: Dish, max_depth: Size = 1) -> Documents {
+  limits = Limits { max_depth, max_options: 9, max_items_per_dish: 1 }
   write(listings.fit_menu("lunch", Menu { name: "Lunch", dishes: [dish] }, "dashly", limits))
 }
 
@@ -54,4 +55,15 @@ test "a spreadsheet reads a discount as a number, and doesn't run a name" {
   var dish = with_sides("=1+1")
   dish.parts[1].price = -0.05
   expect rows_for(dish)[2][3..5] == ["'=1+1", "-0.05"]
+}
+
+fn chain_of(levels: Size) -> Dish {
+  var dish = plain_dish()
+  for owner in 0..levels { add_choice(edit dish, owner, "C", 1, 1, "o") }
+  dish
+}
+
+test "a very deep menu is written, and one too deep for ElementTree fails without a panic" {
+  expect written(chain_of(300), max_depth: 300).xml.count("</group>") == 300
+  expect written(chain_of(600), max_depth: 600) fails glue.LibraryError { .. }
 }

@@ -2,13 +2,15 @@
 from xml.etree import ElementTree
 
 
-def build(element):
-    built = ElementTree.Element(element.tag, dict(element.attributes))
-    built.extend([build(child) for child in element.children])
-    return built
+def to_document(elements):
+    ancestors = []
+    for element in elements:
+        built = ElementTree.Element(element.tag, dict(element.attributes))
+        del ancestors[element.level:]
+        if ancestors:
+            ancestors[-1].append(built)
+        ancestors.append(built)
 
-
-def to_document(root):
-    tree = build(root)
+    tree = ancestors[0]
     ElementTree.indent(tree)
     return ElementTree.tostring(tree, encoding="utf-8", xml_declaration=True).decode() + "\n"
