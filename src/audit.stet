@@ -46,8 +46,6 @@ fn parts_pass(dish: Dish, item: Offer) -> Bool {
   }
 
   for id, part in dish.parts {
-    invariant every done in 0..id { keeps_part(item, done, dish.parts[done].choices) }
-
     if not part_passes(dish, item, id, part.choices) { return false }
   }
 
@@ -69,6 +67,8 @@ fn part_passes(dish: Dish, item: Offer, id: PartId, choices: [Choice]) -> Bool {
   stays_within(dish, :repeats(id), item, 1)
 }
 
+// The ways for an order to be wrong. A right order scores at most 0 for each, except that it may
+// score 1 for `repeats`, and has to score -1 for `dish_missing`.
 type Harm =
   | unknown_parts
   | dish_missing
@@ -116,11 +116,7 @@ fn kitchen_cents(dish: Dish, picks: [PartId]) -> Int {
   claim result == cents_due(dish, picks)
 
   var total = 0
-  for at, pick in picks {
-    invariant total == cents_due(dish, picks[..at])
-
-    total += dish.parts[pick].price.units
-  }
+  for pick in picks { total += dish.parts[pick].price.units }
 
   total
 }
@@ -168,6 +164,8 @@ fn worst_order(dish: Dish, harm: Harm, offer: Offer) -> Int {
   var worsts = List<Int>()
   for at, group in offer.groups {
     invariant worsts.size == at
+
+    // No answer to a group scores more than that group's entry.
     invariant every i in 0..at { bounds_answers(dish, harm, offer.groups[i], worsts[i]) }
 
     worsts.push(worst_answer(dish, harm, group))
@@ -192,6 +190,8 @@ fn worst_answer(dish: Dish, harm: Harm, group: Group) -> Int {
   var worsts = List<Int>()
   for at, option in group.options {
     invariant worsts.size == at
+
+    // No order for an option scores more than that option's entry.
     invariant every i in 0..at { bounds_orders(dish, harm, group.options[i], worsts[i]) }
 
     worsts.push(worst_order(dish, harm, option))
@@ -238,7 +238,6 @@ proof fn scores_add_up(dish: Dish, harm: Harm, lines: [Offer]) {
   if lines.last() is some(line) {
     earlier = lines[..lines.size - 1]
     scores_add_up(dish, harm, earlier)
-    prove translated(lines) == translated(earlier) + line.picks
     two_scores_add_up(
       dish,
       harm,

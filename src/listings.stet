@@ -48,9 +48,7 @@ fn fit(dish: Dish, limits: Limits) -> Outcome {
 
   items = layout.variants()
   if not offers.fit_within(items, limits) { panic("the planner broke a service's limits") }
-  for at, item in items {
-    invariant every earlier in items[..at] { audit.is_faithful(dish, earlier) }
-
+  for item in items {
     if not audit.passes(dish, item) { panic("the planner changed an order or its price") }
   }
 
