@@ -1,10 +1,7 @@
 # Notes
 
 ## Open questions
-- **Which services?** SPEC.md names none, and gives no schema. So every service gets the one form of XML that README.md shows, and its limits come from a file that the kitchen writes.
-- **How many separate dishes are too many?** Any dish would fit if each possible order could be a dish of its own. So beside its limits on nesting and options, a service has to say how many items one dish may become.
-- **Do the services take discounts?** An option may have a negative price, as in "No cheese, -0.50", and it's exported as it is.
-- **Can a customer pick one option twice,** as in two pots of the same sauce? It's assumed that they can't, in the kitchen or on a service.
+None.
 
 ## Rules that must always hold
 1. Whatever a customer orders on a service is one order that the kitchen accepts.
@@ -16,6 +13,9 @@
 7. The cooks' table always matches the menu beside it.
 
 ## Other rules
+- Every service gets the one form of XML that README.md shows, and has to say how many items a dish may become.
+- An option's price may be negative, as in "No cheese, -0.50", and it's exported as it is.
+- An option is picked at most once, in the kitchen and on a service.
 - An earlier export is never replaced, since the cooks need its tables until its menus are taken down. A new one appears whole or not at all, and its parent folder has to exist.
 - An id keeps meaning the same food from one export to the next. A change of price keeps it.
 - One mistake in either input file stops the whole run. An unknown key and a fraction of a cent are mistakes.
