@@ -1,4 +1,5 @@
 // These tests run the real main on a simulated machine.
+import csv
 import server/scenarios {
   CommandResult, check_all_or_nothing, check_concurrent, read_file, run_command, write_file,
 }
@@ -85,4 +86,87 @@ test "a damaged kitchen file is either refused or exported" (position: u16, new_
       _ = documents.write(listings.fit_menu(key, menu, service, limits))
     }
   }
+}
+
+data Export { report: Text, xml: Text, rows: List<List<Text>> }
+
+// Exports a menu with these dishes and choices, all of which have to fit the limits.
+fn export_lunch(menu: Str, depth: Int, options: Int, items: Int) -> Export {
+  write_file("lunch", "[menus.lunch]\nname = \"Lunch\"\n{menu}")
+  limits = "max_depth = {depth}\nmax_options = {options}\nmax_items_per_dish = {items}"
+  write_file("dashly", "[services.dashly]\n{limits}")
+  ran = run_command("lunch dashly out")
+  expect ran.exit_code == 0
+
+  xml = read_file("out/dashly/lunch.xml") else panic("the menu is missing")
+  sheet = read_file("out/dashly/lunch.csv") else panic("the table is missing")
+  Export { report: ran.stdout, xml, rows: csv.rows(sheet, ',')[1..] }
+}
+
+// Returns a row's item, group, option, price, kitchen dish and kitchen choices.
+fn without_id(row: [Text]) -> Text { row[1..].join("|") }
+
+const bread_toml = """
+  [choices.bread]
+  name = "Bread"
+  min = 0
+  options = [\{ name = "None", price = -0.50 }, \{ name = "Rye", price = 0.30 }]
+  """
+
+test "the second of a dish's items with one name is numbered" with scenarios {
+  dishes = `dishes = [{ name = "Soup", price = 5.00, choices = ["bread"] }]`
+  with_tool(() => {
+    lunch = export_lunch("{dishes}\n{bread_toml}", depth: 0, options: 1, items: 3)
+    expect lunch.report == "dashly/lunch: 1 of 1 dish exported\n  Soup became 3 items.\n"
+    expect lunch.rows.map(row => without_id(row)) == [
+      "Soup (Bread: None)|||5.00|Soup|",
+      "Soup (Bread: None) #2|||4.50|Soup|Bread: None",
+      "Soup (Bread: Rye)|||5.30|Soup|Bread: Rye",
+    ]
+    expect lunch.xml.contains(`<item id="i-bc235409d743" name="Soup (Bread: None)" price="5.00"`)
+    expect lunch.xml.contains(`name="Soup (Bread: None) #2" price="4.50"`)
+  })
+}
+
+test "an item with the name of another dish's item is numbered" with scenarios {
+  menu = """
+    dishes = [
+      \{ name = "Fries", price = 3.00, choices = ["size"] },
+      \{ name = "Fries (Size: Large)", price = 3.50 },
+    ]
+
+    [choices.size]
+    name = "Size"
+    options = [\{ name = "Small" }, \{ name = "Large", price = 1.00 }]
+    """
+  with_tool(() => {
+    lunch = export_lunch(menu, depth: 0, options: 1, items: 2)
+    expect lunch.report == "dashly/lunch: 2 of 2 dishes exported\n  Fries became 2 items.\n"
+    expect lunch.rows.map(row => without_id(row)) == [
+      "Fries (Size: Small)|||3.00|Fries|Size: Small",
+      "Fries (Size: Large)|||4.00|Fries|Size: Large",
+      "Fries (Size: Large) #2|||3.50|Fries (Size: Large)|",
+    ]
+    expect lunch.xml.contains(`name="Fries (Size: Large) #2" price="3.50"`)
+  })
+}
+
+test "the second of a group's options with one name is numbered" with scenarios {
+  menu = """
+    dishes = [\{ name = "Set lunch", price = 12.00, choices = ["starter"] }]
+
+    [choices.starter]
+    name = "Starter"
+    options = [\{ name = "Soup", choices = ["bread"] }, \{ name = "Salad" }]
+    """
+  with_tool(() => {
+    lunch = export_lunch("{menu}\n{bread_toml}", depth: 1, options: 4, items: 1)
+    expect lunch.report == "dashly/lunch: 1 of 1 dish exported\n"
+    expect lunch.rows[1..3].map(row => without_id(row)) == [
+      "Set lunch|Starter|Soup (Bread: None)|0.00|Set lunch|Starter: Soup",
+      "Set lunch|Starter|Soup (Bread: None) #2|-0.50|Set lunch|"
+        + "Starter: Soup; Starter: Soup > Bread: None",
+    ]
+    expect lunch.xml.contains(`name="Soup (Bread: None) #2" price="-0.50"`)
+  })
 }
