@@ -10,12 +10,28 @@ import ./services { Limits }
 // The items that stand for one dish. Only this module can make one, and only these are exported.
 pub type Listing { pub readonly dish: Dish, pub readonly items: List<Offer> }
   claim every item in @items { audit.is_faithful(@dish, item) }
+  claim every item in @items { offers.has_clear_names(item) }
 
 pub data LeftOut { dish: Text, reason: Text, causes: List<Text> }
 pub type Outcome = listed(Listing) | left_out(LeftOut)
 
 // One of the kitchen's menus, on one service.
-pub data ServiceMenu { service: Slug, key: Slug, name: Text, outcomes: List<Outcome> }
+pub type ServiceMenu {
+  pub service: Slug,
+  pub key: Slug,
+  pub name: Text,
+  pub readonly outcomes: List<Outcome>,
+}
+  // No two items have the same name, even if they're for different dishes.
+  claim item_names(@outcomes).all_distinct(name => name)
+
+spec fn item_names(outcomes: [Outcome]) -> [Text] {
+  outcomes.flat_map(outcome => listed_names(outcome))
+}
+
+spec fn listed_names(outcome: Outcome) -> [Text] {
+  if outcome is :listed(listing) { listing.items.map(item => item.name) } else { [] }
+}
 
 spec fn is_about(outcome: Outcome, dish: Dish) -> Bool {
   match outcome {

@@ -28,6 +28,14 @@ fn Offer.fits(self, depth: Int, max_options: Int) -> Bool {
   })
 }
 
+// A customer can tell apart all that's side by side, at every level below the offer.
+pub spec fn has_clear_names(offer: Offer) -> Bool {
+  every group in offer.groups {
+    group.options.all_distinct(option => option.name)
+      and every option in group.options { has_clear_names(option) }
+  }
+}
+
 // A customer's order for an offer. For each option of each group, it has none if the option wasn't
 // chosen, and otherwise the order for that option.
 pub data Order { groups: List<List<Order?>> }
