@@ -23,6 +23,11 @@ pub spec fn is_right(dish: Dish, lines: [Offer]) -> Bool {
     and cents_charged(lines) == cents_due(dish, translated(lines))
 }
 
+pub proof fn renaming_is_safe(dish: Dish, item: Offer, name: Text) {
+  require is_faithful(dish, item)
+  claim is_faithful(dish, Offer { ..item, name })
+}
+
 pub fn passes(dish: Dish, item: Offer) -> Bool {
   claim if result { is_faithful(dish, item) }
 

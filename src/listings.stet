@@ -1,5 +1,6 @@
 // What becomes of each dish on a service: it's listed, or else left out with the reasons.
 import ./audit
+import ./clashes
 import ./kitchen { Choice, Dish, Menu, whole_dish }
 import ./layouts { Layout }
 import ./names { Slug }
@@ -45,12 +46,72 @@ pub fn fit_menu(key: Slug, menu: Menu, service: Slug, limits: Limits) -> Service
   claim result.outcomes.size == menu.dishes.size
   claim every at in 0..menu.dishes.size { is_about(result.outcomes[at], menu.dishes[at]) }
 
-  ServiceMenu {
-    service,
-    key,
-    name: menu.name,
-    outcomes: menu.dishes.map(dish => fit(dish, limits)),
+  outcomes = number_items(menu.dishes.map(dish => fit(dish, limits)))
+  ServiceMenu { service, key, name: menu.name, outcomes }
+}
+
+// Items of different dishes can clash too, so the whole menu's are numbered together.
+fn number_items(take outcomes: List<Outcome>) -> List<Outcome> {
+  claim item_names(result).all_distinct(name => name)
+  claim result.size == outcomes.size
+  claim every at in 0..result.size { is_same_dish(result[at], outcomes[at]) }
+
+  names = clashes.numbered(outcomes.flat_map(outcome => outcome.names()))
+  var renamed = List<Outcome>(), start = 0
+  for at, outcome in take outcomes {
+    invariant renamed.size == at, start == item_names((old outcomes)[..at]).size
+    invariant start <= names.size, item_names(renamed) == names[..start]
+    invariant every done in 0..at { is_same_dish(renamed[done], (old outcomes)[done]) }
+
+    end = start + outcome.names().size
+    renamed.push(outcome.with_names(names[start..end]))
+    start = end
   }
+
+  renamed
+}
+
+spec fn is_same_dish(a: Outcome, b: Outcome) -> Bool {
+  every dish: Dish { is_about(a, dish) == is_about(b, dish) }
+}
+
+fn Outcome.names(self) -> List<Text> {
+  claim result == listed_names(self)
+
+  :listed(listing) = self else return []
+  listing.items.map(item => item.name)
+}
+
+fn Outcome.with_names(take self, names: [Text]) -> Outcome {
+  proved require names.size == listed_names(self).size
+  claim listed_names(result) == names
+  claim is_same_dish(result, self)
+
+  match take self {
+    :listed(listing) => :listed(listing.with_names(names))
+    :left_out(left_out) => :left_out(left_out)
+  }
+}
+
+fn Listing.with_names(take self, names: [Text]) -> Listing {
+  proved require names.size == @items.size
+  claim result.items.map(item => item.name) == names
+  claim result.dish == @dish
+
+  dish = take @dish
+  var items = take @items
+  for at, name in names {
+    invariant items.size == names.size
+    invariant every done in 0..at { items[done].name == names[done] }
+    invariant every item in items {
+      audit.is_faithful(dish, item) and offers.has_clear_names(item)
+    }
+
+    proof audit.renaming_is_safe(dish, items[at], name)
+    items[at].name = name
+  }
+
+  Listing { dish, items }
 }
 
 fn fit(dish: Dish, limits: Limits) -> Outcome {
@@ -62,7 +123,8 @@ fn fit(dish: Dish, limits: Limits) -> Outcome {
     return :left_out(explain(dish, layout, limits))
   }
 
-  items = layout.variants()
+  var items = layout.variants()
+  clashes.resolve_below(edit items)
   if not offers.fit_within(items, limits) { panic("the planner broke a service's limits") }
   for item in items {
     if not audit.passes(dish, item) { panic("the planner changed an order or its price") }

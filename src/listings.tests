@@ -39,3 +39,12 @@ test "a dish is never left out without a cause" (seed: u64, limits: Limits) {
     expect left_out.causes.all(cause => not cause.ends_with("because ."))
   }
 }
+
+test "a dish that's left out takes no name from the others" {
+  var crowded = meal()
+  crowded.parts[whole_dish].name = each("Meal", "Meal #2")
+  menu = Menu { name: "Lunch", dishes: [crowded, plain_dish(), meal(), plain_dish()] }
+  limits = Limits { max_depth: 0, max_options: 1, max_items_per_dish: 1 }
+  expect fit_menu("lunch", menu, "dashly", limits).outcomes.map(outcome => outcome.names())
+    == [[], ["Meal"], [], ["Meal #2"]]
+}
