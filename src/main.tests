@@ -170,3 +170,72 @@ test "the second of a group's options with one name is numbered" with scenarios 
     expect lunch.xml.contains(`name="Soup (Bread: None) #2" price="-0.50"`)
   })
 }
+
+const sauce_toml = """
+  [choices.sauce]
+  name = "Sauce"
+  options = [\{ name = "Buffalo" }, \{ name = "Aioli", price = 0.40 }, \{ name = "BBQ" }]
+  """
+
+fn Export.group_names(self) -> List<Text> {
+  groups = @xml.lines().filter(line => line.contains("<group "))
+  groups.map(line => "{line.split('"').list()[3]}")
+}
+
+test "groups that would share a name say which choice they're for" with scenarios {
+  menu = """
+    dishes = [\{ name = "Combo", price = 10.00, choices = ["wings", "fries"] }]
+
+    [choices.wings]
+    name = "Wings"
+    then = ["sauce"]
+    options = [\{ name = "Small" }, \{ name = "Large", price = 3.00 }]
+
+    [choices.fries]
+    name = "Fries"
+    then = ["sauce"]
+    options = [\{ name = "Small" }, \{ name = "Large", price = 1.00 }]
+    """
+  with_tool(() => {
+    lunch = export_lunch("{menu}\n{sauce_toml}", depth: 1, options: 5, items: 5)
+    expect lunch.report == "dashly/lunch: 1 of 1 dish exported\n  Combo became 4 items.\n"
+    expect lunch.group_names().chunks(2).map(pair => pair.join("|")) == [
+      "Wings: Small / Sauce|Fries: Small / Sauce",
+      "Small / Sauce|Large / Sauce",
+      "Large / Sauce|Small / Sauce",
+      "Wings: Large / Sauce|Fries: Large / Sauce",
+    ]
+    expect without_id(lunch.rows[5])
+      == "Combo (Wings: Small, Fries: Small)|Fries: Small / Sauce|Aioli|0.40|"
+        + "Combo|Fries: Small > Sauce: Aioli"
+  })
+}
+
+test "such a group gives the choice before every option in its name" with scenarios {
+  menu = """
+    dishes = [\{ name = "Box", price = 20.00, choices = ["first", "second"] }]
+
+    [choices.first]
+    name = "First side"
+    options = [\{ name = "Fries", choices = ["size"] }, \{ name = "Slaw" }]
+
+    [choices.second]
+    name = "Second side"
+    options = [\{ name = "Fries", choices = ["size"] }, \{ name = "Slaw" }]
+
+    [choices.size]
+    name = "Size"
+    then = ["sauce"]
+    options = [\{ name = "Small" }, \{ name = "Large", price = 1.00 }]
+    """
+  with_tool(() => {
+    lunch = export_lunch("{menu}\n{sauce_toml}", depth: 1, options: 3, items: 9)
+    expect lunch.report == "dashly/lunch: 1 of 1 dish exported\n  Box became 9 items.\n"
+    expect lunch.group_names()[..4] == [
+      "First side: Fries / Size: Small / Sauce",
+      "Second side: Fries / Size: Small / Sauce",
+      "Fries / Small / Sauce",
+      "Fries / Large / Sauce",
+    ]
+  })
+}
