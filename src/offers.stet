@@ -30,7 +30,7 @@ fn Offer.fits(self, depth: Int, max_options: Int) -> Bool {
 
 // A customer can tell apart all that's side by side, at every level below the offer.
 pub spec fn has_clear_names(offer: Offer) -> Bool {
-  every group in offer.groups {
+  offer.groups.all_distinct(group => group.name) and every group in offer.groups {
     group.options.all_distinct(option => option.name)
       and every option in group.options { has_clear_names(option) }
   }
