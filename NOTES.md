@@ -11,13 +11,14 @@ None.
 5. No menu breaks its service's limits.
 6. No dish goes missing without an explanation.
 7. The cooks' table always matches the menu beside it.
+8. No two things that a customer sees side by side have the same name.
 
 ## Other rules
 - Every service gets the one form of XML that README.md shows, and has to say how many items a dish may become.
 - An option's price may be negative, as in "No cheese, -0.50", and it's exported as it is.
 - An option is picked at most once, in the kitchen and on a service.
 - An earlier export is never replaced, since the cooks need its tables until its menus are taken down. A new one appears whole or not at all, and its parent folder has to exist.
-- An id keeps meaning the same food from one export to the next. A change of price keeps it.
+- An id keeps meaning the same food from one export to the next. A change of price keeps it. A clash of names changes only the ids of what's renamed, and of what's below that.
 - One mistake in either input file stops the whole run. An unknown key and a fraction of a cent are mistakes.
 - A dish's own price is required, and can't be negative.
 - The key of a menu or a service names a file, so it's made of a-z, 0-9, - and _.

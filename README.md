@@ -67,7 +67,9 @@ On a deeper service, an option holds groups too. To translate an order, look up 
 A choice that fits is left as it is. Any other is combined with the choices below it, divided into several groups, put under headings or turned into separate dishes, whichever takes the fewest items. Those are the only layouts tried, so a person might sometimes fit a dish that the command can't.
 
 ## Names that clash
-Among a menu's items or a group's options, the first in the XML keeps its name. Each later one with that name gets " #2", " #3" and so on: the lowest number that gives a name which nothing beside it has. The table uses the same names.
+A group that moves up a level is named for the options that lead to it, as in "Small / Sauce". If groups of one item or option would share a name, each gives the choice before every such option: "Wings: Small / Sauce" and "Fries: Small / Sauce".
+
+Among a menu's items, a group's options, or groups that still clash, the first in the XML keeps its name. Each later one with that name gets " #2", " #3" and so on: the lowest number that gives a name which nothing beside it has. The table uses the same names.
 
 ## How sure it is
 **Checked on every run, by a proved check.** Each item is audited before anything is written. It's proved that if an item passes, every order that it allows translates to a valid kitchen order, with each required choice answered, at the kitchen's price to the cent. It's also proved that each dish of a menu is either listed, with audited items only, or recorded as left out. The flattening itself isn't proved: a wrong item would stop the command with a panic.

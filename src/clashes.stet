@@ -1,5 +1,5 @@
 // Renames the things that a customer would otherwise see side by side under one name.
-import ./offers { Offer, has_clear_names }
+import ./offers { Group, Offer, has_clear_names }
 
 // The items keep their own names, which can only be settled for a whole menu.
 pub fn resolve_below(edit items: [Offer]) {
@@ -12,7 +12,31 @@ fn resolve(edit offer: Offer) {
   claim has_clear_names(offer)
   claim offer.name == old offer.name
 
-  for edit group in offer.groups { resolve_options(edit group.options) }
+  use_full_names(edit offer.groups)
+  names = numbered(offer.groups.map(group => group.name))
+  for at, name in names {
+    invariant offer.groups.size == names.size
+    invariant every done in 0..at { offer.groups[done].name == names[done] }
+    invariant every group in offer.groups[..at] {
+      group.options.all_distinct(option => option.name)
+        and every option in group.options { has_clear_names(option) }
+    }
+
+    offer.groups[at].name = name
+    resolve_options(edit offer.groups[at].options)
+  }
+}
+
+// Has each group that shares its name give the choice before every option in that name.
+fn use_full_names(edit groups: [Group]) {
+  var counts = Map<Text, Int>()
+  for group in groups { counts.increment(group.name) }
+
+  for edit group in groups {
+    if counts.get(group.name) != 1 and group.full_name is some(full_name) {
+      group.clashing_name = replace(edit group.name, full_name)
+    }
+  }
 }
 
 fn resolve_options(edit options: [Offer]) {

@@ -80,6 +80,9 @@ fn MenuWriter.add_offer(edit self, offer: Offer, place: Place) {
 }
 
 fn MenuWriter.add_group(edit self, group: Group, place: Place) {
+  // A name that was given up still uses its id, which mustn't pass to a later group of that name.
+  if group.clashing_name is some(name) { _ = @new_id("group", [place.parent_id, name]) }
+
   id = @new_id("group", [place.parent_id, group.name])
   @elements.push(Element {
     level: place.level,

@@ -45,6 +45,15 @@ test "an id stays with its food when the menu changes" {
   expect not before.any(row => row[0] == after[2][0])
 }
 
+test "a group that keeps its name doesn't take over the id of one that's renamed" {
+  var dish = with_sides("Fries")
+  add_choice(edit dish, 1, "Sauce", 1, 1, "Aioli BBQ")
+  add_choice(edit dish, 0, "Fries / Sauce", 1, 1, "Mayo")
+  xml = written(dish).xml
+  expect xml.contains(`name="Side: Fries / Sauce"`)
+  expect xml.contains(`-2" name="Fries / Sauce"`)
+}
+
 test "things that look alike still get their own ids" {
   var writer = MenuWriter {}
   first = writer.new_id("group", ["Sauce"])

@@ -20,6 +20,7 @@ type Shape =
 // Has a variant for each way to share a choice's picks among its settled options and its lists.
 // A listed option may have several variants only if `max` is 1, or a customer could pick it twice.
 pub data Split {
+  choice: Text,  // The kitchen's name for the whole choice, even in one of its sections.
   min: Size,
   max: Size,
   settled: List<Layout> = [],      // A variant either comes with one of these options, or doesn't.
@@ -221,7 +222,10 @@ fn Split.share_variants(self, name: Str, share: Share) -> List<Offer> {
   option = @settled[share.source]
   var variants = option.variants()
   for edit variant in variants {
-    for edit group in variant.groups { group.name = "{option.name} / {group.name}" }
+    for edit group in variant.groups {
+      group.full_name = "{@choice}: {option.name} / {group.full_name else group.name}"
+      group.name = "{option.name} / {group.name}"
+    }
   }
 
   variants

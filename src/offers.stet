@@ -12,8 +12,14 @@ pub data Offer {
 }
 
 // The bounds mean that every group can be answered, so every item can be ordered.
-pub data Group { name: Text, min: Size, max: Size, options: List<Offer> }
-  where min <= max, 1 <= max <= options.size
+pub data Group {
+  name: Text,
+  min: Size,
+  max: Size,
+  options: List<Offer>,
+  full_name: Text? = none,      // If it moved up: "Wings: Small / Sauce" for "Small / Sauce".
+  clashing_name: Text? = none,  // The name that it gave up for its full one.
+} where min <= max, 1 <= max <= options.size
 
 pub fn fit_within(items: [Offer], limits: Limits) -> Bool {
   1 <= items.size <= limits.max_items_per_dish

@@ -24,8 +24,8 @@ fn Ladder.at(self, depth: Int) -> read Layout { @rungs[min(depth, @rungs.size - 
 
 fn height(ladders: [Ladder]) -> Int { ladders.map(ladder => ladder.rungs.size).max() else 1 }
 
-// A choice whose options have been planned.
-data Question { name: Text, min: Size, max: Size, options: List<Ladder> }
+// A choice whose options have been planned. A section of one has a `name` of its own.
+data Question { name: Text, choice: Text, min: Size, max: Size, options: List<Ladder> }
 
 fn Planner.plan(self, dish: Dish, max_depth: Int) -> Layout {
   @plan_part(dish, whole_dish, max_depth).at(max_depth)
@@ -35,7 +35,14 @@ fn Planner.plan_part(self, dish: Dish, id: PartId, max_depth: Int) -> Ladder {
   part = dish.parts[id]
   choices = part.choices.map(choice => {
     options = choice.options.map(option => @plan_part(dish, option, max_depth))
-    question = Question { name: choice.name, min: choice.min, max: choice.max, options }
+    question = Question {
+      name: choice.name,
+      choice: choice.name,
+      min: choice.min,
+      max: choice.max,
+      options,
+    }
+
     @plan_question(question, max_depth)
   })
 
@@ -83,7 +90,7 @@ fn fewer(take preferred: Layout, take other: Layout?) -> Layout {
 // Makes a variant for each answer, so the choice needs no group, and frees a level for those below.
 fn Question.settled(self, depth: Int) -> Layout {
   settled = @options.map(option => copy option.at(depth))
-  layouts.of_split(@name, Split { min: @min, max: @max, settled })
+  layouts.of_split(@name, Split { choice: @choice, min: @min, max: @max, settled })
 }
 
 // Shows in groups the options that need just one entry, and settles the others. If they all fit in
@@ -116,7 +123,8 @@ fn Question.split(
     }
   }
 
-  layouts.of_split(@name, Split { min: @min, max: @max, settled, lists: arrange(shown) })
+  lists = arrange(shown)
+  layouts.of_split(@name, Split { choice: @choice, min: @min, max: @max, settled, lists })
 }
 
 // Fills lists in order, keeping each option's variants together.
@@ -143,7 +151,8 @@ fn Planner.divided(self, question: Question, depth: Int) -> Layout {
   pieces = even_pieces(simple, @max_options) + even_pieces(deep, 1)
   sections = pieces.map(options => {
     title = layouts.span(options.map(option => copy option.at(0)))
-    piece = Question { name: "{question.name} ({title})", min: 0, max: options.size, options }
+    name = "{question.name} ({title})"
+    piece = Question { name, choice: question.choice, min: 0, max: options.size, options }
     Section { title, layout: @plan_question(piece, depth).at(depth) }
   })
 
