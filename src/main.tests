@@ -239,3 +239,40 @@ test "such a group gives the choice before every option in its name" with scenar
     ]
   })
 }
+
+test "the table gives the whole way down to a group" with scenarios {
+  menu = """
+    dishes = [\{ name = "Meal", price = 9.50, choices = ["side"] }]
+
+    [choices.side]
+    name = "Side"
+    options = [\{ name = "Fries", choices = ["size"] }, \{ name = "Slaw" }]
+
+    [choices.size]
+    name = "Size"
+    then = ["sauce"]
+    options = [\{ name = "Small" }, \{ name = "Large", price = 1.00 }]
+
+    [choices.sauce]
+    name = "Sauce"
+    min = 0
+    priced_by = "size"
+    options = [\{ name = "Ketchup" }, \{ name = "Aioli", prices = \{ Small = 0.40, Large = 0.65 } }]
+    """
+  with_tool(() => {
+    lunch = export_lunch(menu, depth: 3, options: 9, items: 1)
+    expect lunch.report == "dashly/lunch: 1 of 1 dish exported\n"
+    expect lunch.group_names() == ["Side", "Size", "Sauce", "Sauce"]
+    expect lunch.rows.map(row => row[..4].join("|")) == [
+      "i-96affaeda949|Meal||",
+      "o-c0c55c19be5b|Meal|Side|Fries",
+      "o-c25277520c8f|Meal|Side: Fries > Size|Small",
+      "o-45830fae198b|Meal|Side: Fries > Size: Small > Sauce|Ketchup",
+      "o-b2425d75c6a7|Meal|Side: Fries > Size: Small > Sauce|Aioli",
+      "o-d1087d64681e|Meal|Side: Fries > Size|Large",
+      "o-4d680d03135e|Meal|Side: Fries > Size: Large > Sauce|Ketchup",
+      "o-f5f34cf76a73|Meal|Side: Fries > Size: Large > Sauce|Aioli",
+      "o-ee62b6acfdad|Meal|Side|Slaw",
+    ]
+  })
+}
