@@ -2,6 +2,7 @@
 """Exports random kitchens with $PROGRAM, and places every order that each XML menu allows.
 
 Translated by the cooks' table, those have to be exactly the kitchen's orders, at its prices.
+Each line's names have to lead to just one row, the same one as its id.
 """
 import csv
 import itertools
@@ -19,6 +20,11 @@ SERVICES = {
     f"s{depth}-{options}-{items}": (depth, options, items)
     for depth in range(4) for options in (1, 2, 3, 8) for items in (2, 40)
 }
+
+
+def option_name(number):
+    # "None" is also what the program calls a choice that's skipped.
+    return "None" if number == 1 else f'<é&"{number}">,'
 
 
 def random_kitchen(rng):
@@ -43,10 +49,10 @@ def random_kitchen(rng):
         if parent >= 0:
             lines.append(f"priced_by = 'c{parent}'")
         for option in range(size):
-            lines += [f"[[choices.c{number}.options]]", f"name = '<é&\"{option}\">,'"]
+            lines += [f"[[choices.c{number}.options]]", f"name = '{option_name(option)}'"]
             lines += [f"price = {price()}", f"choices = {below(number, option)}"]
             if parent >= 0:
-                lines.append(f"prices.'<é&\"{rng.randrange(sizes[parent])}\">,' = {price()}")
+                lines.append(f"prices.'{option_name(rng.randrange(sizes[parent]))}' = {price()}")
     return "\n".join(lines)
 
 
@@ -105,6 +111,23 @@ def service_orders(offer, table, depth, max_options):
     return together(parts)
 
 
+def check_names(items, rows):
+    ids = defaultdict(list)
+    for row in rows:
+        ids[row["item"], row["group"], row["option"]].append(row["id"])
+
+    def look_up(offer, names, above):
+        assert ids[names] == [offer.get("id")], (names, ids[names])
+        for group in offer:
+            way = above + group.get("name")
+            for option in group:
+                name = option.get("name")
+                look_up(option, (names[0], way, name), f"{way}: {name} > ")
+
+    for item in items:
+        look_up(item, (item.get("name"), "", ""), "")
+
+
 def check_export(out, expected, tally):
     run = subprocess.run([os.environ["PROGRAM"], "kitchen", "services", out], capture_output=True, text=True)
     assert run.returncode == int("LEFT OUT" in run.stdout), (out, run.stderr)
@@ -112,6 +135,7 @@ def check_export(out, expected, tally):
         items = list(ElementTree.parse(f"{out}/{service}/m.xml").getroot())
         with open(f"{out}/{service}/m.csv", encoding="utf-8-sig", newline="") as file:
             table = {row["id"]: row for row in csv.DictReader(file)}
+        check_names(items, table.values())
         orders = [order for item in items for order in service_orders(item, table, depth, max_options)]
         assert not table and len(items) <= max_items, (out, service)
         if items:
