@@ -12,6 +12,7 @@ None.
 6. No dish goes missing without an explanation.
 7. The cooks' table always matches the menu beside it.
 8. No two things that a customer sees side by side have the same name.
+9. The names on an order lead the cooks to exactly one row for each of its lines, and so to the same food as its ids do. README.md gives the limits on this.
 
 ## Other rules
 - Every service gets the one form of XML that README.md shows, and has to say how many items a dish may become.

@@ -62,7 +62,7 @@ Those two files give this menu. Each item, group and option also has an `id`, le
   </item>
 </menu>
 ```
-On a deeper service, an option holds groups too. To translate an order, look up its item and each chosen option in the CSV, by id or by name. Make the rows' "kitchen dish" with all of their "kitchen choices", such as `Side: Fries; Side: Fries > Size: Large`.
+On a deeper service, an option holds groups too. To translate an order, look up its item and each chosen option in the CSV, by id or by name. The "group" column gives the whole way down from the item, in the names that the service shows, as in `Side: Fries > Size: Large > Sauce`. Make the rows' "kitchen dish" with all of their "kitchen choices", such as `Side: Fries; Side: Fries > Size: Large`.
 
 A choice that fits is left as it is. Any other is combined with the choices below it, divided into several groups, put under headings or turned into separate dishes, whichever takes the fewest items. Those are the only layouts tried, so a person might sometimes fit a dish that the command can't.
 
@@ -71,11 +71,19 @@ A group that moves up a level is named for the options that lead to it, as in "S
 
 Among a menu's items, a group's options, or groups that still clash, the first in the XML keeps its name. Each later one with that name gets " #2", " #3" and so on: the lowest number that gives a name which nothing beside it has. The table uses the same names.
 
+Looking up by name has these limits, and looking up by id has none of them:
+- If the kitchen's own names contain " > " or ": ", two ways down can read the same. Group "A: B" with option "C", and group "A" with option "B: C", both give "A: B: C > ".
+- Names are compared exactly, so two that differ only in capitals, in spaces or in how an accent is encoded aren't numbered.
+- Numbers follow the order of the XML, so "#2" can be another food in a later export. Use the table that came with the menu.
+- The table adds a ' where a spreadsheet could take a name for a formula, as in `'=1+1`.
+
 ## How sure it is
+**Proved.** In each menu that's handed to the XML writer, no two items have the same name, and nor do two groups of one item or option, or two options of one group.
+
 **Checked on every run, by a proved check.** Each item is audited before anything is written. It's proved that if an item passes, every order that it allows translates to a valid kitchen order, with each required choice answered, at the kitchen's price to the cent. It's also proved that each dish of a menu is either listed, with audited items only, or recorded as left out. The flattening itself isn't proved: a wrong item would stop the command with a panic.
 
 **Checked on every run.** The items keep to the service's limits.
 
-**Only tested.** Every kitchen order for an exported dish can still be placed, in exactly one way. Reading the TOML, writing the XML, the table and the report, and saving all or nothing are only tested too. test/every_order.py exports random kitchens, places every order in the XML, and compares the table's translations with the TOML.
+**Only tested.** Every kitchen order for an exported dish can still be placed, in exactly one way. Things that clash get just the new names given above, and an order's names lead to the same rows as its ids. Reading the TOML, writing the XML, the table and the report, and saving all or nothing are only tested too. test/every_order.py exports random kitchens, places every order in the XML, and compares the table's translations with the TOML. It looks up each line by name too.
 
 A kitchen of 200 dishes, each with 38 trillion possible orders, takes about 10 seconds and 250 MB for four services (test/large.py). Time and memory multiply with each level of shared choices, and with limits far above a service's real ones.

@@ -52,7 +52,8 @@ fn to_csv(rows: [Row]) -> Text {
 
 data MenuWriter { elements: List<Element> = [], rows: List<Row> = [], ids: Set<Text> = Set() }
 
-// Where an offer is in the menu. An item is in no group.
+// Where an offer is in the menu. An item is in no group. An option's group is given by the whole
+// way down from its item, such as "Side: Fries > Size".
 data Place { dish: read Dish, item: Str, parent_id: Text, group: Text? = none, level: Size = 1 }
 
 fn MenuWriter.add_offer(edit self, offer: Offer, place: Place) {
@@ -76,10 +77,11 @@ fn MenuWriter.add_offer(edit self, offer: Offer, place: Place) {
   })
 
   inside = Place { ..place, parent_id: id, level: place.level + 1 }
-  for group in offer.groups { @add_group(group, inside) }
+  above = if place.group is some(way) { "{way}: {offer.name} > " } else { "" }
+  for group in offer.groups { @add_group(group, above, inside) }
 }
 
-fn MenuWriter.add_group(edit self, group: Group, place: Place) {
+fn MenuWriter.add_group(edit self, group: Group, above: Str, place: Place) {
   // A name that was given up still uses its id, which mustn't pass to a later group of that name.
   if group.clashing_name is some(name) { _ = @new_id("group", [place.parent_id, name]) }
 
@@ -90,7 +92,7 @@ fn MenuWriter.add_group(edit self, group: Group, place: Place) {
     attributes: [("id", id), ("name", group.name), ("min", "{group.min}"), ("max", "{group.max}")],
   })
 
-  inside = Place { ..place, parent_id: id, group: group.name, level: place.level + 1 }
+  inside = Place { ..place, parent_id: id, group: "{above}{group.name}", level: place.level + 1 }
   for option in group.options { @add_offer(option, inside) }
 }
 
