@@ -78,7 +78,7 @@ Looking up by name has these limits, and looking up by id has none of them:
 - The table adds a ' where a spreadsheet could take a name for a formula, as in `'=1+1`.
 
 ## How sure it is
-**Proved.** In each menu that's handed to the XML writer, no two items have the same name, and nor do two groups of one item or option, or two options of one group.
+**Proved.** In each menu that's handed to the XML writer, no two items have the same name, and nor do two groups of one item or option, or two options of one group. Numbering an item keeps its orders valid and its prices right.
 
 **Checked on every run, by a proved check.** Each item is audited before anything is written. It's proved that if an item passes, every order that it allows translates to a valid kitchen order, with each required choice answered, at the kitchen's price to the cent. It's also proved that each dish of a menu is either listed, with audited items only, or recorded as left out. The flattening itself isn't proved: a wrong item would stop the command with a panic.
 

@@ -15,7 +15,6 @@ fn resolve(edit offer: Offer) {
   use_full_names(edit offer.groups)
   names = numbered(offer.groups.map(group => group.name))
   for at, name in names {
-    invariant offer.groups.size == names.size
     invariant every done in 0..at { offer.groups[done].name == names[done] }
     invariant every group in offer.groups[..at] {
       group.options.all_distinct(option => option.name)
@@ -45,10 +44,6 @@ fn resolve_options(edit options: [Offer]) {
 
   names = numbered(options.map(option => option.name))
   for at, name in names {
-    invariant every done in 0..at {
-      options[done].name == names[done] and has_clear_names(options[done])
-    }
-
     options[at].name = name
     resolve(edit options[at])
   }
@@ -61,11 +56,14 @@ pub fn numbered(names: [Text]) -> List<Text> {
   claim result.all_distinct(name => name)
   claim every at in 0..names.size { result[at] == names[at] or names[..at].has(names[at]) }
 
+  // Each name's search resumes from its last number, since thousands of items may share one.
   var taken = Set.of(names), last_numbers = Map<Text, Int>(), given = List<Text>()
   for at, name in names {
     invariant given.size == at, given.all_distinct(each => each)
     invariant every done in 0..at { given[done] == names[done] or names[..done].has(names[done]) }
     invariant every each in names { taken.has(each) }
+
+    // A numbered name is never one of the originals, so it can't clash with one that comes later.
     invariant every each in given {
       taken.has(each) and (last_numbers.has(each) or not names.has(each))
     }

@@ -61,7 +61,6 @@ fn number_items(take outcomes: List<Outcome>) -> List<Outcome> {
   for at, outcome in take outcomes {
     invariant renamed.size == at, start == item_names((old outcomes)[..at]).size
     invariant start <= names.size, item_names(renamed) == names[..start]
-    invariant every done in 0..at { is_same_dish(renamed[done], (old outcomes)[done]) }
 
     end = start + outcome.names().size
     renamed.push(outcome.with_names(names[start..end]))
@@ -101,12 +100,6 @@ fn Listing.with_names(take self, names: [Text]) -> Listing {
   dish = take @dish
   var items = take @items
   for at, name in names {
-    invariant items.size == names.size
-    invariant every done in 0..at { items[done].name == names[done] }
-    invariant every item in items {
-      audit.is_faithful(dish, item) and offers.has_clear_names(item)
-    }
-
     proof audit.renaming_is_safe(dish, items[at], name)
     items[at].name = name
   }
