@@ -3,11 +3,13 @@
 
 Translated by the cooks' table, those have to be exactly the kitchen's orders, at its prices.
 Each line's names have to lead to just one row, the same one as its id.
+Set KITCHENS to try more of them.
 """
 import csv
 import itertools
 import os
 import random
+import re
 import subprocess
 import tomllib
 from collections import Counter, defaultdict
@@ -21,38 +23,71 @@ SERVICES = {
     for depth in range(4) for options in (1, 2, 3, 8) for items in (2, 40)
 }
 
+# The test fails if the random kitchens stop reaching any of these.
+CASES = [
+    "exported", "left out", "several menus", "a choice used twice in a dish",
+    "a choice shared by dishes", "priced from further up", "dishes with clashing items",
+]
+met = Counter()
+
 
 def option_name(number):
     # "None" is also what the program calls a choice that's skipped.
     return "None" if number == 1 else f'<é&"{number}">,'
 
 
+def random_price(rng, least=-50):
+    return Decimal(rng.randint(least, 300)) / 100
+
+
+def random_menus(rng, sizes, top):
+    lines = []
+    for menu in range(rng.randint(1, 2)):
+        # Any other dish is named as one of Meal's items might be, before or after it's numbered.
+        asked = sorted(rng.sample(top, rng.choice([len(top), rng.randint(1, len(top))])))
+        answered = ", ".join(f"C{n}: {option_name(rng.randrange(sizes[n]))}" for n in asked)
+        names = rng.sample([f"Meal ({answered})", f"Meal ({answered}) #2"], rng.randint(0, 2))
+        dishes = [("Meal", asked)] + [(name, rng.sample(top, rng.randint(0, 1))) for name in names]
+        rng.shuffle(dishes)
+
+        lines += [f"[menus.m{menu}]", f"name = 'M{menu}'"]
+        for name, choices in dishes:
+            lines += [f"[[menus.m{menu}.dishes]]", f"name = '{name}'"]
+            lines += [f"price = {random_price(rng, least=0)}", f"choices = {[f'c{n}' for n in choices]}"]
+    return lines
+
+
 def random_kitchen(rng):
     count = rng.randint(1, 5)
     sizes = [rng.randint(1, 4) for _ in range(count)]
-    parents = [rng.randint(-1, number - 1) for number in range(count)]
-    # The option of its parent that leads to each choice, or None if they all do.
-    entries = [rng.choice([None, rng.randrange(sizes[parent])]) for parent in parents]
+    top = []  # The choices that a dish may ask.
+    below = defaultdict(list)  # What follows an option of a choice, or with None, all its options.
+    always_above = []  # For each choice, those that it can be priced by.
+    for number in range(count):
+        uses = min(rng.choice([1, 1, 2]), number + 1)
+        chains = []
+        for parent in rng.sample([None, *range(number)], uses):
+            if parent is None:
+                top.append(number)
+                chains.append(set())
+            else:
+                below[parent, rng.choice([None, rng.randrange(sizes[parent])])].append(f"c{number}")
+                chains.append(always_above[parent] | {parent})
+        always_above.append(set.intersection(*chains))
 
-    def price():
-        return Decimal(rng.randint(-50, 300)) / 100
-
-    def below(parent, entry):
-        return [f"c{n}" for n in range(count) if parents[n] == parent and entries[n] == entry]
-
-    top = [f"c{n}" for n in range(count) if parents[n] == -1]
-    lines = ["[menus.m]", "name = 'M'", f"dishes = [{{name = 'Meal', price = 9.99, choices = {top}}}]"]
-    for number, (size, parent) in enumerate(zip(sizes, parents)):
-        most = rng.choice([1, size, rng.randint(1, size)])
-        lines += [f"[choices.c{number}]", f"name = 'C{number}'", f"then = {below(number, None)}"]
-        lines += [f"min = {rng.choice([0, rng.randint(0, most)])}", f"max = {most}"]
-        if parent >= 0:
-            lines.append(f"priced_by = 'c{parent}'")
+    lines = random_menus(rng, sizes, top)
+    for number, size in enumerate(sizes):
+        most = rng.choice([1, size, rng.randint(1, size + 1)])
+        lines += [f"[choices.c{number}]", f"name = 'C{number}'", f"then = {below[number, None]}"]
+        lines += [f"min = {rng.choice([0, rng.randint(0, min(most, size))])}", f"max = {most}"]
+        priced_by = rng.choice(sorted(always_above[number]) or [None])
+        if priced_by is not None:
+            lines.append(f"priced_by = 'c{priced_by}'")
         for option in range(size):
             lines += [f"[[choices.c{number}.options]]", f"name = '{option_name(option)}'"]
-            lines += [f"price = {price()}", f"choices = {below(number, option)}"]
-            if parent >= 0:
-                lines.append(f"prices.'{option_name(rng.randrange(sizes[parent]))}' = {price()}")
+            lines += [f"price = {random_price(rng)}", f"choices = {below[number, option]}"]
+            if priced_by is not None:
+                lines.append(f"prices.'{option_name(rng.randrange(sizes[priced_by]))}' = {random_price(rng)}")
     return "\n".join(lines)
 
 
@@ -93,21 +128,45 @@ def kitchen_answers(choices, key, above, picked):
     return answers(options, choice["min"], choice["max"])
 
 
-def kitchen_orders(source):
-    kitchen = tomllib.loads(source, parse_float=Decimal)
-    [dish] = kitchen["menus"]["m"]["dishes"]
-    choices = [kitchen_answers(kitchen["choices"], key, "", {}) for key in dish["choices"]]
-    return together([[((), dish["price"])], *choices])
+def kitchen_orders(choices, dish):
+    following = [kitchen_answers(choices, key, "", {}) for key in dish["choices"]]
+    return together([[((), dish["price"])], *following])
 
 
-def service_orders(offer, table, depth, max_options):
+def ways_down(choices, keys, above=()):
+    """Returns each chain of choices that starts with one of the keys."""
+    ways = set()
+    for key in keys:
+        choice, way = choices[key], (*above, key)
+        following = choice["then"] + [each for option in choice["options"] for each in option["choices"]]
+        ways |= {way} | ways_down(choices, following, way)
+    return ways
+
+
+def note_cases(kitchen):
+    choices = kitchen["choices"]
+    met["several menus"] += len(kitchen["menus"]) > 1
+    for menu in kitchen["menus"].values():
+        met["a choice shared by dishes"] += has_repeats(key for dish in menu["dishes"] for key in dish["choices"])
+        for dish in menu["dishes"]:
+            ways = ways_down(choices, dish["choices"])
+            met["a choice used twice in a dish"] += has_repeats(way[-1] for way in ways)
+            met["priced from further up"] += any(choices[way[-1]].get("priced_by") in way[:-2] for way in ways)
+
+
+def has_repeats(values):
+    return any(count > 1 for count in Counter(values).values())
+
+
+def service_orders(offer, dish, table, depth, max_options):
     row = table.pop(offer.get("id"))
-    assert row["price"] == offer.get("price") and row["kitchen dish"] == "Meal"
+    assert row["price"] == offer.get("price") and row["kitchen dish"] == dish
     parts = [[(tuple(filter(None, row["kitchen choices"].split("; "))), Decimal(offer.get("price")))]]
     for group in offer:
-        assert depth >= 1 and 1 <= len(group) <= max_options
-        options = [service_orders(option, table, depth - 1, max_options) for option in group]
-        parts.append(answers(options, int(group.get("min")), int(group.get("max"))))
+        least, most = int(group.get("min")), int(group.get("max"))
+        assert depth >= 1 and 0 <= least <= most and 1 <= most <= len(group) <= max_options
+        options = [service_orders(option, dish, table, depth - 1, max_options) for option in group]
+        parts.append(answers(options, least, most))
     return together(parts)
 
 
@@ -118,6 +177,7 @@ def check_names(items, rows):
 
     def look_up(offer, names, above):
         assert ids[names] == [offer.get("id")], (names, ids[names])
+        assert not has_repeats(group.get("name") for group in offer), names
         for group in offer:
             way = above + group.get("name")
             for option in group:
@@ -128,21 +188,40 @@ def check_names(items, rows):
         look_up(item, (item.get("name"), "", ""), "")
 
 
-def check_export(out, expected, tally):
+def check_menu(path, limits, expected, report):
+    """`expected` has each dish's orders, and `report` is what the command said of this menu."""
+    depth, max_options, max_items = limits
+    items = list(ElementTree.parse(f"{path}.xml").getroot())
+    with open(f"{path}.csv", encoding="utf-8-sig", newline="") as file:
+        rows = list(csv.DictReader(file))
+    check_names(items, rows)
+
+    table = {row["id"]: row for row in rows}
+    assert len(table) == len(rows), path
+    dish_of = {item.get("name"): table[item.get("id")]["kitchen dish"] for item in items}
+    for dish, wanted in expected.items():
+        own = [item for item in items if dish_of[item.get("name")] == dish]
+        orders = [order for item in own for order in service_orders(item, dish, table, depth, max_options)]
+        is_left_out = f"\n  {dish} is LEFT OUT: " in report
+        assert len(own) <= max_items, (path, dish)
+        assert Counter(orders) == Counter([] if is_left_out else wanted), (path, dish)
+        met["left out" if is_left_out else "exported"] += 1
+
+    assert not table, path
+    assert report.startswith(f"{len(set(dish_of.values()))} of {len(expected)} dish"), path
+    met["dishes with clashing items"] += any(
+        dish_of.get(name.removesuffix(" #2"), dish) != dish for name, dish in dish_of.items() if name != dish
+    )
+
+
+def check_export(out, expected):
     run = subprocess.run([os.environ["PROGRAM"], "kitchen", "services", out], capture_output=True, text=True)
     assert run.returncode == int("LEFT OUT" in run.stdout), (out, run.stderr)
-    for service, (depth, max_options, max_items) in SERVICES.items():
-        items = list(ElementTree.parse(f"{out}/{service}/m.xml").getroot())
-        with open(f"{out}/{service}/m.csv", encoding="utf-8-sig", newline="") as file:
-            table = {row["id"]: row for row in csv.DictReader(file)}
-        check_names(items, table.values())
-        orders = [order for item in items for order in service_orders(item, table, depth, max_options)]
-        assert not table and len(items) <= max_items, (out, service)
-        if items:
-            assert Counter(orders) == Counter(expected), (out, service)
-        else:
-            assert f"{service}/m: 0 of 1 dish exported\n  Meal is LEFT OUT" in run.stdout
-        tally["exported" if items else "left out"] += 1
+    reports = dict(section.split(": ", 1) for section in re.split(r"\n(?=\S)", run.stdout))
+    for service, limits in SERVICES.items():
+        for menu, dishes in expected.items():
+            check_menu(f"{out}/{service}/{menu}", limits, dishes, reports.pop(f"{service}/{menu}"))
+    assert not reports, out
 
 
 def main():
@@ -150,17 +229,21 @@ def main():
         f"services.{name} = {{max_depth = {depth}, max_options = {options}, max_items_per_dish = {items}}}"
         for name, (depth, options, items) in SERVICES.items()
     ))
-    tally = defaultdict(int)
-    for seed in range(int(os.environ.get("KITCHENS", 40))):
+    for seed in range(int(os.environ.get("KITCHENS", 50))):
         source = random_kitchen(random.Random(seed))
+        kitchen = tomllib.loads(source, parse_float=Decimal)
         try:
-            expected = kitchen_orders(source)
+            expected = {
+                key: {dish["name"]: kitchen_orders(kitchen["choices"], dish) for dish in menu["dishes"]}
+                for key, menu in kitchen["menus"].items()
+            }
         except TooManyOrders:
             continue
         Path("kitchen").write_text(source, encoding="utf-8")
-        check_export(f"seed-{seed}", expected, tally)
-    print(dict(tally))
-    assert tally["exported"] > tally["left out"] > 0
+        check_export(f"seed-{seed}", expected)
+        note_cases(kitchen)
+    print(dict(met))
+    assert all(met[case] for case in CASES) and met["exported"] > met["left out"]
 
 
 main()
