@@ -62,7 +62,7 @@ test "things that look alike still get their own ids" {
 
 test "a spreadsheet reads a discount as a number, and doesn't run a name" {
   var dish = with_sides("=1+1")
-  dish.parts[1].price = -0.05
+  model.change_part(edit dish, 1, part => part.price = -0.05)
   expect rows_for(dish)[2][3..5] == ["'=1+1", "-0.05"]
 }
 

@@ -21,10 +21,38 @@ pub data Part {
 pub data Choice { name: Text, min: Size, max: Size, options: List<PartId> }
   where min <= max, 1 <= max <= options.size
 
-pub data Dish { parts: List<Part> } where parts.size > 0
+pub type Dish { pub readonly parts: List<Part> } where parts.size > 0
+  claim is_tree(@parts)
+
 pub data Menu { name: Text, dishes: List<Dish> }
 
+pub fn Dish.new(take parts: List<Part>) -> Dish {
+  proved require is_tree(parts)
+
+  Dish { parts }
+}
+
 pub fn Dish.name(self) -> Str { @parts[whole_dish].name }
+
+// Each part but the dish itself is offered exactly once, and by an earlier part.
+pub spec fn is_tree(parts: [Part]) -> Bool {
+  every id, part in parts { offers_between(part.choices, id, parts.size) }
+    and every id in 1..parts.size { times_offered(id, parts) == 1 }
+}
+
+pub spec fn offers_between(choices: [Choice], low: Int, high: Int) -> Bool {
+  every choice in choices {
+    every option in choice.options { low < option < high }
+  }
+}
+
+pub spec fn times_offered(id: Int, parts: [Part]) -> Int {
+  parts.sum(part => times_listed(id, part.choices))
+}
+
+pub spec fn times_listed(id: Int, choices: [Choice]) -> Int {
+  choices.sum(choice => choice.options.count(option => option == id))
+}
 
 pub spec fn times_picked(part: Int, picks: [PartId]) -> Int { picks.count(pick => pick == part) }
 
@@ -46,6 +74,29 @@ pub spec fn is_part_valid(id: Int, choices: [Choice], picks: [PartId]) -> Bool {
       choice.min <= options_picked(choice, picks) <= choice.max
     } else {
       options_picked(choice, picks) == 0
+    }
+  }
+}
+
+// Nothing is ordered without the part that offers it, such as a size without its fries. That part
+// is an earlier one, so every pick leads back to the dish.
+pub proof fn no_pick_is_stray(dish: Dish, picks: [PartId], pick: PartId) {
+  require is_valid_order(dish, picks), picks.has(pick), pick != whole_dish
+  claim any owner in 0..pick {
+    times_picked(owner, picks) == 1 and times_listed(pick, dish.parts[owner].choices) > 0
+  }
+
+  prove pick < dish.parts.size
+  prove times_offered(pick, dish.parts) == 1
+
+  if dish.parts.find_where(part => times_listed(pick, part.choices) > 0) is some(owner) {
+    choices = dish.parts[owner].choices
+    if choices.first_where(choice => choice.options.count(option => option == pick) > 0)
+        is some(choice) {
+      prove choice.options.has(pick)
+      prove options_picked(choice, picks) > 0
+      prove is_part_valid(owner, choices, picks)
+      prove times_picked(owner, picks) == 1 and owner < pick
     }
   }
 }

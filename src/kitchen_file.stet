@@ -1,7 +1,9 @@
 // Reads the kitchen's TOML file. A choice is written once there and used by its key, and this
 // spells it out at each use, with the prices that apply in that place.
 import json { Json }
-import ./kitchen { Choice, Dish, Menu, Money, Part, PartId }
+import ./kitchen {
+  Choice, Dish, Menu, Money, Part, PartId, offers_between, times_listed, times_offered,
+}
 import ./names { Name, Slug }
 import ./services { Positive }
 import ./toml_reader { Mistake }
@@ -89,7 +91,7 @@ fn KitchenFile.build_dish(self, dish: DishEntry) -> Dish {
   var builder = DishBuilder { file: self }
   _ = builder.add_part(dish.name, dish.price, dish.choices, above: [])
   if not can_add_up(builder.parts) { fail mistake("its prices are too large to add up") }
-  Dish { parts: builder.parts }
+  Dish(builder.parts)
 }
 
 // If this holds, no total of a dish's prices can overflow later.
@@ -104,23 +106,71 @@ data DishBuilder { file: read KitchenFile, parts: List<Part> = [] }
 // One pick on the way down from a dish to one of its parts.
 data Step { key: Text, choice: Text, option: Text }
 
+// The earlier parts are unchanged, and each new one only offers parts that come after it.
+spec fn extends(parts: [Part], earlier: [Part]) -> Bool {
+  earlier.is_prefix_of(parts)
+    and every id in earlier.size..parts.size { offers_between(parts[id].choices, id, parts.size) }
+}
+
+spec fn once_if(condition: Bool) -> Int {
+  if condition { 1 } else { 0 }
+}
+
 fn DishBuilder.add_part(edit self, name: Str, price: Money, keys: [Text], above: [Step]) -> PartId {
+  // The new parts form a tree, whose top nothing offers yet.
+  claim if succeeds {
+    result == old @parts.size
+      and result < @parts.size
+      and extends(@parts, old @parts)
+      and every each: PartId {
+        times_offered(each, @parts)
+          == times_offered(each, old @parts) + once_if(result < each < @parts.size)
+      }
+  }
+
   id = @parts.size
   steps = above.map(step => "{step.choice}: {step.option}")
   @parts.push(Part { name, path: if steps.is_empty() { name } else { steps.join(" > ") }, price })
 
   var choices = List<Choice>()
-  for key in keys { choices.push(@add_choice(key, above)) }
+  for key in keys {
+    invariant id < @parts.size, @parts[id].choices.is_empty(), extends(@parts, old @parts)
+    invariant offers_between(choices, id, @parts.size)
+    invariant every each: PartId {
+      times_offered(each, @parts) + times_listed(each, choices)
+        == times_offered(each, old @parts) + once_if(id < each < @parts.size)
+    }
+
+    choices.push(@add_choice(key, above))
+  }
+
   check_unique(choices.map(choice => choice.name), "choices of {name}")
   @parts[id].choices = choices
   id
 }
 
 fn DishBuilder.add_choice(edit self, key: Str, above: [Step]) -> Choice {
+  // Each new part is offered once, by another new part or by the choice.
+  claim if succeeds {
+    extends(@parts, old @parts)
+      and every option in result.options { old @parts.size <= option < @parts.size }
+      and every each: PartId {
+        times_offered(each, @parts) + result.options.count(option => option == each)
+          == times_offered(each, old @parts) + once_if(old @parts.size <= each < @parts.size)
+      }
+  }
+
   if above.any(step => step.key == key) { fail mistake("the choice {key} leads back to itself") }
   choice = @file.choice(key)
   var options = List<PartId>()
   for option in choice.options {
+    invariant extends(@parts, old @parts)
+    invariant every id in options { old @parts.size <= id < @parts.size }
+    invariant every each: PartId {
+      times_offered(each, @parts) + options.count(id => id == each)
+        == times_offered(each, old @parts) + once_if(old @parts.size <= each < @parts.size)
+    }
+
     price = choice.price_of(option, above)
     step = Step { key, choice: choice.name, option: option.name }
     keys = option.choices + copy choice.then

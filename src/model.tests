@@ -47,8 +47,12 @@ fn paired(firsts: [Sale], seconds: [Sale]) -> List<Sale> {
   firsts.flat_map(a => seconds.map(b => (copy a.0 + copy b.0, a.1 + b.1)))
 }
 
-pub fn plain_dish() -> Dish {
-  Dish { parts: [Part { name: "Meal", path: "Meal", price: 9 }] }
+pub fn plain_dish() -> Dish { Dish([Part { name: "Meal", path: "Meal", price: 9 }]) }
+
+pub fn change_part(edit dish: Dish, id: PartId, change: fn(edit Part)) {
+  var parts = copy dish.parts
+  change(edit parts[id])
+  dish = Dish(parts)
 }
 
 // Adds a choice below `owner`. Each option costs ten cents for each part that came before it.
@@ -60,14 +64,15 @@ pub fn add_choice(
   most: Size,
   options: Str,
 ) {
-  var ids = List<PartId>()
+  var parts = copy dish.parts, ids = List<PartId>()
   for option in options.words() {
-    ids.push(dish.parts.size)
-    path = "{dish.parts[owner].path} > {name}: {option}".replace("Meal > ", "")
-    dish.parts.push(Part { name: option, path, price: Money.units(10 * dish.parts.size) })
+    ids.push(parts.size)
+    path = "{parts[owner].path} > {name}: {option}".replace("Meal > ", "")
+    parts.push(Part { name: option, path, price: Money.units(10 * parts.size) })
   }
 
-  dish.parts[owner].choices.push(Choice { name, min: least, max: most, options: ids })
+  parts[owner].choices.push(Choice { name, min: least, max: most, options: ids })
+  dish = Dish(parts)
 }
 
 // The parts are Meal 0, Fries 1, Salad 2, Small 3 and Large 4, and then the sauces for each size.
