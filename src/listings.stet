@@ -18,9 +18,9 @@ pub type Outcome = listed(Listing) | left_out(LeftOut)
 
 // One of the kitchen's menus, on one service.
 pub type ServiceMenu {
-  pub service: Slug,
-  pub key: Slug,
-  pub name: Text,
+  pub readonly service: Slug,
+  pub readonly key: Slug,
+  pub readonly name: Text,
   pub readonly outcomes: List<Outcome>,
 }
   // No two items have the same name, even if they're for different dishes.
@@ -41,10 +41,19 @@ spec fn is_about(outcome: Outcome, dish: Dish) -> Bool {
   }
 }
 
+spec fn is_acceptable(outcome: Outcome, limits: Limits) -> Bool {
+  if outcome is :listed(listing) { offers.keep_limits(listing.items, limits) }
+}
+
 pub fn fit_menu(key: Slug, menu: Menu, service: Slug, limits: Limits) -> ServiceMenu {
+  claim result.service == service, result.key == key, result.name == menu.name
+
   // No dish goes missing.
   claim result.outcomes.size == menu.dishes.size
   claim every at in 0..menu.dishes.size { is_about(result.outcomes[at], menu.dishes[at]) }
+
+  // A listed dish has at least one item, and breaks none of the service's limits.
+  claim every outcome in result.outcomes { is_acceptable(outcome, limits) }
 
   outcomes = number_items(menu.dishes.map(dish => fit(dish, limits)))
   ServiceMenu { service, key, name: menu.name, outcomes }
@@ -54,7 +63,7 @@ pub fn fit_menu(key: Slug, menu: Menu, service: Slug, limits: Limits) -> Service
 fn number_items(take outcomes: List<Outcome>) -> List<Outcome> {
   claim item_names(result).all_distinct(name => name)
   claim result.size == outcomes.size
-  claim every at in 0..result.size { is_same_dish(result[at], outcomes[at]) }
+  claim every at in 0..result.size { is_renamed(result[at], outcomes[at]) }
 
   names = clashes.numbered(outcomes.flat_map(outcome => outcome.names()))
   var renamed = List<Outcome>(), start = 0
@@ -70,8 +79,15 @@ fn number_items(take outcomes: List<Outcome>) -> List<Outcome> {
   renamed
 }
 
-spec fn is_same_dish(a: Outcome, b: Outcome) -> Bool {
-  every dish: Dish { is_about(a, dish) == is_about(b, dish) }
+// Nothing differs but the items' own names.
+spec fn is_renamed(outcome: Outcome, original: Outcome) -> Bool {
+  :listed(was) = original else return outcome == original
+  outcome is :listed(now) and now.dish == was.dish and are_renamed(now.items, was.items)
+}
+
+spec fn are_renamed(items: [Offer], originals: [Offer]) -> Bool {
+  items.size == originals.size
+    and every at, item in items { item == Offer { ..originals[at], name: item.name } }
 }
 
 fn Outcome.names(self) -> List<Text> {
@@ -84,7 +100,7 @@ fn Outcome.names(self) -> List<Text> {
 fn Outcome.with_names(take self, names: [Text]) -> Outcome {
   proved require names.size == listed_names(self).size
   claim listed_names(result) == names
-  claim is_same_dish(result, self)
+  claim is_renamed(result, self)
 
   match take self {
     :listed(listing) => :listed(listing.with_names(names))
@@ -95,7 +111,7 @@ fn Outcome.with_names(take self, names: [Text]) -> Outcome {
 fn Listing.with_names(take self, names: [Text]) -> Listing {
   proved require names.size == @items.size
   claim result.items.map(item => item.name) == names
-  claim result.dish == @dish
+  claim result.dish == @dish, are_renamed(result.items, @items)
 
   dish = take @dish
   var items = take @items
@@ -109,7 +125,7 @@ fn Listing.with_names(take self, names: [Text]) -> Listing {
 
 fn fit(dish: Dish, limits: Limits) -> Outcome {
   claim is_about(result, dish)
-  claim if result is :listed(listing) { offers.fit_within(listing.items, limits) }
+  claim is_acceptable(result, limits)
 
   layout = planner.plan(dish, limits)
   if layout.count > limits.max_items_per_dish or layout.count == layouts.countless {

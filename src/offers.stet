@@ -1,6 +1,6 @@
 // Menus as a delivery service sees them, and the orders that it lets a customer place.
 import ./kitchen { Money, PartId }
-import ./services { Limits }
+import ./services { Limits, Positive }
 
 // An item on a service's menu, or an option in one of its groups. Ordering it adds `price` to the
 // bill, and `picks` to the kitchen's order.
@@ -21,12 +21,37 @@ pub data Group {
   clashing_name: Text? = none,  // The name that it gave up for its full one.
 } where min <= max, 1 <= max <= options.size
 
+// The groups that are so many levels below an offer. Its own are at level 1.
+pub spec fn groups_at(offer: Offer, level: Int) -> [Group] {
+  if level <= 1 { return offer.groups }
+  offer.groups.flat_map(group => group.options.flat_map(option => groups_at(option, level - 1)))
+}
+
+// Says whether the service accepts these as one dish's items. A dish has to have at least one.
+pub spec fn keep_limits(items: [Offer], limits: Limits) -> Bool {
+  1 <= items.size <= limits.max_items_per_dish and every item in items {
+    has_groups_within(item, limits.max_depth, limits.max_options)
+  }
+}
+
+pub spec fn has_groups_within(offer: Offer, max_depth: Int, max_options: Int) -> Bool {
+  every level: Positive {
+    every group in groups_at(offer, level) {
+      level <= max_depth and group.options.size <= max_options
+    }
+  }
+}
+
 pub fn fit_within(items: [Offer], limits: Limits) -> Bool {
+  claim if result { keep_limits(items, limits) }
+
   1 <= items.size <= limits.max_items_per_dish
     and items.all(item => item.fits(limits.max_depth, limits.max_options))
 }
 
 fn Offer.fits(self, depth: Int, max_options: Int) -> Bool {
+  claim if result { has_groups_within(self, depth, max_options) }
+
   @groups.all(group => {
     depth >= 1
       and group.options.size <= max_options
