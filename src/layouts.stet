@@ -9,7 +9,8 @@ import ./offers { Group, Offer }
 // A count that's too large for an Int stays at this.
 pub const countless = Int.max_value()
 
-pub type Layout { pub readonly name: Text, pub readonly count: Int, shape: Frozen<Shape> }
+pub type Count = Int where it >= 0
+pub type Layout { pub readonly name: Text, pub readonly count: Count, shape: Frozen<Shape> }
 
 type Shape =
   | part(Offer, choices: List<Layout>)
@@ -36,11 +37,15 @@ pub data Section { title: Text, layout: Layout }
 
 // Has a variant for each combination of its choices' variants.
 pub fn of_part(id: PartId, part: Part, take choices: List<Layout>) -> Layout {
+  claim if choices.all(choice => choice.count <= 1) { result.count <= 1 }
+
   base = Offer { price: part.price, picks: [id] }
   Layout { name: part.name, count: product(choices), shape: Frozen.of(:part(base, choices)) }
 }
 
 pub fn of_split(name: Str, take split: Split) -> Layout {
+  claim if split.settled.is_empty() and split.lists.size <= 1 { result.count <= 1 }
+
   Layout { name, count: split.count(), shape: Frozen.of(:split(split)) }
 }
 
@@ -159,6 +164,8 @@ fn Split.capacities(self) -> List<Int> {
 fn Split.fewest_shared(self) -> Int { max(@min - (@lists.last()?.size else 0), 0) }
 
 fn Split.count(self) -> Int {
+  claim if @settled.is_empty() and @lists.size <= 1 { result <= 1 }
+
   var ways = List.filled(@max + 1, 0)  // By the number of picks from the sources so far.
   ways[0] = 1
   for source, capacity in @capacities() {
@@ -170,8 +177,17 @@ fn Split.count(self) -> Int {
     }
   }
 
+  prove if @settled.is_empty() and @lists.size <= 1 {
+    ways[0] == 1 and every at in 1..ways.size { ways[at] == 0 }
+  }
+
   var count = 0
-  for each in ways[@fewest_shared()..] { count = count.saturating_add(each) }
+  for at, each in ways[@fewest_shared()..] {
+    invariant if @settled.is_empty() and @lists.size <= 1 { count <= min(at, 1) }
+
+    count = count.saturating_add(each)
+  }
+
   count
 }
 

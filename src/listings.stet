@@ -45,12 +45,24 @@ spec fn is_acceptable(outcome: Outcome, limits: Limits) -> Bool {
   if outcome is :listed(listing) { offers.keep_limits(listing.items, limits) }
 }
 
+// A dish that the service would accept as it's written is never left out. Any other is left out
+// only if its plan has too many items.
+spec fn may_be_left_out(dish: Dish, limits: Limits) -> Bool {
+  not planner.fits_as_written(dish, whole_dish, limits.max_depth, limits.max_options)
+    and if planner.plan(dish, limits) returns layout {
+      layout.count > limits.max_items_per_dish or layout.count == layouts.countless
+    }
+}
+
 pub fn fit_menu(key: Slug, menu: Menu, service: Slug, limits: Limits) -> ServiceMenu {
   claim result.service == service, result.key == key, result.name == menu.name
 
   // No dish goes missing.
   claim result.outcomes.size == menu.dishes.size
   claim every at in 0..menu.dishes.size { is_about(result.outcomes[at], menu.dishes[at]) }
+  claim every at, dish in menu.dishes {
+    if result.outcomes[at] is :left_out(_) { may_be_left_out(dish, limits) }
+  }
 
   // A listed dish has at least one item, and breaks none of the service's limits.
   claim every outcome in result.outcomes { is_acceptable(outcome, limits) }
@@ -126,6 +138,7 @@ fn Listing.with_names(take self, names: [Text]) -> Listing {
 fn fit(dish: Dish, limits: Limits) -> Outcome {
   claim is_about(result, dish)
   claim is_acceptable(result, limits)
+  claim if result is :left_out(_) { may_be_left_out(dish, limits) }
 
   layout = planner.plan(dish, limits)
   if layout.count > limits.max_items_per_dish or layout.count == layouts.countless {

@@ -1,4 +1,4 @@
-import ./model { add_choice, meal, plain_dish, random_dish }
+import ./model { add_choice, kitchen_sales, meal, plain_dish, random_dish }
 
 fn meal_with_drink() -> Dish {
   var dish = meal()
@@ -38,6 +38,19 @@ test "a dish is never left out without a cause" (seed: u64, limits: Limits) {
     expect not left_out.causes.is_empty()
     expect left_out.causes.all(cause => not cause.ends_with("because ."))
   }
+}
+
+type Levels = Int where 0 <= it <= 4
+type Few = Int where 1 <= it <= 8
+
+test "a dish is listed if the service has room for an item for each order" (
+  seed: u64,
+  max_depth: Levels,
+  max_options: Few,
+) {
+  dish = random_dish(seed)
+  limits = Limits { max_depth, max_options, max_items_per_dish: kitchen_sales(dish).size }
+  expect fit(dish, limits) is :listed(_)
 }
 
 test "a dish that's left out takes no name from the others" {

@@ -2,12 +2,32 @@
 //
 // A dish's choices multiply its items independently, so each takes the layout with the fewest
 // variants. Of equals it takes the first, which is the one closest to the kitchen's own menu.
-import ./kitchen { Dish, PartId, whole_dish }
+import ./kitchen { Choice, Dish, Part, PartId, whole_dish }
 import ./layouts { Layout, PickOne, Section, Split, even_pieces }
-import ./services { Limits }
+import ./services { Depth, Limits }
+
+// Says whether the service would accept the part's choices just as the kitchen wrote them.
+pub spec fn fits_as_written(dish: Dish, id: Int, max_depth: Int, max_options: Int) -> Bool {
+  decreases (max(max_depth, 0), 1)
+
+  dish.parts.get(id) is some(part)
+    and every choice in part.choices { choice_fits(dish, choice, max_depth, max_options) }
+}
+
+spec fn choice_fits(dish: Dish, choice: Choice, max_depth: Int, max_options: Int) -> Bool {
+  decreases (max(max_depth, 0), 0)
+
+  max_depth >= 1
+    and choice.options.size <= max_options
+    and every id in choice.options { fits_as_written(dish, id, max_depth - 1, max_options) }
+}
 
 // The layout keeps to the limits on nesting and options, but may have too many items.
 pub fn plan(dish: Dish, limits: Limits) -> Layout {
+  claim if fits_as_written(dish, whole_dish, limits.max_depth, limits.max_options) {
+    result.count <= 1
+  }
+
   // A name such as "Meal (Side: list 1 of 2)" tells a customer little, so pages are a last resort.
   planner = Planner { max_options: limits.max_options, may_page: false }
   readable = planner.plan(dish, limits.max_depth)
@@ -18,44 +38,88 @@ pub fn plan(dish: Dish, limits: Limits) -> Layout {
 data Planner { max_options: Int, may_page: Bool }
 
 // The best layout for each number of levels of groups, from none until more wouldn't help.
-data Ladder { rungs: List<Layout> }
+data Ladder { rungs: List<Layout> } where rungs.size > 0
 
 fn Ladder.at(self, depth: Int) -> read Layout { @rungs[min(depth, @rungs.size - 1)] }
 
-fn height(ladders: [Ladder]) -> Int { ladders.map(ladder => ladder.rungs.size).max() else 1 }
+fn height(ladders: [Ladder]) -> Int {
+  claim every ladder in ladders { ladder.rungs.size <= result }
+
+  ladders.map(ladder => ladder.rungs.size).max() else 1
+}
+
+spec fn is_unsplit(ladder: Ladder, depth: Int) -> Bool {
+  depth >= 0 and ladder.rungs[min(depth, ladder.rungs.size - 1)].count <= 1
+}
 
 // A choice whose options have been planned. A section of one has a `name` of its own.
 data Question { name: Text, choice: Text, min: Size, max: Size, options: List<Ladder> }
+
+spec fn fits_one_group(options: [Ladder], depth: Int, max_options: Int) -> Bool {
+  depth >= 1
+    and options.size <= max_options
+    and every option in options { is_unsplit(option, depth - 1) }
+}
 
 fn Planner.plan(self, dish: Dish, max_depth: Int) -> Layout {
   @plan_part(dish, whole_dish, max_depth).at(max_depth)
 }
 
 fn Planner.plan_part(self, dish: Dish, id: PartId, max_depth: Int) -> Ladder {
-  part = dish.parts[id]
-  choices = part.choices.map(choice => {
-    options = choice.options.map(option => @plan_part(dish, option, max_depth))
-    question = Question {
-      name: choice.name,
-      choice: choice.name,
-      min: choice.min,
-      max: choice.max,
-      options,
-    }
+  claim every depth in 0..=max_depth {
+    if fits_as_written(dish, id, depth, @max_options) { is_unsplit(result, depth) }
+  }
 
-    @plan_question(question, max_depth)
-  })
+  part = dish.parts[id]
+  choices = part.choices.map(choice => @plan_choice(dish, choice, max_depth))
+  part_ladder(id, part, choices)
+}
+
+fn part_ladder(id: PartId, part: Part, choices: [Ladder]) -> Ladder {
+  claim every depth: Depth {
+    if every choice in choices { is_unsplit(choice, depth) } { is_unsplit(result, depth) }
+  }
 
   rungs = List.filled_by(height(choices), depth => {
     layouts.of_part(id, part, choices.map(choice => copy choice.at(depth)))
   })
 
+  prove every depth, rung in rungs {
+    if every choice in choices { is_unsplit(choice, depth) } { rung.count <= 1 }
+  }
+
   Ladder { rungs }
 }
 
+fn Planner.plan_choice(self, dish: Dish, choice: Choice, max_depth: Int) -> Ladder {
+  claim every depth in 0..=max_depth {
+    if choice_fits(dish, choice, depth, @max_options) { is_unsplit(result, depth) }
+  }
+
+  options = choice.options.map(option => @plan_part(dish, option, max_depth))
+  question = Question {
+    name: choice.name,
+    choice: choice.name,
+    min: choice.min,
+    max: choice.max,
+    options,
+  }
+
+  @plan_question(question, max_depth)
+}
+
 fn Planner.plan_question(self, question: Question, max_depth: Int) -> Ladder {
+  claim every depth in 0..=max_depth {
+    if fits_one_group(question.options, depth, @max_options) { is_unsplit(result, depth) }
+  }
+
   var rungs: List<Layout> = [question.settled(0)]
   for depth in 1..=max_depth {
+    invariant rungs.size == depth
+    invariant every done, rung in rungs {
+      if fits_one_group(question.options, done, @max_options) { rung.count <= 1 }
+    }
+
     var best = @asked_directly(question, depth)
     if best.count > 1 and depth >= 2 {
       // A spare level can ask first which part of the choice the customer wants.
@@ -70,6 +134,8 @@ fn Planner.plan_question(self, question: Question, max_depth: Int) -> Ladder {
 }
 
 fn Planner.asked_directly(self, question: Question, depth: Int) -> Layout {
+  claim if fits_one_group(question.options, depth, @max_options) { result.count <= 1 }
+
   listed = @listed(question, depth)
   if listed.count == 1 { return listed }
 
@@ -96,6 +162,8 @@ fn Question.settled(self, depth: Int) -> Layout {
 // Shows in groups the options that need just one entry, and settles the others. If they all fit in
 // one group, this is the choice as the kitchen wrote it.
 fn Planner.listed(self, question: Question, depth: Int) -> Layout {
+  claim if fits_one_group(question.options, depth, @max_options) { result.count <= 1 }
+
   question.split(depth, 1, shown => even_pieces(shown, @max_options))
 }
 
