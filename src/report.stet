@@ -1,19 +1,48 @@
 // Tells the kitchen what became of each dish on each service.
 import ./listings { Outcome, ServiceMenu }
 
+spec fn explains(text: [u8], outcome: Outcome) -> Bool {
+  if outcome is :left_out(left_out) {
+    text.contains("  {left_out.dish} is LEFT OUT: {left_out.reason}.\n")
+  }
+}
+
 pub fn describe(menus: [ServiceMenu]) -> Text {
+  // Each dish that's left out is named, with the reason.
+  claim every menu in menus {
+    every outcome in menu.outcomes { explains(result, outcome) }
+  }
+
   var text = ""
-  for menu in menus {
-    listed = menu.outcomes.count(outcome => outcome is :listed(_))
-    dishes = menu.outcomes.size.with_noun("dish", "dishes")
-    text.add("{menu.service}/{menu.key}: {listed} of {dishes} exported\n")
-    for outcome in menu.outcomes { text.add(remarks(outcome)) }
+  for at, menu in menus {
+    invariant every done in menus[..at] {
+      every outcome in done.outcomes { explains(text, outcome) }
+    }
+
+    text.add(describe_menu(menu))
+  }
+
+  text
+}
+
+fn describe_menu(menu: ServiceMenu) -> Text {
+  claim every outcome in menu.outcomes { explains(result, outcome) }
+
+  listed = menu.outcomes.count(outcome => outcome is :listed(_))
+  dishes = menu.outcomes.size.with_noun("dish", "dishes")
+  var text = "{menu.service}/{menu.key}: {listed} of {dishes} exported\n"
+  for at, outcome in menu.outcomes {
+    invariant every done in menu.outcomes[..at] { explains(text, done) }
+
+    text.add(remarks(outcome))
   }
 
   text
 }
 
 fn remarks(outcome: Outcome) -> Text {
+  claim explains(result, outcome)
+
   match outcome {
     :listed(listing) if listing.items.size == 1 => ""
     :listed(listing) => "  {listing.dish.name()} became {listing.items.size.with_commas()} items.\n"
