@@ -1,15 +1,5 @@
 import ./kitchen { Money }
-import ./model { kitchen_sales, meal, service_sales }
-
-// Returns the part as a service with no limits would show it.
-fn as_written(dish: Dish, id: PartId = 0) -> Offer {
-  groups = dish.parts[id].choices.map(choice => {
-    options = choice.options.map(option => as_written(dish, option))
-    Group { name: choice.name, min: choice.min, max: choice.max, options }
-  })
-
-  Offer { price: dish.parts[id].price, picks: [id], groups }
-}
+import ./model { Damage, Small, as_written, damage_at, kitchen_sales, meal, service_sales }
 
 fn passes_after(change: fn(edit Offer)) -> Bool {
   var item = as_written(meal())
@@ -55,32 +45,6 @@ test "a size can't be ordered without its fries" {
 test "an item has to order the dish, and nothing that the kitchen doesn't know" {
   expect not passes(meal(), Offer {})
   expect not passes_after(item => item.picks.push(99))
-}
-
-type Small = Int where 0 <= it <= 13
-type Damage = bounds(Small, Small) | picks(Small?) | cent | lift | drop_option
-
-fn damage_at(edit offer: Offer, path: [Small], damage: Damage) {
-  if offer.groups.is_empty() { return }
-  edit group = offer.groups[path[0] % offer.groups.size]
-  at = path[0] / 2 % group.options.size
-  if path.size > 1 and not group.options[at].groups.is_empty() {
-    return damage_at(edit group.options[at], path[1..], damage)
-  }
-
-  match damage {
-    :bounds(low, high) => {
-      most = 1 + high % group.options.size
-      group = Group { ..group, min: low % (most + 1), max: most }
-    }
-    :picks(pick) => group.options[at].picks = if pick is some(id) { [id] } else { [] }
-    :cent => group.options[at].price += 0.01
-    :drop_option => if group.options.size > group.max { _ = group.options.remove(at) }
-    :lift => {
-      lifted = replace(edit group.options[at].groups, [])
-      offer.groups.append(lifted)
-    }
-  }
 }
 
 test "the audit agrees with trying every order" (

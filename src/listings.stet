@@ -1,5 +1,6 @@
 // What becomes of each dish on a service: it's listed, or else left out with the reasons.
 import ./audit
+import ./census
 import ./clashes
 import ./kitchen { Choice, Dish, Menu, whole_dish }
 import ./layouts { Layout }
@@ -152,6 +153,7 @@ fn fit(dish: Dish, limits: Limits) -> Outcome {
     if not audit.passes(dish, item) { panic("the planner changed an order or its price") }
   }
 
+  if not census.passes(dish, items) { panic("the planner lost or repeated an order") }
   :listed(Listing { dish, items })
 }
 

@@ -1,7 +1,8 @@
-// A slow model for the tests, which lists orders one by one, and some dishes to try it on.
+// A slow model for the tests, which lists orders one by one, and some dishes to try it on,
+// with ways to damage their items.
 import random
 import ./kitchen { Choice, Dish, Money, Part, PartId }
-import ./offers { Offer }
+import ./offers { Group, Offer }
 
 // The picks of an order, and its price in cents.
 pub type Sale = (List<PartId>, Int)
@@ -45,6 +46,25 @@ fn answers(options: [List<Sale>], least: Int, most: Int) -> List<Sale> {
 
 fn paired(firsts: [Sale], seconds: [Sale]) -> List<Sale> {
   firsts.flat_map(a => seconds.map(b => (copy a.0 + copy b.0, a.1 + b.1)))
+}
+
+// Damage can give an item too many orders to list, but they can still be counted.
+pub fn count_sales(offer: Offer) -> i128 {
+  var count: i128 = 1
+  for group in offer.groups {
+    count *= count_answers(group.options.map(option => count_sales(option)), group.min, group.max)
+  }
+
+  count
+}
+
+fn count_answers(options: [i128], least: Int, most: Int) -> i128 {
+  if options.is_empty() or most == 0 {
+    return if least <= 0 { 1 } else { 0 }
+  }
+
+  count_answers(options[1..], least, most)
+    + options[0] * count_answers(options[1..], least - 1, most - 1)
 }
 
 pub fn plain_dish() -> Dish { Dish([Part { name: "Meal", path: "Meal", price: 9 }]) }
@@ -98,4 +118,40 @@ pub fn random_dish(seed: u64) -> Dish {
   }
 
   dish
+}
+
+// Returns the part as a service with no limits would show it.
+pub fn as_written(dish: Dish, id: PartId = 0) -> Offer {
+  groups = dish.parts[id].choices.map(choice => {
+    options = choice.options.map(option => as_written(dish, option))
+    Group { name: choice.name, min: choice.min, max: choice.max, options }
+  })
+
+  Offer { price: dish.parts[id].price, picks: [id], groups }
+}
+
+pub type Small = Int where 0 <= it <= 13
+pub type Damage = bounds(Small, Small) | picks(Small?) | cent | lift | drop_option
+
+pub fn damage_at(edit offer: Offer, path: [Small], damage: Damage) {
+  if offer.groups.is_empty() { return }
+  edit group = offer.groups[path[0] % offer.groups.size]
+  at = path[0] / 2 % group.options.size
+  if path.size > 1 and not group.options[at].groups.is_empty() {
+    return damage_at(edit group.options[at], path[1..], damage)
+  }
+
+  match damage {
+    :bounds(low, high) => {
+      most = 1 + high % group.options.size
+      group = Group { ..group, min: low % (most + 1), max: most }
+    }
+    :picks(pick) => group.options[at].picks = if pick is some(id) { [id] } else { [] }
+    :cent => group.options[at].price += 0.01
+    :drop_option => if group.options.size > group.max { _ = group.options.remove(at) }
+    :lift => {
+      lifted = replace(edit group.options[at].groups, [])
+      offer.groups.append(lifted)
+    }
+  }
 }

@@ -1,4 +1,5 @@
 import ./audit
+import ./census
 import ./model { add_choice, kitchen_sales, meal, plain_dish, random_dish, service_sales }
 import ./offers { Offer }
 
@@ -143,5 +144,6 @@ test "any dish keeps exactly its orders and prices, within any limits" (
   expect items.size == layout.count
   expect offers.fit_within(items, Limits { ..limits, max_items_per_dish: items.size })
   expect items.all(item => audit.passes(dish, item))
+  expect census.passes(dish, items)
   expect have_distinct_names(items)
 }
