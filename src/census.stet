@@ -8,64 +8,186 @@
 import random
 import ./kitchen { Choice, Dish, PartId, whole_dish }
 import ./offers { Group, Offer }
+import ./orders { Picks }
 
 // Wrapping at 2^64 wouldn't do, since a product of 64 even numbers would be 0.
 const prime = (1 << 61) - 1
 
 type Fingerprint = Int where 0 <= it < prime
 
+spec fn weight(parts: [PartId]) -> Int {
+  claim result >= 0
+
+  last = parts.last() else return 1
+  weight(parts[..parts.size - 1]) * mark(last)
+}
+
+spec fn total_weight(list: [Picks]) -> Int {
+  claim result >= 0
+
+  list.sum(picks => weight(picks.parts))
+}
+
+spec fn fingerprint(list: [Picks]) -> Int { total_weight(list) % prime }
+
+pub spec fn fingerprints_match(dish: Dish, items: [Offer]) -> Bool {
+  fingerprint(orders.from_service(items)) == fingerprint(orders.from_kitchen(dish))
+}
+
+pub proof fn renaming_is_safe(dish: Dish, items: [Offer], renamed: [Offer]) {
+  require fingerprints_match(dish, items), offers.are_renamed(renamed, items)
+  claim fingerprints_match(dish, renamed)
+
+  prove every at, item in items { orders.of_offer(item) == orders.of_offer(renamed[at]) }
+  prove orders.from_service(items) == orders.from_service(renamed)
+}
+
 pub fn passes(dish: Dish, items: [Offer]) -> Bool {
-  var offered: Fingerprint = 0
-  for item in items { offered = add(offered, of_offer(item)) }
+  claim result == fingerprints_match(dish, items)
 
-  offered == of_part(dish, whole_dish)
+  var offered = no_orders()
+  for at, item in items {
+    invariant offered.orders == orders.from_service(items[..at])
+
+    offered = offered.plus(of_offer(item))
+  }
+
+  offered.fingerprint == of_part(dish, whole_dish).fingerprint
 }
 
-fn of_part(dish: Dish, id: PartId) -> Fingerprint {
-  var product = mark(id)
-  for choice in dish.parts[id].choices {
-    options = choice.options.map(option => of_part(dish, option))
-    product = multiply(product, of_answers(options, choice.min, choice.max))
+// A list of orders, of which only the fingerprint is stored.
+type Tally { fingerprint: Fingerprint, orders: ProofOnly<List<Picks>> }
+  claim @fingerprint == fingerprint(@orders)
+
+fn of_part(dish: Dish, id: PartId) -> Tally {
+  claim result.orders == orders.of_part(dish, id)
+
+  choices = dish.parts[id].choices
+  tallies = choices.map(choice => of_choice(dish, choice))
+  prove every choice in choices {
+    orders.of_each_option(dish, id, choice.options)
+      == choice.options.map(option => orders.of_part(dish, option))
+  } by {
+    orders.no_option_is_skipped(dish, id, choice.options)
+  }
+
+  prove lists_of(tallies) == orders.of_each_choice(dish, id, choices)
+  one_of_each([id], tallies)
+}
+
+fn of_choice(dish: Dish, choice: Choice) -> Tally {
+  claim result.orders
+    == orders.answers(choice.options.map(id => orders.of_part(dish, id)), choice.min, choice.max)
+
+  options = choice.options.map(id => of_part(dish, id))
+  prove lists_of(options) == choice.options.map(id => orders.of_part(dish, id))
+  answers(options, choice.min, choice.max)
+}
+
+fn of_offer(offer: Offer) -> Tally {
+  claim result.orders == orders.of_offer(offer)
+
+  tallies = offer.groups.map(group => of_group(group))
+  prove lists_of(tallies) == offer.groups.map(group => orders.of_group(group))
+  one_of_each(offer.picks, tallies)
+}
+
+fn of_group(group: Group) -> Tally {
+  claim result.orders == orders.of_group(group)
+
+  options = group.options.map(option => of_offer(option))
+  prove lists_of(options) == group.options.map(option => orders.of_offer(option))
+  answers(options, group.min, group.max)
+}
+
+spec fn lists_of(tallies: [Tally]) -> [List<Picks>] { tallies.map(tally => tally.orders) }
+
+fn one_of_each(base: [PartId], tallies: [Tally]) -> Tally {
+  claim result.orders == orders.one_of_each(Picks { parts: base }, lists_of(tallies))
+
+  var product = one_order(base)
+  for at, tally in tallies {
+    invariant product.orders == orders.one_of_each(Picks { parts: base }, lists_of(tallies)[..at])
+
+    product = product.times(tally)
   }
 
   product
 }
 
-fn of_offer(offer: Offer) -> Fingerprint {
-  var product = of_order(offer.picks)
-  for group in offer.groups {
-    options = group.options.map(option => of_offer(option))
-    product = multiply(product, of_answers(options, group.min, group.max))
+fn answers(options: [Tally], least: Size, most: Size) -> Tally {
+  claim result.orders == orders.answers(lists_of(options), least, most)
+
+  ways = by_number_chosen(options, most)
+  var total = no_orders()
+  for at, tally in ways[least..] {
+    invariant total.orders == orders.answers(lists_of(options), least, least + at - 1)
+
+    total = total.plus(tally)
   }
-
-  product
-}
-
-fn of_order(picks: [PartId]) -> Fingerprint {
-  var product: Fingerprint = 1
-  for pick in picks { product = multiply(product, mark(pick)) }
-
-  product
-}
-
-fn of_answers(options: [Fingerprint], least: Size, most: Size) -> Fingerprint {
-  var total: Fingerprint = 0
-  for each in by_number_chosen(options, most)[least..] { total = add(total, each) }
 
   total
 }
 
-// Returns the fingerprint of the ways to choose none of the options, then one, and so on.
-fn by_number_chosen(options: [Fingerprint], most: Size) -> List<Fingerprint> {
-  var ways: List<Fingerprint> = [1]
-  ways.grow_by(most, 0)
-  for option in options {
-    for count in reverse 1..most + 1 {
-      ways[count] = add(ways[count], multiply(ways[count - 1], option))
+// Returns the ways to choose none of the options, then one, and so on.
+fn by_number_chosen(options: [Tally], most: Size) -> List<Tally> {
+  claim result.size == most + 1
+  claim every count, tally in result { tally.orders == orders.choosing(lists_of(options), count) }
+
+  spec lists = lists_of(options)
+  var ways = [one_order([])] + List.filled(most, no_orders())
+  for at, option in options {
+    invariant ways.size == most + 1
+    invariant every count, tally in ways { tally.orders == orders.choosing(lists[..at], count) }
+
+    for count in reverse 1..ways.size {
+      invariant ways.size == most + 1
+      invariant every left in 0..count { ways[left].orders == orders.choosing(lists[..at], left) }
+      invariant every done in count..ways.size {
+        ways[done].orders == orders.choosing(lists[..at + 1], done)
+      }
+
+      ways[count] = ways[count].plus(ways[count - 1].times(option))
     }
   }
 
   ways
+}
+
+fn no_orders() -> Tally { Tally { fingerprint: 0, orders: proof_only([]) } }
+
+fn one_order(parts: [PartId]) -> Tally {
+  claim result.orders == [Picks { parts }]
+
+  var product: Fingerprint = 1
+  for at, part in parts {
+    invariant product == weight(parts[..at]) % prime
+
+    proof remainders_multiply(weight(parts[..at]), mark(part))
+    product = multiply(product, mark(part))
+  }
+
+  Tally { fingerprint: product, orders: proof_only([Picks { parts }]) }
+}
+
+fn Tally.plus(self, other: Tally) -> Tally {
+  claim result.orders == @orders + other.orders
+
+  Tally {
+    fingerprint: (@fingerprint + other.fingerprint) % prime,
+    orders: proof_only(@orders + other.orders),
+  }
+}
+
+fn Tally.times(self, other: Tally) -> Tally {
+  claim result.orders == orders.paired(@orders, other.orders)
+
+  proof totals_multiply(@orders, other.orders)
+  proof remainders_multiply(total_weight(@orders), total_weight(other.orders))
+  Tally {
+    fingerprint: multiply(@fingerprint, other.fingerprint),
+    orders: proof_only(orders.paired(@orders, other.orders)),
+  }
 }
 
 // The seed is fixed, so that a run can be repeated.
@@ -74,6 +196,34 @@ fn mark(id: PartId) -> Fingerprint {
   Int(rng.next() % u64(prime))
 }
 
-fn add(a: Fingerprint, b: Fingerprint) -> Fingerprint { (a + b) % prime }
-
 fn multiply(a: Fingerprint, b: Fingerprint) -> Fingerprint { Int(i128(a) * b % prime) }
+
+proof fn remainders_multiply(a: Int, b: Int) {
+  require a >= 0, b >= 0
+  claim (a % prime) * (b % prime) % prime == a * b % prime
+}
+
+proof fn weights_multiply(a: [PartId], b: [PartId]) {
+  claim weight(a + b) == weight(a) * weight(b)
+
+  if b.size > 0 { weights_multiply(a, b[..b.size - 1]) }
+}
+
+proof fn totals_multiply(firsts: [Picks], seconds: [Picks]) {
+  claim total_weight(orders.paired(firsts, seconds)) == total_weight(firsts) * total_weight(seconds)
+
+  if firsts.last() is some(last) {
+    totals_multiply(firsts[..firsts.size - 1], seconds)
+    total_scales(last, seconds)
+  }
+}
+
+proof fn total_scales(first: Picks, seconds: [Picks]) {
+  claim total_weight(seconds.map(second => Picks { parts: first.parts + second.parts }))
+    == weight(first.parts) * total_weight(seconds)
+
+  if seconds.last() is some(last) {
+    total_scales(first, seconds[..seconds.size - 1])
+    weights_multiply(first.parts, last.parts)
+  }
+}

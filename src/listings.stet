@@ -5,7 +5,7 @@ import ./clashes
 import ./kitchen { Choice, Dish, Menu, whole_dish }
 import ./layouts { Layout }
 import ./names { Slug }
-import ./offers { Offer }
+import ./offers { Offer, are_renamed }
 import ./planner
 import ./services { Limits }
 
@@ -13,6 +13,7 @@ import ./services { Limits }
 pub type Listing { pub readonly dish: Dish, pub readonly items: List<Offer> }
   claim every item in @items { audit.is_faithful(@dish, item) }
   claim every item in @items { offers.has_clear_names(item) }
+  claim census.fingerprints_match(@dish, @items)
 
 pub data LeftOut { dish: Text, reason: Text, causes: List<Text> }
 pub type Outcome = listed(Listing) | left_out(LeftOut)
@@ -98,11 +99,6 @@ spec fn is_renamed(outcome: Outcome, original: Outcome) -> Bool {
   outcome is :listed(now) and now.dish == was.dish and are_renamed(now.items, was.items)
 }
 
-spec fn are_renamed(items: [Offer], originals: [Offer]) -> Bool {
-  items.size == originals.size
-    and every at, item in items { item == Offer { ..originals[at], name: item.name } }
-}
-
 fn Outcome.names(self) -> List<Text> {
   claim result == listed_names(self)
 
@@ -133,6 +129,7 @@ fn Listing.with_names(take self, names: [Text]) -> Listing {
     items[at].name = name
   }
 
+  proof census.renaming_is_safe(dish, (old self).items, items)
   Listing { dish, items }
 }
 

@@ -67,6 +67,12 @@ pub spec fn has_clear_names(offer: Offer) -> Bool {
   }
 }
 
+// The items differ only in their own names.
+pub spec fn are_renamed(items: [Offer], originals: [Offer]) -> Bool {
+  items.size == originals.size
+    and every at, item in items { item == Offer { ..originals[at], name: item.name } }
+}
+
 // A customer's order for an offer. For each option of each group, it has none if the option wasn't
 // chosen, and otherwise the order for that option.
 pub data Order { groups: List<List<Order?>> }
