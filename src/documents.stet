@@ -3,109 +3,186 @@
 import codec
 import csv
 import sha256
-import ./kitchen { Dish, Money, whole_dish }
-import ./listings { ServiceMenu }
+import ./contents { Entry, Spot, id_of }
+import ./kitchen { Dish, whole_dish }
+import ./listings { Listing, ServiceMenu }
 import ./offers { Group, Offer }
 import ./xml_writer { Element, XmlWriter }
 
 pub data Documents { xml: Text, cooks_table: Text }
 
 pub fn write(menu: ServiceMenu) -> Documents {
-  var writer = MenuWriter {}
-  writer.elements.push(Element {
+  // The XML has the menu's names, prices and bounds, and the table translates each id in it.
+  // Turning the elements and the rows into text is only tested.
+  claim if succeeds {
+    last XmlWriter.to_document(elements) returned xml
+      and last to_csv(rows) returned sheet
+      and result.xml == xml
+      and result.cooks_table == sheet
+      and contents.is_xml_of(menu, elements)
+      and contents.is_table_of(menu, elements, rows)
+  }
+
+  root = Element {
     level: 0,
     tag: "menu",
     attributes: [("id", menu.key), ("name", menu.name), ("service", menu.service)],
-  })
-
-  for outcome in menu.outcomes {
-    :listed(listing) = outcome else continue
-    for item in listing.items {
-      place = Place { dish: listing.dish, item: item.name, parent_id: "{menu.service}/{menu.key}" }
-      writer.add_offer(item, place)
-    }
   }
 
-  Documents { xml: XmlWriter.to_document(writer.elements), cooks_table: to_csv(writer.rows) }
+  MenuWriter { elements, rows, .. } = take walk(menu)
+  Documents { xml: XmlWriter.to_document([root] + elements), cooks_table: to_csv(rows) }
 }
 
-// The first five fields are what the service shows, and the last two are what the cooks make.
-data Row {
-  id: Text,
-  item: Text,
-  group: Text,
-  option: Text,
-  price: Money,
-  dish: Text,
-  choices: Text,
+fn walk(menu: ServiceMenu) -> MenuWriter {
+  claim result.written == contents.of_outcomes(menu.outcomes)
+
+  var writer = MenuWriter {}
+  for at, outcome in menu.outcomes {
+    invariant writer.written == contents.of_outcomes(menu.outcomes[..at])
+
+    if outcome is :listed(listing) { writer.add_listing(listing, "{menu.service}/{menu.key}") }
+  }
+
+  writer
 }
 
-fn to_csv(rows: [Row]) -> Text {
+// The first five are what the service shows, and the last two are what the cooks make.
+const columns: List<Text> = [
+  "id", "item", "group", "option", "price", "kitchen dish", "kitchen choices",
+]
+
+fn to_csv(rows: [List<Text>]) -> Text {
   var sheet = csv.Writer.for_people(',')
-  sheet.write_row(["id", "item", "group", "option", "price", "kitchen dish", "kitchen choices"])
-  for row in rows {
-    sheet.write_row([row.id, row.item, row.group, row.option, "{row.price}", row.dish, row.choices])
-  }
+  sheet.write_row(columns)
+  for row in rows { sheet.write_row(row) }
 
   "\u{feff}{sheet.take_text()}"  // Excel needs this mark to read UTF-8.
 }
 
-data MenuWriter { elements: List<Element> = [], rows: List<Row> = [], ids: Set<Text> = Set() }
+type MenuWriter {
+  elements: List<Element> = [],
+  rows: List<List<Text>> = [],
+  ids: Set<Text> = Set(),
+  written: ProofOnly<List<Entry>> = proof_only([]),
+}
+  claim contents.show(@elements, @written)
+  claim contents.translate(@rows, @elements, @written)
+  claim every element in @elements { @ids.has(id_of(element)) }
 
 // Where an offer is in the menu. An item is in no group. An option's group is given by the whole
 // way down from its item, such as "Side: Fries > Size".
 data Place { dish: read Dish, item: Str, parent_id: Text, group: Text? = none, level: Size = 1 }
 
-fn MenuWriter.add_offer(edit self, offer: Offer, place: Place) {
-  paths = offer.picks.filter(pick => pick != whole_dish).map(pick => place.dish.parts[pick].path)
-  tag = if place.group is none { "item" } else { "option" }
-  id = @new_id(tag, [place.parent_id, offer.name, place.dish.name(), paths.join("\n")])
-  @rows.push(Row {
-    id,
-    item: place.item,
-    group: place.group else "",
-    option: if place.group is none { "" } else { offer.name },
-    price: offer.price,
-    dish: place.dish.name(),
-    choices: paths.join("; "),
-  })
-
-  @elements.push(Element {
-    level: place.level,
-    tag,
-    attributes: [("id", id), ("name", offer.name), ("price", "{offer.price}")],
-  })
-
-  inside = Place { ..place, parent_id: id, level: place.level + 1 }
-  above = if place.group is some(way) { "{way}: {offer.name} > " } else { "" }
-  for group in offer.groups { @add_group(group, above, inside) }
+spec fn spot_of(place: Place) -> Spot {
+  Spot { dish: place.dish, item: place.item.bytes, way: place.group?.bytes, level: place.level }
 }
 
-fn MenuWriter.add_group(edit self, group: Group, above: Str, place: Place) {
-  // A name that was given up still uses its id, which mustn't pass to a later group of that name.
-  if group.clashing_name is some(name) { _ = @new_id("group", [place.parent_id, name]) }
+fn MenuWriter.add_listing(edit self, listing: Listing, menu_id: Str) {
+  claim @written == old @written + contents.of_items(listing.dish, listing.items)
 
-  id = @new_id("group", [place.parent_id, group.name])
-  @elements.push(Element {
+  for at, item in listing.items {
+    invariant @written == old @written + contents.of_items(listing.dish, listing.items[..at])
+
+    @add_offer(item, Place { dish: listing.dish, item: item.name, parent_id: menu_id })
+  }
+}
+
+fn MenuWriter.add_offer(edit self, offer: Offer, place: Place) {
+  claim @written == old @written + contents.of_offer(offer, spot_of(place))
+
+  id = @start_offer(offer, place)
+  for at, group in offer.groups {
+    invariant @written
+      == old @written
+        + [Entry.offer(offer, spot_of(place))]
+        + offer.groups[..at].flat_map(done => contents.of_group(done, offer.name, spot_of(place)))
+
+    @add_group(group, id, offer.name, place)
+  }
+}
+
+// The owner is the offer that has the group, and `place` is where that offer is.
+fn MenuWriter.add_group(edit self, group: Group, owner_id: Str, owner: Str, place: Place) {
+  claim @written == old @written + contents.of_group(group, owner, spot_of(place))
+
+  id = @start_group(group, owner_id, place.level + 1)
+  above = if place.group is some(way) { "{way}: {owner} > " } else { "" }
+  inside = Place { ..place, parent_id: id, group: "{above}{group.name}", level: place.level + 2 }
+  prove spot_of(inside) == contents.spot_in(group, owner, spot_of(place))
+  for at, option in group.options {
+    invariant @written
+      == old @written
+        + [Entry.group(group, place.level + 1)]
+        + group.options[..at].flat_map(done => contents.of_offer(done, spot_of(inside)))
+
+    @add_offer(option, inside)
+  }
+}
+
+// Adds the offer's own element and its row, and returns its id.
+fn MenuWriter.start_offer(edit self, offer: Offer, place: Place) -> Text {
+  claim @written == old @written + [Entry.offer(offer, spot_of(place))]
+
+  paths = offer.picks.filter(pick => pick != whole_dish).map(pick => place.dish.parts[pick].path)
+  tag = if place.group is none { "item" } else { "option" }
+  id = new_id(edit @ids, tag, [place.parent_id, offer.name, place.dish.name(), paths.join("\n")])
+  option = if place.group is none { "" } else { offer.name }
+  price = "{offer.price}"
+  row: List<Text> = [
+    id,
+    place.item,
+    place.group else "",
+    option,
+    price,
+    place.dish.name(),
+    paths.join("; "),
+  ]
+  element = Element {
     level: place.level,
+    tag,
+    attributes: [("id", id), ("name", offer.name), ("price", price)],
+  }
+
+  prove paths == contents.paths(place.dish, offer.picks)
+  prove contents.shows(element, Entry.offer(offer, spot_of(place)))
+  prove contents.translates(row, id, offer, spot_of(place))
+  @rows.push(row)
+  @elements.push(element)
+  @written = proof_only(@written + [Entry.offer(offer, spot_of(place))])
+  id
+}
+
+// Adds the group's own element, and returns its id.
+fn MenuWriter.start_group(edit self, group: Group, owner_id: Str, level: Size) -> Text {
+  claim @written == old @written + [Entry.group(group, level)]
+
+  // A name that was given up still uses its id, which mustn't pass to a later group of that name.
+  if group.clashing_name is some(name) { _ = new_id(edit @ids, "group", [owner_id, name]) }
+
+  id = new_id(edit @ids, "group", [owner_id, group.name])
+  @elements.push(Element {
+    level,
     tag: "group",
     attributes: [("id", id), ("name", group.name), ("min", "{group.min}"), ("max", "{group.max}")],
   })
 
-  inside = Place { ..place, parent_id: id, group: "{above}{group.name}", level: place.level + 1 }
-  for option in group.options { @add_offer(option, inside) }
+  @written = proof_only(@written + [Entry.group(group, level)])
+  id
 }
 
 // An id comes from its meaning and not its position. So if a service is still showing last week's
 // menu, today's table either gives the same food for an id or doesn't have it.
-fn MenuWriter.new_id(edit self, tag: Str, meaning: [Text]) -> Text {
+fn new_id(edit ids: Set<Text>, tag: Str, meaning: [Text]) -> Text {
+  claim not (old ids).has(result), ids.has(result)
+  claim every id in old ids { ids.has(id) }
+
   base = "{tag[..1]}-{codec.hex(sha256.sha256(meaning.join("\n"))[..6])}"
   var id = copy base, number = 1
-  while @ids.has(id) {
+  while ids.has(id) {
     number += 1
     id = "{base}-{number}"
   }
 
-  @ids.add(id)
+  ids.add(id)
   id
 }

@@ -55,9 +55,9 @@ test "a group that keeps its name doesn't take over the id of one that's renamed
 }
 
 test "things that look alike still get their own ids" {
-  var writer = MenuWriter {}
-  first = writer.new_id("group", ["Sauce"])
-  expect writer.new_id("group", ["Sauce"]) == "{first}-2"
+  var ids = Set<Text>()
+  first = new_id(edit ids, "group", ["Sauce"])
+  expect new_id(edit ids, "group", ["Sauce"]) == "{first}-2"
 }
 
 test "a spreadsheet reads a discount as a number, and doesn't run a name" {
