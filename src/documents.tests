@@ -45,6 +45,24 @@ test "an id stays with its food when the menu changes" {
   expect not before.any(row => row[0] == after[2][0])
 }
 
+test "a change of price keeps every id" {
+  var dearer = meal()
+  model.change_part(edit dearer, each(0..dearer.parts.size), part => part.price += 0.01)
+  expect rows_for(dearer) != rows_for(meal())
+  expect rows_for(dearer).map(row => row[0]) == rows_for(meal()).map(row => row[0])
+}
+
+test "a name that passes to another food doesn't take the id with it" {
+  var sized = with_sides("Fries Salad")
+  add_choice(edit sized, 1, "Size", 1, 1, "Small Large")
+  var renamed = with_sides("Fries Salad")
+  model.change_part(edit renamed, 1, part => part.name = "Fries (Size: Small)")
+
+  (before, after) = (rows_for(sized), rows_for(renamed))
+  expect after[2][1..4] == before[2][1..4]
+  expect after[2][0] != before[2][0]
+}
+
 test "a group that keeps its name doesn't take over the id of one that's renamed" {
   var dish = with_sides("Fries")
   add_choice(edit dish, 1, "Sauce", 1, 1, "Aioli BBQ")

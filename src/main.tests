@@ -68,6 +68,13 @@ test "a folder that's in use is left alone" with scenarios {
   })
 }
 
+test "a missing parent folder isn't made" with scenarios {
+  with_tool(() => {
+    expect run_command("kitchen roomy missing/out").exit_code == 3
+    expect read_file("missing/out/report.txt") is none
+  })
+}
+
 test "whatever fails, there's a whole export or none" with scenarios {
   with_tool(() => check_all_or_nothing("kitchen roomy out"))
 }

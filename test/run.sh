@@ -30,6 +30,10 @@ expect_text export/dashly/lunch.xml 'name="Soup &amp; bread" price="4.35"'
 expect_text export/dashly/lunch.csv 'Soup & bread'
 diff out export/report.txt
 
+mkdir empty
+expect_exit 0 "$PROGRAM" kitchen.toml services.toml empty
+diff -r export empty
+
 expect_exit 3 "$PROGRAM" kitchen.toml services.toml kitchen.toml
 expect_text kitchen.toml Soup
 
