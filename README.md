@@ -77,13 +77,30 @@ Looking up by name has these limits, and looking up by id has none of them:
 - Numbers follow the order of the XML, so "#2" can be another food in a later export. Use the table that came with the menu.
 - The table adds a ' where a spreadsheet could take a name for a formula, as in `'=1+1`.
 
+The "kitchen choices" column has a limit of its own, however a row is found. If the kitchen's names contain " > ", ": " or "; ", two foods can read the same there.
+
 ## How sure it is
-**Proved.** In each menu that's handed to the XML writer, no two items have the same name, and nor do two groups of one item or option, or two options of one group. Numbering an item keeps its orders valid and its prices right.
+**Proved**
+- Each dish that's read is a tree: every option belongs to exactly one choice. So a valid kitchen order has no option without the one that leads to it.
+- Each dish of a menu is either listed or left out, and the report's text names each one that's left out, with its reason.
+- A dish that keeps to a service's limits as it's written is never left out. Any other is left out only if the layout chosen for it is counted as too many items.
+- No two items of a menu have the same name, and nor do two groups of one item or option, or two options of one group.
+- The elements that are handed to the XML writer are just the listed items, with their groups and options, in order. Each has its level, its name, its price or its min and max, and an id that none of the others has.
+- The rows that are handed to the CSV writer are one for each of those items and options, with the same id, names and price, and with the kitchen's dish and choices that it stands for.
 
-**Checked on every run, by a proved check.** Each item is audited before anything is written. It's proved that if an item passes, every order that it allows translates to a valid kitchen order, with each required choice answered, at the kitchen's price to the cent. It's also proved that each dish of a menu is either listed, with audited items only, or recorded as left out. The flattening itself isn't proved: a wrong item would stop the command with a panic.
+**Checked on every run.** The flattening itself isn't proved. Instead each dish's items go through three checks before anything is written, and a failure would stop the command with a panic. It's proved that what follows is true of every listed dish, even after its items are numbered.
+- Every order that an item allows translates to a valid kitchen order, with each required choice answered, at the kitchen's price to the cent.
+- The dish has at least one item, and keeps to the service's limits on items, depth and options.
+- All the orders that its items allow have the same fingerprint as all of the kitchen's. That catches an order that's lost or offered twice, except by a coincidence whose chance is under one in 10^15 for a dish of 1,000 options. That chance isn't proved, and src/census.stet gives the argument for it.
 
-**Checked on every run.** The items keep to the service's limits.
+**Only tested**
+- The checks pass, so that a valid kitchen is exported without a panic.
+- Reading the TOML gives the right names, prices and bounds, and the right wording for each of the "kitchen choices".
+- The layouts are counted correctly, and the one with the fewest items is chosen. The report's counts and reasons are right.
+- Things that clash get just the new names given above, an order's names lead to the same rows as its ids, and an id keeps its meaning in a later export.
+- The elements and rows become the right XML and CSV text.
+- Each menu is saved for each service, under that service's limits, all or nothing, and with the right exit code.
 
-**Only tested.** Every kitchen order for an exported dish can still be placed, in exactly one way. Things that clash get just the new names given above, and an order's names lead to the same rows as its ids. Reading the TOML, writing the XML, the table and the report, and saving all or nothing are only tested too. test/every_order.py exports random kitchens, places every order in the XML, and compares the table's translations with the TOML. It looks up each line by name too.
+test/every_order.py tries the whole way from the TOML to the files. It exports random kitchens with several menus, dishes and shared choices, places every order in the XML, and compares the table's translations with the TOML. It looks up each line by name too.
 
 A kitchen of 200 dishes, each with 38 trillion possible orders, takes about 10 seconds and 250 MB for four services (test/large.py). Time and memory multiply with each level of shared choices, and with limits far above a service's real ones.
