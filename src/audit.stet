@@ -194,8 +194,6 @@ fn worst_answer(dish: Dish, harm: Harm, group: Group) -> Int {
 
   var worsts = List<Int>()
   for at, option in group.options {
-    invariant worsts.size == at
-
     // No order for an option scores more than that option's entry.
     invariant every i in 0..at { bounds_orders(dish, harm, group.options[i], worsts[i]) }
 

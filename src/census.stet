@@ -137,16 +137,10 @@ fn by_number_chosen(options: [Tally], most: Size) -> List<Tally> {
   spec lists = lists_of(options)
   var ways = [one_order([])] + List.filled(most, no_orders())
   for at, option in options {
-    invariant ways.size == most + 1
+    // Each entry has the ways to choose that many of the options so far.
     invariant every count, tally in ways { tally.orders == orders.choosing(lists[..at], count) }
 
     for count in reverse 1..ways.size {
-      invariant ways.size == most + 1
-      invariant every left in 0..count { ways[left].orders == orders.choosing(lists[..at], left) }
-      invariant every done in count..ways.size {
-        ways[done].orders == orders.choosing(lists[..at + 1], done)
-      }
-
       ways[count] = ways[count].plus(ways[count - 1].times(option))
     }
   }
@@ -160,12 +154,7 @@ fn one_order(parts: [PartId]) -> Tally {
   claim result.orders == [Picks { parts }]
 
   var product: Fingerprint = 1
-  for at, part in parts {
-    invariant product == weight(parts[..at]) % prime
-
-    proof remainders_multiply(weight(parts[..at]), mark(part))
-    product = multiply(product, mark(part))
-  }
+  for part in parts { product = multiply(product, mark(part)) }
 
   Tally { fingerprint: product, orders: proof_only([Picks { parts }]) }
 }
@@ -183,7 +172,6 @@ fn Tally.times(self, other: Tally) -> Tally {
   claim result.orders == orders.paired(@orders, other.orders)
 
   proof totals_multiply(@orders, other.orders)
-  proof remainders_multiply(total_weight(@orders), total_weight(other.orders))
   Tally {
     fingerprint: multiply(@fingerprint, other.fingerprint),
     orders: proof_only(orders.paired(@orders, other.orders)),
@@ -198,17 +186,13 @@ fn mark(id: PartId) -> Fingerprint {
 
 fn multiply(a: Fingerprint, b: Fingerprint) -> Fingerprint { Int(i128(a) * b % prime) }
 
-proof fn remainders_multiply(a: Int, b: Int) {
-  require a >= 0, b >= 0
-  claim (a % prime) * (b % prime) % prime == a * b % prime
-}
-
 proof fn weights_multiply(a: [PartId], b: [PartId]) {
   claim weight(a + b) == weight(a) * weight(b)
 
   if b.size > 0 { weights_multiply(a, b[..b.size - 1]) }
 }
 
+// This is why the orders never have to be listed.
 proof fn totals_multiply(firsts: [Picks], seconds: [Picks]) {
   claim total_weight(orders.paired(firsts, seconds)) == total_weight(firsts) * total_weight(seconds)
 

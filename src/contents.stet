@@ -11,7 +11,7 @@ pub spec type Entry = offer(Offer, Spot) | group(Group, level: Int)
 // `way` is the way down to an option's group, and is none for an item.
 pub spec data Spot { dish: Dish, item: List<u8>, way: List<u8>?, level: Int }
 
-// The elements are the menu and nothing else, in order. Each has its own id.
+// The elements are the menu and nothing else, in order. Each below the root has its own id.
 pub spec fn is_xml_of(menu: ServiceMenu, elements: [Element]) -> Bool {
   elements.first() is some(root)
     and root.level == 0

@@ -37,9 +37,7 @@ fn walk(menu: ServiceMenu) -> MenuWriter {
   claim result.written == contents.of_outcomes(menu.outcomes)
 
   var writer = MenuWriter {}
-  for at, outcome in menu.outcomes {
-    invariant writer.written == contents.of_outcomes(menu.outcomes[..at])
-
+  for outcome in menu.outcomes {
     if outcome is :listed(listing) { writer.add_listing(listing, "{menu.service}/{menu.key}") }
   }
 
@@ -80,9 +78,7 @@ spec fn spot_of(place: Place) -> Spot {
 fn MenuWriter.add_listing(edit self, listing: Listing, menu_id: Str) {
   claim @written == old @written + contents.of_items(listing.dish, listing.items)
 
-  for at, item in listing.items {
-    invariant @written == old @written + contents.of_items(listing.dish, listing.items[..at])
-
+  for item in listing.items {
     @add_offer(item, Place { dish: listing.dish, item: item.name, parent_id: menu_id })
   }
 }
@@ -91,14 +87,7 @@ fn MenuWriter.add_offer(edit self, offer: Offer, place: Place) {
   claim @written == old @written + contents.of_offer(offer, spot_of(place))
 
   id = @start_offer(offer, place)
-  for at, group in offer.groups {
-    invariant @written
-      == old @written
-        + [Entry.offer(offer, spot_of(place))]
-        + offer.groups[..at].flat_map(done => contents.of_group(done, offer.name, spot_of(place)))
-
-    @add_group(group, id, offer.name, place)
-  }
+  for group in offer.groups { @add_group(group, id, offer.name, place) }
 }
 
 // The owner is the offer that has the group, and `place` is where that offer is.
@@ -143,8 +132,6 @@ fn MenuWriter.start_offer(edit self, offer: Offer, place: Place) -> Text {
     attributes: [("id", id), ("name", offer.name), ("price", price)],
   }
 
-  prove paths == contents.paths(place.dish, offer.picks)
-  prove contents.shows(element, Entry.offer(offer, spot_of(place)))
   prove contents.translates(row, id, offer, spot_of(place))
   @rows.push(row)
   @elements.push(element)

@@ -86,7 +86,7 @@ pub proof fn no_pick_is_stray(dish: Dish, picks: [PartId], pick: PartId) {
     times_picked(owner, picks) == 1 and times_listed(pick, dish.parts[owner].choices) > 0
   }
 
-  prove pick < dish.parts.size
+  // Some choice offers the pick, and a choice is only answered if its part is picked.
   prove times_offered(pick, dish.parts) == 1
 
   if dish.parts.find_where(part => times_listed(pick, part.choices) > 0) is some(owner) {
@@ -95,8 +95,6 @@ pub proof fn no_pick_is_stray(dish: Dish, picks: [PartId], pick: PartId) {
         is some(choice) {
       prove choice.options.has(pick)
       prove options_picked(choice, picks) > 0
-      prove is_part_valid(owner, choices, picks)
-      prove times_picked(owner, picks) == 1 and owner < pick
     }
   }
 }

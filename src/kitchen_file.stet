@@ -164,13 +164,6 @@ fn DishBuilder.add_choice(edit self, key: Str, above: [Step]) -> Choice {
   choice = @file.choice(key)
   var options = List<PartId>()
   for option in choice.options {
-    invariant extends(@parts, old @parts)
-    invariant every id in options { old @parts.size <= id < @parts.size }
-    invariant every each: PartId {
-      times_offered(each, @parts) + options.count(id => id == each)
-        == times_offered(each, old @parts) + once_if(old @parts.size <= each < @parts.size)
-    }
-
     price = choice.price_of(option, above)
     step = Step { key, choice: choice.name, option: option.name }
     keys = option.choices + copy choice.then

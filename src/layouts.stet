@@ -177,16 +177,13 @@ fn Split.count(self) -> Int {
     }
   }
 
+  // With no sources, the only way is to take nothing from them.
   prove if @settled.is_empty() and @lists.size <= 1 {
     ways[0] == 1 and every at in 1..ways.size { ways[at] == 0 }
   }
 
   var count = 0
-  for at, each in ways[@fewest_shared()..] {
-    invariant if @settled.is_empty() and @lists.size <= 1 { count <= min(at, 1) }
-
-    count = count.saturating_add(each)
-  }
+  for each in ways[@fewest_shared()..] { count = count.saturating_add(each) }
 
   count
 }

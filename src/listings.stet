@@ -129,6 +129,7 @@ fn Listing.with_names(take self, names: [Text]) -> Listing {
     items[at].name = name
   }
 
+  // An item's name plays no part in the orders that it allows.
   proof census.renaming_is_safe(dish, (old self).items, items)
   Listing { dish, items }
 }

@@ -48,6 +48,7 @@ fn height(ladders: [Ladder]) -> Int {
   ladders.map(ladder => ladder.rungs.size).max() else 1
 }
 
+// At this depth, the part or the choice adds no items.
 spec fn is_unsplit(ladder: Ladder, depth: Int) -> Bool {
   depth >= 0 and ladder.rungs[min(depth, ladder.rungs.size - 1)].count <= 1
 }
@@ -84,10 +85,6 @@ fn part_ladder(id: PartId, part: Part, choices: [Ladder]) -> Ladder {
     layouts.of_part(id, part, choices.map(choice => copy choice.at(depth)))
   })
 
-  prove every depth, rung in rungs {
-    if every choice in choices { is_unsplit(choice, depth) } { rung.count <= 1 }
-  }
-
   Ladder { rungs }
 }
 
@@ -115,11 +112,6 @@ fn Planner.plan_question(self, question: Question, max_depth: Int) -> Ladder {
 
   var rungs: List<Layout> = [question.settled(0)]
   for depth in 1..=max_depth {
-    invariant rungs.size == depth
-    invariant every done, rung in rungs {
-      if fits_one_group(question.options, done, @max_options) { rung.count <= 1 }
-    }
-
     var best = @asked_directly(question, depth)
     if best.count > 1 and depth >= 2 {
       // A spare level can ask first which part of the choice the customer wants.

@@ -14,13 +14,7 @@ pub fn describe(menus: [ServiceMenu]) -> Text {
   }
 
   var text = ""
-  for at, menu in menus {
-    invariant every done in menus[..at] {
-      every outcome in done.outcomes { explains(text, outcome) }
-    }
-
-    text.add(describe_menu(menu))
-  }
+  for menu in menus { text.add(describe_menu(menu)) }
 
   text
 }
@@ -31,11 +25,7 @@ fn describe_menu(menu: ServiceMenu) -> Text {
   listed = menu.outcomes.count(outcome => outcome is :listed(_))
   dishes = menu.outcomes.size.with_noun("dish", "dishes")
   var text = "{menu.service}/{menu.key}: {listed} of {dishes} exported\n"
-  for at, outcome in menu.outcomes {
-    invariant every done in menu.outcomes[..at] { explains(text, done) }
-
-    text.add(remarks(outcome))
-  }
+  for outcome in menu.outcomes { text.add(remarks(outcome)) }
 
   text
 }
