@@ -115,6 +115,28 @@ test "a long required list is shared among dishes, and stays required in each" {
   ]
 }
 
+// Once Egg needs no more levels than it's given, it joins the list, which then takes three groups.
+fn add_toppings(edit dish: Dish, owner: PartId) {
+  egg = dish.parts.size
+  add_choice(edit dish, owner, "Toppings", 0, 4, "Egg A B C D E F G H")
+  style = dish.parts.size
+  add_choice(edit dish, egg, "Style", 1, 1, "Fried Boiled")
+  for id in style..style + 2 { add_choice(edit dish, id, "Sauce", 1, 1, "S T U V W X Y") }
+}
+
+test "a dish that fits a shallower service fits a deeper one" {
+  var dish = plain_dish()
+  add_toppings(edit dish, 0)
+  expect planned(dish, depth: each(3, 4, 5), options: 4, items: 3).size == 3
+}
+
+test "a choice isn't put under a lone heading that has no name" {
+  var dish = with_choice("Side", 1, 1, "Toast Salad")
+  add_toppings(edit dish, 1)
+  [item] = planned(dish, depth: 5, options: 4, items: 1) else panic("it fits in one item")
+  expect item.starts_with("Meal 9.00 [Side 1-1: Toast ")
+}
+
 test "more items than an Int can count are planned without being built" {
   dish = with_choice("Toppings", 0, 100, "t ".repeat(200))
   limits = Limits { max_depth: 0, max_options: 9, max_items_per_dish: 9 }
