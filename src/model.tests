@@ -120,6 +120,22 @@ pub fn random_dish(seed: u64) -> Dish {
   dish
 }
 
+// Returns a chain of choices, each of which is short or else just too long for one or two groups.
+// There, a small change in how one option is shown changes the layout of all that's above it.
+pub fn crowded_dish(seed: u64, max_options: Int) -> Dish {
+  var rng = random.new(seed), dish = plain_dish(), owner: PartId = 0
+  for number in 0..3 + rng.below(3) {
+    size = [2, max_options + 1, 2 * max_options + 1][rng.below(3)]
+    most = if rng.below(2) == 0 { 1 } else { 1 + rng.below(size) }
+    first = dish.parts.size
+    options = List.filled_by(size, at => "o{first + at}").join(" ")
+    add_choice(edit dish, owner, "c{number}", rng.below(most + 1), most, options)
+    owner = first + rng.below(size)
+  }
+
+  dish
+}
+
 // Returns the part as a service with no limits would show it.
 pub fn as_written(dish: Dish, id: PartId = 0) -> Offer {
   groups = dish.parts[id].choices.map(choice => {

@@ -169,3 +169,34 @@ test "any dish keeps exactly its orders and prices, within any limits" (
   expect census.passes(dish, items)
   expect have_distinct_names(items)
 }
+
+test "one more level never takes more items" (seed: u64, max_options: Few, may_page: Bool) {
+  dish = model.crowded_dish(seed, max_options)
+  planner = Planner { max_options, may_page }
+  counts = List.filled_by(8, depth => planner.plan(dish, depth).count)
+  expect counts.reversed().is_sorted()
+}
+
+// The audit only looks at picks and prices, so it would pass an offer under any name at all.
+fn expect_true_names(dish: Dish, offer: Offer) {
+  expect not offer.name.is_blank()
+  words = offer.name.replace("(", " ").replace(")", " ").replace(",", " ")
+  for pick in offer.picks { expect words.words().has(dish.parts[pick].name) }
+
+  for group in offer.groups {
+    expect not group.name.is_blank()
+    for option in group.options { expect_true_names(dish, option) }
+  }
+}
+
+test "everything has a name, which gives all the food that it adds" (seed: u64, max_options: Few) {
+  for dish in [random_dish(seed), model.crowded_dish(seed, max_options)] {
+    for max_depth in 0..8 {
+      for max_items_per_dish in [1, 20] {
+        layout = plan(dish, Limits { max_depth, max_options, max_items_per_dish })
+        if layout.count > max_items_per_dish { continue }
+        for item in layout.variants() { expect_true_names(dish, item) }
+      }
+    }
+  }
+}
