@@ -2,7 +2,7 @@
 
 ## Open questions
 - Should a dish be refused if two of its options read the same to the cooks? Choice "A: B" with option "C", and choice "A" with option "B: C", both give the kitchen choice "A: B: C". For now such a dish is exported, and README.md gives the limit.
-- Should a higher limit always keep a dish that a lower one fits? Today it may not. Take one required choice whose four options have 2, 3×3, 2 and 3×3×3×3 ways to answer the choices below them, with max_depth = 1. That's 3 items at max_options = 8, but 4 at 9, where the second option just fills a group and parts its neighbors. Trying more layouts would mend it, but could change other dishes' items and ids.
+- Should a higher max_options always keep a dish that a lower one fits? Today it may not. Take one required choice whose four options have 2, 3×3, 2 and 3×3×3×3 ways to answer the choices below them, with max_depth = 1. That's 3 items at max_options = 8, but 4 at 9, where the second option just fills a group and parts its neighbors. Trying more layouts would mend it, but could change other dishes' items and ids.
 
 ## Rules that must always hold
 1. Whatever a customer orders on a service is one order that the kitchen accepts.
@@ -28,4 +28,5 @@
 - A choice's `max` may be more than its number of options, but its `min` may not.
 - A choice with `priced_by` is refused wherever it's used without that choice above it.
 - Items with names such as "Meal (Side: list 1 of 2)" are made only for a dish that would otherwise be left out.
+- Raising max_depth never leaves out a dish that fitted. A level goes unused where using it would take more items.
 - A menu whose dishes are all left out is still written, with no items.

@@ -37,7 +37,8 @@ pub fn plan(dish: Dish, limits: Limits) -> Layout {
 
 data Planner { max_options: Int, may_page: Bool }
 
-// The best layout for each number of levels of groups, from none until more wouldn't help.
+// The best layout for each number of levels of groups, from none until more wouldn't help. No
+// rung has more variants than the one before it.
 data Ladder { rungs: List<Layout> } where rungs.size > 0
 
 fn Ladder.at(self, depth: Int) -> read Layout { @rungs[min(depth, @rungs.size - 1)] }
@@ -119,7 +120,9 @@ fn Planner.plan_question(self, question: Question, max_depth: Int) -> Ladder {
     }
 
     if depth > height(question.options) and best.count >= rungs[depth - 1].count { break }
-    rungs.push(best)
+
+    // A level can go unused. Using it may add items, if an option moves into a list that's full.
+    rungs.push(fewer(best, rungs[depth - 1]))
   }
 
   Ladder { rungs }
