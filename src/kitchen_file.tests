@@ -86,3 +86,8 @@ test "a name that XML can't hold is refused" {
   expect mistake_after("Egg", `E\u0000gg`)
     == "choices.extras.options[1].name: has to be one line, with no control characters"
 }
+
+test "a name with Unicode's line or paragraph separator is refused" {
+  expect mistake_after("Egg", each(`Fried\u2028egg`, `Fried\u2029egg`))
+    == "choices.extras.options[1].name: has to be one line, with no control characters"
+}
