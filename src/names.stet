@@ -9,7 +9,7 @@ pub type Name = Text
 pub type Slug = Text where is_slug(it), "has to be made of a-z, 0-9, - and _"
 
 fn is_one_line(text: Str) -> Bool {
-  not text.chars.any(c => Int(c) is 0..=0x1f | 0x7f..=0x9f | 0xfffe | 0xffff)
+  not text.chars.any(c => Int(c) is 0..=0x1f | 0x7f..=0x9f | 0x2028 | 0x2029 | 0xfffe | 0xffff)
 }
 
 fn is_slug(text: Str) -> Bool {
