@@ -1,6 +1,10 @@
 #!/usr/bin/env python3
-"""Runs $PROGRAM on one dish whose shared choices spell out to a great many options."""
+"""Runs $PROGRAM on one dish whose shared choices spell out to a great many options.
+
+The time has to grow with the number of options, and not with its square.
+"""
 import os
+import resource
 import subprocess
 from pathlib import Path
 
@@ -22,14 +26,41 @@ def bowl(bases):
     ]
 
 
+def pizza_deal(pizzas):
+    """The pizzas are chosen side by side. Each comes with about 3,000 options below it."""
+    keys = [f"pizza{n}" for n in range(pizzas)]
+    return [
+        f"menus.m = {{name = 'M', dishes = [{{name = 'Deal', price = 30, choices = {keys}}}]}}",
+        *(choice(key, 5, "then = ['size']") for key in keys),
+        choice("size", 3, "then = ['topping']"),
+        choice("topping", 30, "min = 0", "max = 30", "then = ['half', 'amount']"),
+        choice("half", 3),
+        choice("amount", 3),
+    ]
+
+
+def cpu_seconds():
+    usage = resource.getrusage(resource.RUSAGE_CHILDREN)
+    return usage.ru_utime + usage.ru_stime
+
+
 def export(kitchen, depth, out):
+    """Returns the CPU time that it took."""
+    start = cpu_seconds()
     Path("kitchen").write_text("\n".join(kitchen))
     Path("services").write_text(f"services.s = {{max_depth = {depth}, max_options = 50, max_items_per_dish = 500}}")
     run = subprocess.run(
         [os.environ["PROGRAM"], "kitchen", "services", out], capture_output=True, text=True, timeout=60
     )
     assert run.returncode == 0, (run.stdout, run.stderr)
+    return cpu_seconds() - start
 
+
+# Eight times the options should take about 8 times as long, where the square would be 64.
+for kitchen, depth in [(pizza_deal, 4), (pizza_deal, 2), (bowl, 5), (bowl, 3)]:
+    name = f"{kitchen.__name__}-{depth}"
+    small, large = (export(kitchen(size), depth, f"{name}-{size}") for size in (1, 8))
+    assert large < 24 * small, f"{name} went from {small:.1f} s to {large:.1f} s"
 
 export(bowl(10), 5, "largest")
 assert Path("largest/s/m.xml").read_text().count("<option ") == 111_110
