@@ -2,7 +2,8 @@
 //
 // An item with thirty toppings has a billion orders, so they can't be tried one by one. But each
 // way for an order to be wrong has a score that adds up over the lines of its receipt, and one pass
-// over the item finds the highest score that any order can reach.
+// over the item finds the highest score that any order can reach. A pass skips the groups that
+// can't affect its score, or the time would grow as the square of a dish's size.
 import ./kitchen {
   Choice, Dish, PartId, cents_due, is_part_valid, is_valid_order, options_picked, times_picked,
   whole_dish,
@@ -11,6 +12,7 @@ import ./offers {
   Group, Offer, Order, cents_charged, group_lines, is_allowed, is_answered, option_lines, receipt,
   translated,
 }
+import ./reaches { Reach, cover, covers, lies_between }
 
 pub spec fn is_faithful(dish: Dish, item: Offer) -> Bool {
   every order: Order {
@@ -31,12 +33,14 @@ pub proof fn renaming_is_safe(dish: Dish, item: Offer, name: Text) {
 pub fn passes(dish: Dish, item: Offer) -> Bool {
   claim if result { is_faithful(dish, item) }
 
+  index = reaches.of_groups(item)
+
   // Unknown parts come first, since they have no price to look up.
-  stays_within(dish, :unknown_parts, item, 0)
-    and stays_within(dish, :dish_missing, item, -1)
-    and stays_within(dish, :overcharge, item, 0)
-    and stays_within(dish, :undercharge, item, 0)
-    and parts_pass(dish, item)
+  stays_within(dish, :unknown_parts, item, index, 0)
+    and stays_within(dish, :dish_missing, item, index, -1)
+    and stays_within(dish, :overcharge, item, index, 0)
+    and stays_within(dish, :undercharge, item, index, 0)
+    and parts_pass(dish, item, index)
 }
 
 spec fn keeps_part(item: Offer, id: Int, choices: [Choice]) -> Bool {
@@ -45,19 +49,21 @@ spec fn keeps_part(item: Offer, id: Int, choices: [Choice]) -> Bool {
   }
 }
 
-fn parts_pass(dish: Dish, item: Offer) -> Bool {
+fn parts_pass(dish: Dish, item: Offer, index: [Reach]) -> Bool {
+  proved require cover(index, item)
   claim if result {
     every id in 0..dish.parts.size { keeps_part(item, id, dish.parts[id].choices) }
   }
 
   for id, part in dish.parts {
-    if not part_passes(dish, item, id, part.choices) { return false }
+    if not part_passes(dish, item, index, id, part.choices) { return false }
   }
 
   true
 }
 
-fn part_passes(dish: Dish, item: Offer, id: PartId, choices: [Choice]) -> Bool {
+fn part_passes(dish: Dish, item: Offer, index: [Reach], id: PartId, choices: [Choice]) -> Bool {
+  proved require cover(index, item)
   claim if result { keeps_part(item, id, choices) }
 
   for at, choice in choices {
@@ -65,11 +71,11 @@ fn part_passes(dish: Dish, item: Offer, id: PartId, choices: [Choice]) -> Bool {
       is_within(dish, :too_few(id, done), item, 0) and is_within(dish, :too_many(id, done), item, 0)
     }
 
-    if not stays_within(dish, :too_few(id, choice), item, 0) { return false }
-    if not stays_within(dish, :too_many(id, choice), item, 0) { return false }
+    if not stays_within(dish, :too_few(id, choice), item, index, 0) { return false }
+    if not stays_within(dish, :too_many(id, choice), item, index, 0) { return false }
   }
 
-  stays_within(dish, :repeats(id), item, 1)
+  stays_within(dish, :repeats(id), item, index, 1)
 }
 
 // The ways for an order to be wrong. A right order scores at most 0 for each, except that it may
@@ -82,6 +88,16 @@ type Harm =
   | repeats(PartId)
   | too_few(owner: PartId, Choice)
   | too_many(owner: PartId, Choice)
+
+// Says whether a line scores 0 if all its picks are from `low` to `high`.
+fn Harm.ignores(self, low: Int, high: Int) -> Bool {
+  match self {
+    :repeats(id) => not (low <= id <= high)
+    :too_few(owner, choice) | :too_many(owner, choice) =>
+      not (low <= owner <= high) and choice.options.all(id => not (low <= id <= high))
+    :unknown_parts | :dish_missing | :overcharge | :undercharge => false
+  }
+}
 
 spec fn score(dish: Dish, harm: Harm, picks: [PartId], cents: Int) -> Int {
   match harm {
@@ -139,14 +155,15 @@ spec fn is_within(dish: Dish, harm: Harm, item: Offer, most: Int) -> Bool {
   }
 }
 
-fn stays_within(dish: Dish, harm: Harm, item: Offer, most: Int) -> Bool {
+fn stays_within(dish: Dish, harm: Harm, item: Offer, index: [Reach], most: Int) -> Bool {
+  proved require cover(index, item)
   claim if result { is_within(dish, harm, item, most) }
 
   prove every order: Order { adds_up(dish, harm, receipt(item, order)) } by {
     scores_add_up(dish, harm, receipt(item, order))
   }
 
-  worst_order(dish, harm, item) <= most
+  worst_order(dish, harm, item, index) <= most
 }
 
 spec fn bounds_orders(dish: Dish, harm: Harm, offer: Offer, bound: Int) -> Bool {
@@ -163,7 +180,8 @@ spec fn bounds_answers(dish: Dish, harm: Harm, group: Group, bound: Int) -> Bool
   }
 }
 
-fn worst_order(dish: Dish, harm: Harm, offer: Offer) -> Int {
+fn worst_order(dish: Dish, harm: Harm, offer: Offer, index: [Reach]) -> Int {
+  proved require cover(index, offer)
   claim bounds_orders(dish, harm, offer, result)
 
   var worsts = List<Int>()
@@ -173,7 +191,7 @@ fn worst_order(dish: Dish, harm: Harm, offer: Offer) -> Int {
     // No answer to a group scores more than that group's entry.
     invariant every i in 0..at { bounds_answers(dish, harm, offer.groups[i], worsts[i]) }
 
-    worsts.push(worst_answer(dish, harm, group))
+    worsts.push(worst_answer(dish, harm, group, index[at]))
   }
 
   prove every order: Order {
@@ -189,15 +207,21 @@ fn worst_order(dish: Dish, harm: Harm, offer: Offer) -> Int {
 
 // For any cutoff, an answer scores at most the cutoff for each option chosen, plus all that options
 // score above the cutoff. So the bound is safe whichever cutoff is used.
-fn worst_answer(dish: Dish, harm: Harm, group: Group) -> Int {
+fn worst_answer(dish: Dish, harm: Harm, group: Group, reach: Reach) -> Int {
+  proved require covers(reach, group)
   claim bounds_answers(dish, harm, group, result)
+
+  if harm.ignores(reach.low, reach.high) {
+    proof group_is_harmless(dish, harm, group, reach)
+    return 0
+  }
 
   var worsts = List<Int>()
   for at, option in group.options {
     // No order for an option scores more than that option's entry.
     invariant every i in 0..at { bounds_orders(dish, harm, group.options[i], worsts[i]) }
 
-    worsts.push(worst_order(dish, harm, option))
+    worsts.push(worst_order(dish, harm, option, reach.below[at]))
   }
 
   cutoff = exact_cutoff(worsts, group)
@@ -302,5 +326,47 @@ proof fn options_bounded(
   if options.size > 0 {
     last = options.size - 1
     options_bounded(dish, harm, options[..last], answers[..last], worsts[..last], cutoff)
+  }
+}
+
+proof fn group_is_harmless(dish: Dish, harm: Harm, group: Group, reach: Reach) {
+  require covers(reach, group), harm.ignores(reach.low, reach.high)
+  claim bounds_answers(dish, harm, group, 0)
+
+  prove every i in 0..group.options.size { bounds_orders(dish, harm, group.options[i], 0) } by {
+    offer_is_harmless(dish, harm, group.options[i], reach.below[i], reach.low, reach.high)
+  }
+
+  prove every answers: List<Order?> {
+    if is_answered(group, answers) {
+      total_score(dish, harm, option_lines(group.options, answers)) <= 0
+    }
+  } by {
+    options_bounded(dish, harm, group.options, answers, group.options.map(_ => 0), 0)
+  }
+}
+
+proof fn offer_is_harmless(
+  dish: Dish,
+  harm: Harm,
+  offer: Offer,
+  index: [Reach],
+  low: Int,
+  high: Int,
+) {
+  require cover(index, offer), lies_between(offer, index, low, high), harm.ignores(low, high)
+  claim bounds_orders(dish, harm, offer, 0)
+
+  prove score(dish, harm, offer.picks, offer.price.units) == 0
+  prove every i in 0..offer.groups.size { bounds_answers(dish, harm, offer.groups[i], 0) } by {
+    group_is_harmless(dish, harm, offer.groups[i], index[i])
+  }
+
+  prove every order: Order {
+    if is_allowed(offer, order) {
+      total_score(dish, harm, group_lines(offer.groups, order.groups)) <= 0
+    }
+  } by {
+    groups_bounded(dish, harm, offer.groups, order.groups, offer.groups.map(_ => 0))
   }
 }
