@@ -107,6 +107,7 @@ fn one_of_each(base: [PartId], tallies: [Tally]) -> Tally {
 
   var product = one_order(base)
   for at, tally in tallies {
+    // The product has one order from each of the tallies so far.
     invariant product.orders == orders.one_of_each(Picks { parts: base }, lists_of(tallies)[..at])
 
     product = product.times(tally)
