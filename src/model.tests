@@ -143,7 +143,7 @@ pub fn as_written(dish: Dish, id: PartId = 0) -> Offer {
     Group { name: choice.name, min: choice.min, max: choice.max, options }
   })
 
-  Offer { price: dish.parts[id].price, picks: [id], groups }
+  Offer { name: dish.parts[id].name, price: dish.parts[id].price, picks: [id], groups }
 }
 
 pub type Small = Int where 0 <= it <= 13

@@ -31,6 +31,16 @@ test "a dish that fits is left as it is" {
     == ["Meal 9.00 [Side 1-1: Fries 0.10 [Size 1-1: {small}; {large}]; Salad 0.20]"]
 }
 
+test "any dish is left as it is by the tightest limits that it fits" (seed: u64) {
+  dish = random_dish(seed)
+  written = model.as_written(dish)
+  var limits = Limits { max_depth: 9, max_options: 1, max_items_per_dish: 1 }
+  while not offers.fit_within([written], limits) { limits.max_options += 1 }
+  limits.max_depth = 0
+  while not offers.fit_within([written], limits) { limits.max_depth += 1 }
+  expect plan(dish, limits).variants() == [written]
+}
+
 test "a choice that's too deep is combined with the one above it" {
   expect planned(meal(), depth: 1, options: 7) == [
     "Meal 9.00 [Side 1-1: Fries (Size: Small (Sauce: None)) 0.40; "
