@@ -3,6 +3,11 @@
 ## Open questions
 - Should a dish be refused if two of its options read the same to the cooks? Choice "A: B" with option "C", and choice "A" with option "B: C", both give the kitchen choice "A: B: C". For now such a dish is exported, and README.md gives the limit.
 - Should a higher max_options always keep a dish that a lower one fits? Today it may not. Take one required choice whose four options have 2, 3×3, 2 and 3×3×3×3 ways to answer the choices below them, with max_depth = 1. That's 3 items at max_options = 8, but 4 at 9, where the second option just fills a group and parts its neighbors. Trying more layouts would mend it, but could change other dishes' items and ids.
+- Should there be an entry for skipping an optional choice that's divided? With drinks A to D, max_depth = 2 and max_options = 3, a customer who wants none has to pick the heading "C or D", and then nothing below it. With max_depth = 1 they order "Meal (Drink: C or D)". A "None" entry would be plainer, but takes one more option or item.
+- Should "at least one" of a long list take fewer items? One to 30 of 30 toppings takes 16 items at max_depth = 1 and max_options = 25, one for each number picked from the first half. Two would do: at least one from the first half, or else at least one from the second. That layout isn't tried, so such a dish is easily left out.
+- Should a dish be refused if its discounts can take a price below zero? A 9.00 dish with an option at -12.00 is exported, and at max_depth = 0 gives an item at -3.00.
+- Should names that only differ in capitals, spaces or an accent's encoding count as the same? Today "Cola" and "Cola " can be side by side at different prices. Refusing them would stop some kitchens' files that work now.
+- Is the cooks' table for a spreadsheet, or for a program? A name such as 1/2 or 3-4 is written as it is, and a spreadsheet may show it as a date. A ' before it would prevent that, but a program that looks up names would have to remove it.
 
 ## Rules that must always hold
 1. Whatever a customer orders on a service is one order that the kitchen accepts.
@@ -19,13 +24,14 @@
 - Every service gets the one form of XML that README.md shows, and has to say how many items a dish may become.
 - An option's price may be negative, as in "No cheese, -0.50", and it's exported as it is.
 - An option is picked at most once, in the kitchen and on a service.
-- An earlier export is never replaced, since the cooks need its tables until its menus are taken down. A new one appears whole or not at all, and its parent folder has to exist.
+- An earlier export is never replaced, since the cooks need its tables until its menus are taken down. A new one appears whole or not at all, and its parent folder has to exist. An empty folder is replaced by the new one, so it can't be given as "." or by a link, and may not keep its permissions.
 - An id keeps meaning the same food from one export to the next. A change of price keeps it. A clash of names changes only the ids of what's renamed, and of what's below that.
 - One mistake in either input file stops the whole run. An unknown key and a fraction of a cent are mistakes.
 - A dish's own price is required, and can't be negative.
 - The key of a menu or a service names a file, so it's made of a-z, 0-9, - and _.
 - A name is one line. It can't be repeated among a menu's dishes, a choice's options, or the choices of one dish or option.
 - A choice's `max` may be more than its number of options, but its `min` may not.
+- A choice that no dish uses may name choices that don't exist, as what follows it.
 - A choice with `priced_by` is refused wherever it's used without that choice above it.
 - Items with names such as "Meal (Side: list 1 of 2)" are made only for a dish that would otherwise be left out.
 - Raising max_depth never leaves out a dish that fitted. A level goes unused where using it would take more items.

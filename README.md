@@ -75,7 +75,7 @@ Looking up by name has these limits, and looking up by id has none of them:
 - If the kitchen's own names contain " > " or ": ", two ways down can read the same. Group "A: B" with option "C", and group "A" with option "B: C", both give "A: B: C > ".
 - Names are compared exactly, so two that differ only in capitals, in spaces or in how an accent is encoded aren't numbered.
 - Numbers follow the order of the XML, so "#2" can be another food in a later export. Use the table that came with the menu.
-- The table adds a ' where a spreadsheet could take a name for a formula, as in `'=1+1`.
+- The table adds a ' where a spreadsheet could take a name for a formula, as in `'=1+1`. It adds none to a name such as 1/2 or 007, which a spreadsheet may show as a date or a number.
 
 The "kitchen choices" column has a limit of its own, however a row is found. If the kitchen's names contain " > ", ": " or "; ", two foods can read the same there.
 
@@ -96,11 +96,13 @@ The "kitchen choices" column has a limit of its own, however a row is found. If 
 **Only tested**
 - The checks pass, so that a valid kitchen is exported without a panic.
 - Reading the TOML gives the right names, prices and bounds, and the right wording for each of the "kitchen choices".
-- The layouts are counted correctly, and the one with the fewest items is chosen. The report's counts and reasons are right.
+- A dish that fits is left as it is. For any other, the layouts are counted correctly, and the one with the fewest items is chosen. A higher max_depth never loses a dish.
+- Each item, group and option has a name, and an item's or an option's name gives the food that it adds. The checks above go by what's picked and paid, and not by names.
+- The report's counts and reasons are right, and each is under the right service and menu.
 - Things that clash get just the new names given above, an order's names lead to the same rows as its ids, and an id keeps its meaning in a later export.
 - The elements and rows become the right XML and CSV text.
 - Each menu is saved for each service, under that service's limits, all or nothing, and with the right exit code.
 
 test/every_order.py tries the whole way from the TOML to the files. It exports random kitchens with several menus, dishes and shared choices, places every order in the XML, and compares the table's translations with the TOML. It looks up each line by name too.
 
-A kitchen of 200 dishes, each with 38 trillion possible orders, takes about 10 seconds and 250 MB for four services (test/large.py). Time and memory multiply with each level of shared choices, and with limits far above a service's real ones.
+A kitchen of 200 dishes, each with 38 trillion possible orders, takes about 10 seconds and 250 MB for four services (test/large.py). A shared choice is spelled out at each use, so time and memory multiply with each level of them. Five levels of ten options make 111,110, which take about 2 seconds and 200 MB for one service (test/big_dish.py). Limits far above a service's real ones cost more too.
