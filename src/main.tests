@@ -283,3 +283,73 @@ test "the table gives the whole way down to a group" with scenarios {
     ]
   })
 }
+
+fn Export.item_names(self) -> List<Text> {
+  @rows.filter(row => row[2].is_empty()).map(row => row[1])
+}
+
+const optional_drink_toml = """
+  dishes = [\{ name = "Meal", price = 9.00, choices = ["drink"] }]
+
+  [choices.drink]
+  name = "Drink"
+  min = 0
+  """
+
+test "an item that's named for a drink says if it may come without one" with scenarios {
+  menu = """
+    {optional_drink_toml}
+    options = [
+      \{ name = "Cola", price = 1.50, choices = ["size"] },
+      \{ name = "Water", price = 1.00 },
+    ]
+
+    [choices.size]
+    name = "Size"
+    options = [
+      \{ name = "Small" },
+      \{ name = "Regular", price = 0.30 },
+      \{ name = "Large", price = 0.60 },
+    ]
+    """
+  with_tool(() => {
+    lunch = export_lunch(menu, depth: 1, options: 3, items: 5)
+    expect lunch.report == "dashly/lunch: 1 of 1 dish exported\n  Meal became 2 items.\n"
+    expect lunch.item_names() == ["Meal (Drink: Cola)", "Meal (Drink: Water or None)"]
+    expect lunch.xml.contains(`name="Meal (Drink: Water or None)" price="9.00"`)
+    expect lunch.group_names() == ["Cola / Size", "Drink"]
+  })
+}
+
+const four_drinks_toml = """
+  {optional_drink_toml}
+  options = [
+    \{ name = "Cola", price = 1.50 },
+    \{ name = "Juice", price = 2.00 },
+    \{ name = "Tea", price = 1.20 },
+    \{ name = "Water", price = 1.00 },
+  ]
+  """
+
+test "of the items for a long optional list, the one that can be left empty says so"
+    with scenarios {
+  with_tool(() => {
+    lunch = export_lunch(four_drinks_toml, depth: 1, options: 3, items: 5)
+    expect lunch.report == "dashly/lunch: 1 of 1 dish exported\n  Meal became 2 items.\n"
+    expect lunch.item_names()
+      == ["Meal (Drink: Cola or Juice)", "Meal (Drink: Tea or Water or None)"]
+    expect lunch.group_names() == ["Drink (Cola or Juice)", "Drink (Tea or Water)"]
+  })
+}
+
+test "a heading that can be left empty says so" with scenarios {
+  with_tool(() => {
+    lunch = export_lunch(four_drinks_toml, depth: 2, options: 3, items: 5)
+    expect lunch.report == "dashly/lunch: 1 of 1 dish exported\n"
+    expect lunch.rows.filter(row => row[2] == "Drink").map(row => row[3])
+      == ["Cola or Juice", "Tea or Water or None"]
+    expect without_id(lunch.rows[6])
+      == "Meal|Drink: Tea or Water or None > Drink (Tea or Water)|Water|1.00|Meal|Drink: Water"
+    expect lunch.group_names() == ["Drink", "Drink (Cola or Juice)", "Drink (Tea or Water)"]
+  })
+}
