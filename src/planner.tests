@@ -199,14 +199,50 @@ fn expect_true_names(dish: Dish, offer: Offer) {
   }
 }
 
-test "everything has a name, which gives all the food that it adds" (seed: u64, max_options: Few) {
+// Tries each item of two random dishes, under many limits.
+fn for_each_item(seed: u64, max_options: Few, check: fn(Dish, Offer)) {
   for dish in [random_dish(seed), model.crowded_dish(seed, max_options)] {
     for max_depth in 0..8 {
       for max_items_per_dish in [1, 20] {
         layout = plan(dish, Limits { max_depth, max_options, max_items_per_dish })
         if layout.count > max_items_per_dish { continue }
-        for item in layout.variants() { expect_true_names(dish, item) }
+        for item in layout.variants() { check(dish, item) }
       }
     }
   }
+}
+
+test "everything has a name, which gives all the food that it adds" (seed: u64, max_options: Few) {
+  for_each_item(seed, max_options, (dish, item) => expect_true_names(dish, item))
+}
+
+// Says whether some order for the offer has none of the parts from `first` to `last`.
+fn can_go_without(offer: Offer, first: Int, last: Int) -> Bool {
+  not offer.picks.any(pick => first <= pick <= last) and offer.groups.all(group => {
+    group.options.count(option => can_go_without(option, first, last)) >= group.min
+  })
+}
+
+// Reads a name phrase by phrase, as a customer would. In a random dish, "o7" is part 7.
+fn expect_promises_kept(offer: Offer) {
+  for phrase in offer.name.split_in(ascii_set("():,+")).map(each => "{each.trim()}") {
+    named = phrase.words().filter_map(word => word.strip_prefix("o")?.to_int())
+    if named.is_empty() { continue }
+
+    says_optional =
+      phrase.ends_with(" or None") or phrase.starts_with("0 to ") or phrase.starts_with("no ")
+    is_optional = can_go_without(offer, named[0], named[named.size - 1])
+    expect says_optional == is_optional
+  }
+
+  for group in offer.groups {
+    for option in group.options { expect_promises_kept(option) }
+  }
+}
+
+test "a customer can go without the food in a name just if the name says so" (
+  seed: u64,
+  max_options: Few,
+) {
+  for_each_item(seed, max_options, (_, item) => expect_promises_kept(item))
 }
