@@ -66,6 +66,8 @@ On a deeper service, an option holds groups too. To translate an order, look up 
 
 A choice that fits is left as it is. Any other is combined with the choices below it, divided into several groups, put under headings or turned into separate dishes, whichever takes the fewest items. Those are the only layouts tried, so a person might sometimes fit a dish that the command can't.
 
+A long list is cut into runs, and an item or a heading is named for its run, as in "Meal (Drink: Cola or Juice)". If the run may be left empty, the name says so: "Meal (Drink: Tea or Water or None)", or where several may be picked, "0 to 3 of Feta to Tofu".
+
 ## Names that clash
 A group that moves up a level is named for the options that lead to it, as in "Small / Sauce". If groups of one item or option would share a name, each gives the choice before every such option: "Wings: Small / Sauce" and "Fries: Small / Sauce".
 
@@ -97,7 +99,7 @@ The "kitchen choices" column has a limit of its own, however a row is found. If 
 - The checks pass, so that a valid kitchen is exported without a panic.
 - Reading the TOML gives the right names, prices and bounds, and the right wording for each of the "kitchen choices".
 - A dish that fits is left as it is. For any other, the layouts are counted correctly, and the one with the fewest items is chosen. A higher max_depth never loses a dish.
-- Each item, group and option has a name, and an item's or an option's name gives the food that it adds. The checks above go by what's picked and paid, and not by names.
+- Each item, group and option has a name, and an item's or an option's name gives the food that it adds. A customer can go without the food in a name just if the name says so. The checks above go by what's picked and paid, and not by names.
 - The report's counts and reasons are right, and each is under the right service and menu.
 - Things that clash get just the new names given above, an order's names lead to the same rows as its ids, and an id keeps its meaning in a later export.
 - The elements and rows become the right XML and CSV text.

@@ -252,8 +252,15 @@ fn Split.listed(self, name: Str, list: [Layout], least: Size, most: Size) -> Off
     options: list.flat_map(option => option.variants()),
   }
 
+  if @max == 1 {
+    return Offer {
+      name: if least == 0 { "{span(list)} or None" } else { span(list) },
+      groups: [group],
+    }
+  }
+
   amount = if least == most { "{most}" } else { "{least} to {most}" }
-  Offer { name: if @max == 1 { span(list) } else { "{amount} of {span(list)}" }, groups: [group] }
+  Offer { name: "{amount} of {span(list)}", groups: [group] }
 }
 
 // Names a run of options by its ends.

@@ -216,23 +216,28 @@ test "everything has a name, which gives all the food that it adds" (seed: u64, 
   for_each_item(seed, max_options, (dish, item) => expect_true_names(dish, item))
 }
 
-// Says whether some order for the offer has none of the parts from `first` to `last`.
-fn can_go_without(offer: Offer, first: Int, last: Int) -> Bool {
-  not offer.picks.any(pick => first <= pick <= last) and offer.groups.all(group => {
-    group.options.count(option => can_go_without(option, first, last)) >= group.min
+// Says whether some order for the offer has none of these parts.
+fn can_go_without(offer: Offer, parts: [Int]) -> Bool {
+  not offer.picks.any(pick => parts.has(pick)) and offer.groups.all(group => {
+    group.options.count(option => can_go_without(option, parts)) >= group.min
   })
 }
 
 // Reads a name phrase by phrase, as a customer would. In a random dish, "o7" is part 7.
 fn expect_promises_kept(offer: Offer) {
   for phrase in offer.name.split_in(ascii_set("():,+")).map(each => "{each.trim()}") {
-    named = phrase.words().filter_map(word => word.strip_prefix("o")?.to_int())
+    var named = phrase.words().filter_map(word => word.strip_prefix("o")?.to_int())
     if named.is_empty() { continue }
+
+    // A run is named by its ends, and skips any option that has a phrase of its own.
+    (first, last) = (named[0], named[named.size - 1])
+    for id in first + 1..last {
+      if not offer.picks.has(id) { named.push(id) }
+    }
 
     says_optional =
       phrase.ends_with(" or None") or phrase.starts_with("0 to ") or phrase.starts_with("no ")
-    is_optional = can_go_without(offer, named[0], named[named.size - 1])
-    expect says_optional == is_optional
+    expect says_optional == can_go_without(offer, named)
   }
 
   for group in offer.groups {
