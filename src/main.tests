@@ -353,3 +353,97 @@ test "a heading that can be left empty says so" with scenarios {
     expect lunch.group_names() == ["Drink", "Drink (Cola or Juice)", "Drink (Tea or Water)"]
   })
 }
+
+const bowl_toml = """
+  dishes = [\{ name = "Bowl", price = 8.00, choices = ["toppings"] }]
+
+  [choices.toppings]
+  name = "Toppings"
+  """
+
+test "at least one of 30 toppings takes an item for each run" with scenarios {
+  options = List.filled_by(30, at => "\{ name = \"Topping {at + 1}\", price = 0.25 }").join(", ")
+  limits = """
+    [services]
+    dashly = \{ max_depth = 1, max_options = 10, max_items_per_dish = 5 }
+    eatnow = \{ max_depth = 1, max_options = 25, max_items_per_dish = 5 }
+    foodrun = \{ max_depth = 2, max_options = 10, max_items_per_dish = 1 }
+    grubgo = \{ max_depth = 1, max_options = 10, max_items_per_dish = 2 }
+    """
+  expected = """
+    dashly/lunch: 1 of 1 dish exported
+      Bowl became 3 items.
+    eatnow/lunch: 1 of 1 dish exported
+      Bowl became 2 items.
+    foodrun/lunch: 1 of 1 dish exported
+    grubgo/lunch: 0 of 1 dish exported
+      Bowl is LEFT OUT: it would take 3 items (the limit is 2).
+        Toppings splits it 3 ways, because Toppings has 30 options (the limit is 10).
+
+    """
+  with_tool(() => {
+    write_file(
+      "lunch",
+      "[menus.lunch]\nname = \"Lunch\"\n{bowl_toml}\nmax = 30\noptions = [{options}]",
+    )
+    write_file("limits", limits)
+    expect run_command("lunch limits out") == CommandResult { exit_code: 1, stdout: expected }
+  })
+}
+
+test "such an item requires its own run, and offers the later ones" with scenarios {
+  menu = """
+    {bowl_toml}
+    max = 9
+    options = [
+      \{ name = "Bean" }, \{ name = "Beet" }, \{ name = "Corn" },
+      \{ name = "Feta", price = 1.00 }, \{ name = "Kale" }, \{ name = "Tofu", price = 1.20 },
+    ]
+    """
+  with_tool(() => {
+    lunch = export_lunch(menu, depth: 1, options: 3, items: 2)
+    expect lunch.report == "dashly/lunch: 1 of 1 dish exported\n  Bowl became 2 items.\n"
+    expect lunch.item_names() == [
+      "Bowl (Toppings: 1 to 3 of Bean to Corn + 0 to 3 of Feta to Tofu)",
+      "Bowl (Toppings: 1 to 3 of Feta to Tofu)",
+    ]
+
+    groups = lunch.xml.lines().filter(line => line.contains("<group "))
+    expect groups.filter_map(line => line.cut_text(" name=").1) == [
+      `"Toppings (Bean to Corn)" min="1" max="3">`,
+      `"Toppings (Feta to Tofu)" min="0" max="3">`,
+      `"Toppings (Feta to Tofu)" min="1" max="3">`,
+    ]
+  })
+}
+
+test "at least one topping takes an item for each run below each size" with scenarios {
+  menu = """
+    dishes = [\{ name = "Bowl", price = 8.00, choices = ["size"] }]
+
+    [choices.size]
+    name = "Size"
+    then = ["toppings"]
+    options = [\{ name = "Small" }, \{ name = "Large", price = 2.00 }]
+
+    [choices.toppings]
+    name = "Toppings"
+    max = 6
+    priced_by = "size"
+    options = [
+      \{ name = "Bean" }, \{ name = "Beet" }, \{ name = "Corn" },
+      \{ name = "Feta", prices = \{ Small = 1.00, Large = 1.50 } },
+      \{ name = "Kale" }, \{ name = "Tofu", price = 1.20 },
+    ]
+    """
+  with_tool(() => {
+    lunch = export_lunch(menu, depth: 1, options: 3, items: 4)
+    expect lunch.report == "dashly/lunch: 1 of 1 dish exported\n  Bowl became 4 items.\n"
+    expect lunch.rows
+      .map(row => without_id(row))
+      .has(
+        "Bowl (Size: Large (Toppings: 1 to 3 of Feta to Tofu))|Large / Toppings (Feta to Tofu)|"
+          + "Feta|1.50|Bowl|Size: Large > Toppings: Feta"
+      )
+  })
+}
