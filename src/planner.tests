@@ -187,6 +187,36 @@ test "one more level never takes more items" (seed: u64, max_options: Few, may_p
   expect counts.reversed().is_sorted()
 }
 
+type Many = Int where 1 <= it <= 40
+
+fn add_at_least_one(edit dish: Dish, owner: PartId, name: Str, size: Size) {
+  options = List.filled_by(size, at => "o{dish.parts.size + at}").join(" ")
+  add_choice(edit dish, owner, name, 1, size, options)
+}
+
+test "at least one of any list takes no more items than it has runs" (
+  size: Many,
+  max_options: Few,
+  spare_levels: Levels,
+  is_below_sizes: Bool,
+) {
+  var dish = if is_below_sizes { with_choice("Size", 1, 1, "Small Large") } else { plain_dish() }
+  owners: List<PartId> = if is_below_sizes { [1, 2] } else { [0] }
+  for owner in owners { add_at_least_one(edit dish, owner, "Toppings", size) }
+
+  max_items_per_dish = owners.size * size.ceil_div(max_options)
+  limits = Limits { max_depth: 1 + spare_levels, max_options, max_items_per_dish }
+  layout = plan(dish, limits)
+  expect layout.count <= max_items_per_dish
+
+  items = layout.variants()
+  expect items.size == layout.count
+  expect offers.fit_within(items, limits)
+  expect items.all(item => audit.passes(dish, item))
+  expect census.passes(dish, items)
+  for item in items { expect_promises_kept(item) }
+}
+
 // The audit only looks at picks and prices, so it would pass an offer under any name at all.
 fn expect_true_names(dish: Dish, offer: Offer) {
   expect not offer.name.is_blank()
