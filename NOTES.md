@@ -3,7 +3,6 @@
 ## Open questions
 - Should a dish be refused if two of its options read the same to the cooks? Choice "A: B" with option "C", and choice "A" with option "B: C", both give the kitchen choice "A: B: C". For now such a dish is exported, and README.md gives the limit.
 - Should a higher max_options always keep a dish that a lower one fits? Today it may not. Take one required choice whose four options have 2, 3×3, 2 and 3×3×3×3 ways to answer the choices below them, with max_depth = 1. That's 3 items at max_options = 8, but 4 at 9, where the second option just fills a group and parts its neighbors. Trying more layouts would mend it, but could change other dishes' items and ids.
-- Should "at least one" of a long list take fewer items? One to 30 of 30 toppings takes 16 items at max_depth = 1 and max_options = 25, one for each number picked from the first half. Two would do: at least one from the first half, or else at least one from the second. That layout isn't tried, so such a dish is easily left out.
 - Should a dish be refused if its discounts can take a price below zero? A 9.00 dish with an option at -12.00 is exported, and at max_depth = 0 gives an item at -3.00.
 - Should names that only differ in capitals, spaces or an accent's encoding count as the same? Today "Cola" and "Cola " can be side by side at different prices. Refusing them would stop some kitchens' files that work now.
 - Is the cooks' table for a spreadsheet, or for a program? A name such as 1/2 or 3-4 is written as it is, and a spreadsheet may show it as a date. A ' before it would prevent that, but a program that looks up names would have to remove it.

@@ -17,6 +17,7 @@ type Shape =
   | split(Split)
   | pick_one(PickOne)
   | sections(List<Section>)
+  | staggered(runs: List<List<Layout>>)
 
 // Has a variant for each way to share a choice's picks among its settled options and its lists.
 // A listed option may have several variants only if `max` is 1, or a customer could pick it twice.
@@ -60,6 +61,12 @@ pub fn of_sections(name: Str, take sections: List<Section>) -> Layout {
   Layout { name, count, shape: Frozen.of(:sections(sections)) }
 }
 
+// Lays out "at least one" of the runs' options, which each have to have just one variant. An order
+// belongs to the variant for the first run that it picks from.
+pub fn of_staggered(name: Str, take runs: List<List<Layout>>) -> Layout {
+  Layout { name, count: runs.size, shape: Frozen.of(:staggered(runs)) }
+}
+
 // Cuts a list into the fewest pieces that fit, of about the same size.
 pub fn even_pieces<T: Copy>(items: [T], max_size: Int) -> List<List<T>> {
   count = items.size.ceil_div(max_size)
@@ -85,6 +92,7 @@ pub fn Layout.variants(self) -> List<Offer> {
     :split(split) => split.variants(@name, is_alone: @count == 1)
     :pick_one(pick) => pick.variants()
     :sections(sections) => section_variants(sections)
+    :staggered(runs) => staggered_variants(@name, runs)
   }
 }
 
@@ -113,6 +121,20 @@ fn section_variants(sections: [Section]) -> List<Offer> {
   }
 
   variants
+}
+
+fn staggered_variants(name: Str, runs: [List<Layout>]) -> List<Offer> {
+  List.filled_by(runs.size, first => {
+    var names = List<Text>(), groups = List<Group>()
+    for at, run in runs[first..] {
+      least = if at == 0 { 1 } else { 0 }
+      offer = some_of(run, "{name} ({span(run)})", least, run.size)
+      names.push(offer.name)
+      groups.append(offer.groups)
+    }
+
+    Offer { name: names.join(" + "), groups }
+  })
 }
 
 // Returns a choice's variants. If there are several, the one that picks nothing needs a name too.
@@ -245,22 +267,21 @@ fn Split.share_variants(self, name: Str, share: Share) -> List<Offer> {
 }
 
 fn Split.listed(self, name: Str, list: [Layout], least: Size, most: Size) -> Offer {
-  group = Group {
-    name: if @lists.size == 1 { name } else { "{name} ({span(list)})" },
-    min: least,
-    max: most,
-    options: list.flat_map(option => option.variants()),
-  }
-
+  title = if @lists.size == 1 { name } else { "{name} ({span(list)})" }
+  var offer = some_of(list, title, least, most)
   if @max == 1 {
-    return Offer {
-      name: if least == 0 { "{span(list)} or None" } else { span(list) },
-      groups: [group],
-    }
+    offer.name = if least == 0 { "{span(list)} or None" } else { span(list) }
   }
 
+  offer
+}
+
+// Shows a run of options as a group with this title, in a variant such as "1 to 3 of Bean to Corn".
+fn some_of(run: [Layout], title: Str, least: Size, most: Size) -> Offer {
+  options = run.flat_map(option => option.variants())
+  group = Group { name: title, min: least, max: most, options }
   amount = if least == most { "{most}" } else { "{least} to {most}" }
-  Offer { name: "{amount} of {span(list)}", groups: [group] }
+  Offer { name: "{amount} of {span(run)}", groups: [group] }
 }
 
 // Names a run of options by its ends.

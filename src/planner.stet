@@ -141,7 +141,8 @@ fn Planner.asked_directly(self, question: Question, depth: Int) -> Layout {
     best = fewer(best, @divided(question, depth))
   }
 
-  fewer(best, @spelled_out(question, depth))
+  best = fewer(best, @spelled_out(question, depth))
+  fewer(best, @staggered(question, depth))
 }
 
 fn fewer(take preferred: Layout, take other: Layout?) -> Layout {
@@ -220,6 +221,15 @@ fn Planner.divided(self, question: Question, depth: Int) -> Layout {
   })
 
   layouts.of_sections(question.name, sections)
+}
+
+// For "at least one" of a long list, makes a variant for each run of it. That requires one or more
+// from its own run, and offers any from the later runs.
+fn Planner.staggered(self, question: Question, depth: Int) -> Layout? {
+  if question.min != 1 or question.max != question.options.size { return none }
+  shown = question.options.map(option => copy option.at(depth - 1))
+  if shown.any(option => option.count > 1) { return none }
+  layouts.of_staggered(question.name, even_pieces(shown, @max_options))
 }
 
 // Gives each whole answer an entry, as in "Egg (Style: Fried) + Ham".

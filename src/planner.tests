@@ -125,6 +125,34 @@ test "a long required list is shared among dishes, and stays required in each" {
   ]
 }
 
+test "at least one of a long list is staggered, under headings if there's a spare level" {
+  dish = with_choice("Dips", 1, 5, "A B C D E")
+  (b_or_c, d_or_e) = ("B 0.20; C 0.30", "D 0.40; E 0.50")
+  expect planned(dish, depth: 1, options: 2) == [
+    "Meal (Dips: 1 of A + 0 to 2 of B or C + 0 to 2 of D or E) 9.00 [Dips (A) 1-1: A 0.10] "
+      + "[Dips (B or C) 0-2: {b_or_c}] [Dips (D or E) 0-2: {d_or_e}]",
+    "Meal (Dips: 1 to 2 of B or C + 0 to 2 of D or E) 9.00 "
+      + "[Dips (B or C) 1-2: {b_or_c}] [Dips (D or E) 0-2: {d_or_e}]",
+    "Meal (Dips: 1 to 2 of D or E) 9.00 [Dips (D or E) 1-2: {d_or_e}]",
+  ]
+
+  d_to_f = "D 0.40; E 0.50; F 0.60"
+  expect planned(with_choice("Dips", 1, 6, "A B C D E F"), depth: 2, options: 3) == [
+    "Meal 9.00 [Dips 1-1: 1 to 3 of A to C + 0 to 3 of D to F 0.00 "
+      + "[Dips (A to C) 1-3: A 0.10; B 0.20; C 0.30] [Dips (D to F) 0-3: {d_to_f}]; "
+      + "1 to 3 of D to F 0.00 [Dips (D to F) 1-3: {d_to_f}]]",
+  ]
+}
+
+test "a list isn't staggered if that would change what can be ordered" {
+  (least, most, has_style) = each((2, 6, false), (1, 5, false), (1, 6, true))
+  var dish = with_choice("Dips", least, most, "A B C D E F")
+  if has_style { add_choice(edit dish, 1, "Style", 1, 1, "Mild Hot") }
+
+  items = plan(dish, Limits { max_depth: 1, max_options: 4, max_items_per_dish: 2 }).variants()
+  expect service_sales(items) == kitchen_sales(dish)
+}
+
 // Once Egg needs no more levels than it's given, it joins the list, which then takes three groups.
 fn add_toppings(edit dish: Dish, owner: PartId) {
   egg = dish.parts.size
