@@ -1,6 +1,7 @@
 # Notes
 
 ## Open questions
+- Should a dish be staggered just to avoid names such as "list 1 of 2"? One that takes 6 items by pages, and 6 or 8 by staggering, keeps its pages and its ids, since a layout stays where it takes as few items. Staggering would give it plainer names.
 - Should a dish be refused if two of its options read the same to the cooks? Choice "A: B" with option "C", and choice "A" with option "B: C", both give the kitchen choice "A: B: C". For now such a dish is exported, and README.md gives the limit.
 - Should a higher max_options always keep a dish that a lower one fits? Today it may not. Take one required choice whose four options have 2, 3×3, 2 and 3×3×3×3 ways to answer the choices below them, with max_depth = 1. That's 3 items at max_options = 8, but 4 at 9, where the second option just fills a group and parts its neighbors. Trying more layouts would mend it, but could change other dishes' items and ids.
 - Should a dish be refused if its discounts can take a price below zero? A 9.00 dish with an option at -12.00 is exported, and at max_depth = 0 gives an item at -3.00.
@@ -32,6 +33,7 @@
 - A choice's `max` may be more than its number of options, but its `min` may not.
 - A choice that no dish uses may name choices that don't exist, as what follows it.
 - A choice with `priced_by` is refused wherever it's used without that choice above it.
-- Items with names such as "Meal (Side: list 1 of 2)" are made only for a dish that would otherwise be left out.
+- Items with names such as "Meal (Side: list 1 of 2)" are made only for a dish that would be left out with neither such pages nor staggering. If staggering alone fits it, in fewer items than pages alone, it gets no pages.
+- A choice keeps its unstaggered layout, with all that's below it, unless staggering gives it fewer items, or fewer entries in the group above it.
 - Raising max_depth never leaves out a dish that fitted. A level goes unused where using it would take more items.
 - A menu whose dishes are all left out is still written, with no items.

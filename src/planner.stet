@@ -30,9 +30,12 @@ pub fn plan(dish: Dish, limits: Limits) -> Layout {
 
   // A name such as "Meal (Side: list 1 of 2)" tells a customer little, so pages are a last resort.
   planner = Planner { max_options: limits.max_options, may_page: false }
-  readable = planner.plan(dish, limits.max_depth)
-  if readable.count <= limits.max_items_per_dish { return readable }
-  Planner { ..planner, may_page: true }.plan(dish, limits.max_depth)
+  (plain, readable) = planner.plan(dish, limits.max_depth)
+  if plain.count <= limits.max_items_per_dish { return fewer(plain, readable) }
+
+  // Even so, a dish isn't staggered just to avoid pages.
+  (plain_paged, paged) = Planner { ..planner, may_page: true }.plan(dish, limits.max_depth)
+  fewer(plain_paged, if readable.count <= limits.max_items_per_dish { readable } else { paged })
 }
 
 data Planner { max_options: Int, may_page: Bool }
@@ -49,13 +52,26 @@ fn height(ladders: [Ladder]) -> Int {
   ladders.map(ladder => ladder.rungs.size).max() else 1
 }
 
+// A choice is staggered only if that saves items, which the choices above it decide. So the plain
+// ladder, which staggers nothing, is kept too. There's no other if nothing could be staggered.
+data Ladders { plain: Ladder, staggered: Ladder? = none }
+
+fn Ladders.best(self) -> read Ladder { @staggered else @plain }
+
 // At this depth, the part or the choice adds no items.
 spec fn is_unsplit(ladder: Ladder, depth: Int) -> Bool {
   depth >= 0 and ladder.rungs[min(depth, ladder.rungs.size - 1)].count <= 1
 }
 
 // A choice whose options have been planned. A section of one has a `name` of its own.
-data Question { name: Text, choice: Text, min: Size, max: Size, options: List<Ladder> }
+data Question {
+  name: Text,
+  choice: Text,
+  min: Size,
+  max: Size,
+  options: List<Ladder>,
+  may_stagger: Bool = false,
+}
 
 spec fn fits_one_group(options: [Ladder], depth: Int, max_options: Int) -> Bool {
   depth >= 1
@@ -63,18 +79,22 @@ spec fn fits_one_group(options: [Ladder], depth: Int, max_options: Int) -> Bool 
     and every option in options { is_unsplit(option, depth - 1) }
 }
 
-fn Planner.plan(self, dish: Dish, max_depth: Int) -> Layout {
-  @plan_part(dish, whole_dish, max_depth).at(max_depth)
+// Returns the plain layout and the best one.
+fn Planner.plan(self, dish: Dish, max_depth: Int) -> (Layout, Layout) {
+  ladders = @plan_part(dish, whole_dish, max_depth)
+  (ladders.plain.at(max_depth), ladders.best().at(max_depth))
 }
 
-fn Planner.plan_part(self, dish: Dish, id: PartId, max_depth: Int) -> Ladder {
+fn Planner.plan_part(self, dish: Dish, id: PartId, max_depth: Int) -> Ladders {
   claim every depth in 0..=max_depth {
-    if fits_as_written(dish, id, depth, @max_options) { is_unsplit(result, depth) }
+    if fits_as_written(dish, id, depth, @max_options) { is_unsplit(result.plain, depth) }
   }
 
   part = dish.parts[id]
   choices = part.choices.map(choice => @plan_choice(dish, choice, max_depth))
-  part_ladder(id, part, choices)
+  plain = part_ladder(id, part, choices.map(choice => copy choice.plain))
+  if choices.all(choice => choice.staggered is none) { return Ladders { plain } }
+  Ladders { plain, staggered: part_ladder(id, part, choices.map(choice => copy choice.best())) }
 }
 
 fn part_ladder(id: PartId, part: Part, choices: [Ladder]) -> Ladder {
@@ -89,9 +109,9 @@ fn part_ladder(id: PartId, part: Part, choices: [Ladder]) -> Ladder {
   Ladder { rungs }
 }
 
-fn Planner.plan_choice(self, dish: Dish, choice: Choice, max_depth: Int) -> Ladder {
+fn Planner.plan_choice(self, dish: Dish, choice: Choice, max_depth: Int) -> Ladders {
   claim every depth in 0..=max_depth {
-    if choice_fits(dish, choice, depth, @max_options) { is_unsplit(result, depth) }
+    if choice_fits(dish, choice, depth, @max_options) { is_unsplit(result.plain, depth) }
   }
 
   options = choice.options.map(option => @plan_part(dish, option, max_depth))
@@ -100,10 +120,19 @@ fn Planner.plan_choice(self, dish: Dish, choice: Choice, max_depth: Int) -> Ladd
     choice: choice.name,
     min: choice.min,
     max: choice.max,
-    options,
+    options: options.map(option => copy option.plain),
   }
 
-  @plan_question(question, max_depth)
+  plain = @plan_question(question, max_depth)
+  may_stagger = choice.min == 1 and choice.max == choice.options.size and choice.max > @max_options
+  if not may_stagger and options.all(option => option.staggered is none) {
+    return Ladders { plain }
+  }
+
+  best_options = options.map(option => copy option.best())
+  other = @plan_question(Question { ..question, options: best_options, may_stagger }, max_depth)
+  rungs = List.filled_by(height([plain, other]), depth => fewer(plain.at(depth), other.at(depth)))
+  Ladders { plain, staggered: Ladder { rungs } }
 }
 
 fn Planner.plan_question(self, question: Question, max_depth: Int) -> Ladder {
@@ -226,7 +255,7 @@ fn Planner.divided(self, question: Question, depth: Int) -> Layout {
 // For "at least one" of a long list, makes a variant for each run of it. That requires one or more
 // from its own run, and offers any from the later runs.
 fn Planner.staggered(self, question: Question, depth: Int) -> Layout? {
-  if question.min != 1 or question.max != question.options.size { return none }
+  if not question.may_stagger { return none }
   shown = question.options.map(option => copy option.at(depth - 1))
   if shown.any(option => option.count > 1) { return none }
   layouts.of_staggered(question.name, even_pieces(shown, @max_options))

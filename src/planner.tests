@@ -1,3 +1,4 @@
+import random
 import ./audit
 import ./census
 import ./model { add_choice, kitchen_sales, meal, plain_dish, random_dish, service_sales }
@@ -153,6 +154,48 @@ test "a list isn't staggered if that would change what can be ordered" {
   expect service_sales(items) == kitchen_sales(dish)
 }
 
+// Returns the names in each group of a dish that takes one item.
+fn entries(dish: Dish, depth: Size, options: Size) -> List<List<Text>> {
+  limits = Limits { max_depth: depth, max_options: options, max_items_per_dish: 1 }
+  [item] = plan(dish, limits).variants() else panic("it fits in one item")
+  item.groups.map(group => group.options.map(option => option.name))
+}
+
+const plain_headings: List<Text> = [
+  "3 of A to C + 0 to 3 of D to F",
+  "2 of A to C + 0 to 3 of D to F",
+  "1 of A to C + 0 to 3 of D to F",
+  "1 to 3 of D to F",
+]
+
+test "a list isn't staggered just to save headings, even beside one that is" {
+  var dish = with_choice("Dips", 1, 6, "A B C D E F")
+  expect entries(dish, depth: 2, options: 4) == [plain_headings]
+
+  add_choice(edit dish, 0, "Toppings", 1, 8, "S T U V W X Y Z")
+  expect entries(dish, depth: 2, options: 4)
+    == [plain_headings, ["1 to 4 of S to V + 0 to 4 of W to Z", "1 to 4 of W to Z"]]
+}
+
+test "a list isn't staggered just to save entries in the choice above it" {
+  var dish = with_choice("Side", 1, 1, "Fries Salad")
+  add_choice(edit dish, 1, "Dips", 1, 6, "A B C D E F")
+  expect entries(dish, depth: 2, options: 5)
+    == [plain_headings.map(dips => "Fries (Dips: {dips})") + ["Salad"]]
+}
+
+test "a dish that fits by pages keeps them, unless staggering takes fewer items" {
+  limits = Limits { max_depth: 1, max_options: 4, max_items_per_dish: 8 }
+  var short = meal(), long = meal()
+  add_choice(edit short, 0, "Dips", 1, 5, "A B C D E")
+  add_choice(edit long, 0, "Dips", 1, 6, "A B C D E F")
+  expect plan(short, limits).count == 6 and plan(long, limits).count == 6
+  expect plan(short, limits).variants()[0].name
+    == "Meal (Side: list 1 of 2, Dips: 2 of A or B + 0 to 3 of C to E)"
+  expect plan(long, limits).variants()[0].name
+    == "Meal (Side: Fries (Size: Small), Dips: 1 to 3 of A to C + 0 to 3 of D to F)"
+}
+
 // Once Egg needs no more levels than it's given, it joins the list, which then takes three groups.
 fn add_toppings(edit dish: Dish, owner: PartId) {
   egg = dish.parts.size
@@ -211,7 +254,7 @@ test "any dish keeps exactly its orders and prices, within any limits" (
 test "one more level never takes more items" (seed: u64, max_options: Few, may_page: Bool) {
   dish = model.crowded_dish(seed, max_options)
   planner = Planner { max_options, may_page }
-  counts = List.filled_by(8, depth => planner.plan(dish, depth).count)
+  counts = List.filled_by(8, depth => planner.plan(dish, depth).1.count)
   expect counts.reversed().is_sorted()
 }
 
@@ -243,6 +286,44 @@ test "at least one of any list takes no more items than it has runs" (
   expect items.all(item => audit.passes(dish, item))
   expect census.passes(dish, items)
   for item in items { expect_promises_kept(item) }
+}
+
+// Has about half of a dish's choices ask for at least one of their options.
+fn with_at_least_ones(take dish: Dish, seed: u64) -> Dish {
+  var rng = random.new(seed)
+  for id in 0..dish.parts.size {
+    model.change_part(edit dish, id, part => {
+      for edit choice in part.choices {
+        if rng.below(2) == 0 {
+          choice = Choice { ..choice, min: 1, max: choice.options.size }
+        }
+      }
+    })
+  }
+
+  dish
+}
+
+test "staggering either saves items or changes nothing, and a deeper service never needs more" (
+  seeds: (u64, u64),
+  max_options: Few,
+  may_page: Bool,
+) {
+  planner = Planner { max_options, may_page }
+  for shape in [random_dish(seeds.0), model.crowded_dish(seeds.0, max_options)] {
+    dish = with_at_least_ones(shape, seeds.1)
+    plans = List.filled_by(8, depth => planner.plan(dish, depth))
+    expect plans.map(((_, best)) => best.count).reversed().is_sorted()
+    for (plain, best) in plans {
+      expect best.count <= plain.count
+      if best.count > 20 { continue }
+
+      items = best.variants()
+      if best.count == plain.count { expect items == plain.variants() }
+      expect census.passes(dish, items)
+      for item in items { expect_true_names(dish, item) }
+    }
+  }
 }
 
 // The audit only looks at picks and prices, so it would pass an offer under any name at all.
