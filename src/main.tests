@@ -97,12 +97,16 @@ test "a damaged kitchen file is either refused or exported" (position: u16, new_
 
 data Export { report: Text, xml: Text, rows: List<List<Text>> }
 
-// Exports a menu with these dishes and choices, all of which have to fit the limits.
-fn export_lunch(menu: Str, depth: Int, options: Int, items: Int) -> Export {
+fn run_lunch(menu: Str, depth: Int, options: Int, items: Int) -> CommandResult {
   write_file("lunch", "[menus.lunch]\nname = \"Lunch\"\n{menu}")
   limits = "max_depth = {depth}\nmax_options = {options}\nmax_items_per_dish = {items}"
   write_file("dashly", "[services.dashly]\n{limits}")
-  ran = run_command("lunch dashly out")
+  run_command("lunch dashly out")
+}
+
+// Exports a menu with these dishes and choices, all of which have to fit the limits.
+fn export_lunch(menu: Str, depth: Int, options: Int, items: Int) -> Export {
+  ran = run_lunch(menu, depth, options, items)
   expect ran.exit_code == 0
 
   xml = read_file("out/dashly/lunch.xml") else panic("the menu is missing")
@@ -445,5 +449,60 @@ test "at least one topping takes an item for each run below each size" with scen
         "Bowl (Size: Large (Toppings: 1 to 3 of Feta to Tofu))|Large / Toppings (Feta to Tofu)|"
           + "Feta|1.50|Bowl|Size: Large > Toppings: Feta"
       )
+  })
+}
+
+test "a dish that can cost less than nothing stops the run, whatever the service" with scenarios {
+  menu = """
+    dishes = [\{ name = "Burger", price = 9.00, choices = ["without"] }]
+
+    [choices.without]
+    name = "Leave off"
+    min = 0
+    options = [\{ name = "No bacon", price = -12.00 }]
+    """
+  depth = each(0, 1)
+  with_tool(() => {
+    expect run_lunch(menu, depth, options: 1, items: 5)
+      == refusal(2, "lunch: menus.lunch: Burger: its cheapest order costs -3.00")
+    for name in ["report.txt", "dashly/lunch.xml", "dashly/lunch.csv"] {
+      expect read_file("out/{name}") is none
+    }
+  })
+}
+
+// The cheapest is a large tofu wrap with no cheese and no rice, at 1.00 less than the price.
+fn wrap_toml(price: Str) -> Text {
+  """
+    dishes = [\{ name = "Wrap", price = {price}, choices = ["size", "filling"] }]
+
+    [choices.size]
+    name = "Size"
+    then = ["without"]
+    options = [\{ name = "Small", price = -0.50 }, \{ name = "Large", price = 1.00 }]
+
+    [choices.without]
+    name = "Leave off"
+    min = 0
+    max = 2
+    priced_by = "size"
+    options = [
+      \{ name = "No cheese", prices = \{ Small = -0.50, Large = -2.00 } },
+      \{ name = "No rice", prices = \{ Small = -0.50, Large = -1.50 } },
+      \{ name = "No beans", price = -0.75 },
+    ]
+
+    [choices.filling]
+    name = "Filling"
+    options = [\{ name = "Chicken", price = 2.00 }, \{ name = "Tofu", price = 1.50 }]
+    """
+}
+
+test "the cheapest valid order may cost 0.00, but not a cent less" with scenarios {
+  with_tool(() => {
+    expect run_lunch(wrap_toml("0.99"), depth: 2, options: 5, items: 1)
+      == refusal(2, "lunch: menus.lunch: Wrap: its cheapest order costs -0.01")
+    expect export_lunch(wrap_toml("1.00"), depth: 2, options: 5, items: 1).report
+      == "dashly/lunch: 1 of 1 dish exported\n"
   })
 }
