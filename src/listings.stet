@@ -12,6 +12,7 @@ import ./services { Limits }
 // The items that stand for one dish. Only this module can make one, and only these are exported.
 pub type Listing { pub readonly dish: Dish, pub readonly items: List<Offer> }
   claim every item in @items { audit.is_faithful(@dish, item) }
+  claim every item in @items { offers.never_pays_customer(item) }
   claim every item in @items { offers.has_clear_names(item) }
   claim census.fingerprints_match(@dish, @items)
 

@@ -112,3 +112,9 @@ pub spec fn option_lines(options: [Offer], answers: [Order?]) -> [Offer] {
 pub spec fn translated(lines: [Offer]) -> [PartId] { lines.flat_map(line => line.picks) }
 
 pub spec fn cents_charged(lines: [Offer]) -> Int { lines.sum(line => line.price.units) }
+
+pub spec fn never_pays_customer(item: Offer) -> Bool {
+  every order: Order {
+    if is_allowed(item, order) { cents_charged(receipt(item, order)) >= 0 }
+  }
+}

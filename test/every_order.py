@@ -3,6 +3,7 @@
 
 Translated by the cooks' table, those have to be exactly the kitchen's orders, at its prices.
 Each line's names have to lead to just one row, the same one as its id.
+A kitchen has to be refused if any of its orders costs less than 0.00.
 Set KITCHENS to try more of them.
 """
 import csv
@@ -27,6 +28,7 @@ SERVICES = {
 CASES = [
     "exported", "left out", "several menus", "a choice used twice in a dish",
     "a choice shared by dishes", "priced from further up", "dishes with clashing items",
+    "an order below 0.00", "an order at 0.00",
 ]
 met = Counter()
 
@@ -40,7 +42,7 @@ def random_price(rng, least=-50):
     return Decimal(rng.randint(least, 300)) / 100
 
 
-def random_menus(rng, sizes, top):
+def random_menus(rng, sizes, top, markup):
     lines = []
     for menu in range(rng.randint(1, 2)):
         # Any other dish is named as one of Meal's items might be, before or after it's numbered.
@@ -53,11 +55,12 @@ def random_menus(rng, sizes, top):
         lines += [f"[menus.m{menu}]", f"name = 'M{menu}'"]
         for name, choices in dishes:
             lines += [f"[[menus.m{menu}.dishes]]", f"name = '{name}'"]
-            lines += [f"price = {random_price(rng, least=0)}", f"choices = {[f'c{n}' for n in choices]}"]
+            lines += [f"price = {random_price(rng, least=0) + markup}", f"choices = {[f'c{n}' for n in choices]}"]
     return lines
 
 
-def random_kitchen(rng):
+def random_kitchen(rng, discount, markup):
+    """The discount comes off each option's price, and the markup goes on each dish's."""
     count = rng.randint(1, 5)
     sizes = [rng.randint(1, 4) for _ in range(count)]
     top = []  # The choices that a dish may ask.
@@ -75,7 +78,7 @@ def random_kitchen(rng):
                 chains.append(always_above[parent] | {parent})
         always_above.append(set.intersection(*chains))
 
-    lines = random_menus(rng, sizes, top)
+    lines = random_menus(rng, sizes, top, markup)
     for number, size in enumerate(sizes):
         most = rng.choice([1, size, rng.randint(1, size + 1)])
         lines += [f"[choices.c{number}]", f"name = 'C{number}'", f"then = {below[number, None]}"]
@@ -85,9 +88,9 @@ def random_kitchen(rng):
             lines.append(f"priced_by = 'c{priced_by}'")
         for option in range(size):
             lines += [f"[[choices.c{number}.options]]", f"name = '{option_name(option)}'"]
-            lines += [f"price = {random_price(rng)}", f"choices = {below[number, option]}"]
+            lines += [f"price = {random_price(rng) - discount}", f"choices = {below[number, option]}"]
             if priced_by is not None:
-                lines.append(f"prices.'{option_name(rng.randrange(sizes[priced_by]))}' = {random_price(rng)}")
+                lines.append(f"prices.'{option_name(rng.randrange(sizes[priced_by]))}' = {random_price(rng) - discount}")
     return "\n".join(lines)
 
 
@@ -224,24 +227,47 @@ def check_export(out, expected):
     assert not reports, out
 
 
+def check_refusal(out, message):
+    run = subprocess.run([os.environ["PROGRAM"], "kitchen", "services", out], capture_output=True, text=True)
+    assert (run.returncode, run.stdout, run.stderr) == (2, "", f"flatten-menus: kitchen: {message}\n"), (out, message)
+    assert not Path(out).exists()
+
+
+def check_kitchen(seed, discount, markup=0):
+    source = random_kitchen(random.Random(seed), discount, markup)
+    kitchen = tomllib.loads(source, parse_float=Decimal)
+    try:
+        expected = {
+            key: {dish["name"]: kitchen_orders(kitchen["choices"], dish) for dish in menu["dishes"]}
+            for key, menu in kitchen["menus"].items()
+        }
+    except TooManyOrders:
+        return
+    Path("kitchen").write_text(source, encoding="utf-8")
+
+    out = f"seed-{seed}-{discount}-{markup}"
+    for menu, dishes in expected.items():
+        for dish, orders in dishes.items():
+            cheapest = min(price for _, price in orders)
+            met["an order at 0.00"] += cheapest == 0
+            if cheapest < 0:
+                met["an order below 0.00"] += 1
+                check_refusal(out, f"menus.{menu}: {dish}: its cheapest order costs {cheapest:.2f}")
+                # Mend it as the kitchen might, with prices that are just high enough.
+                return check_kitchen(seed, discount, markup - cheapest)
+
+    check_export(out, expected)
+    note_cases(kitchen)
+
+
 def main():
     Path("services").write_text("\n".join(
         f"services.{name} = {{max_depth = {depth}, max_options = {options}, max_items_per_dish = {items}}}"
         for name, (depth, options, items) in SERVICES.items()
     ))
     for seed in range(int(os.environ.get("KITCHENS", 50))):
-        source = random_kitchen(random.Random(seed))
-        kitchen = tomllib.loads(source, parse_float=Decimal)
-        try:
-            expected = {
-                key: {dish["name"]: kitchen_orders(kitchen["choices"], dish) for dish in menu["dishes"]}
-                for key, menu in kitchen["menus"].items()
-            }
-        except TooManyOrders:
-            continue
-        Path("kitchen").write_text(source, encoding="utf-8")
-        check_export(f"seed-{seed}", expected)
-        note_cases(kitchen)
+        for discount in (0, 2):
+            check_kitchen(seed, discount)
     print(dict(met))
     assert all(met[case] for case in CASES) and met["exported"] > met["left out"]
 
