@@ -1,10 +1,10 @@
 # Notes
 
 ## Open questions
+- May an item's own price be below 0.00, if no order for it is? A 1.00 wrap with a Small at -2.00 and a required filling at 3.00 can become the item "Wrap (Size: Small)" at -1.00. It's exported, since its cheapest order costs 2.00, but a service might not accept it.
 - Should a dish be staggered just to avoid names such as "list 1 of 2"? One that takes 6 items by pages, and 6 or 8 by staggering, keeps its pages and its ids, since a layout stays where it takes as few items. Staggering would give it plainer names.
 - Should a dish be refused if two of its options read the same to the cooks? Choice "A: B" with option "C", and choice "A" with option "B: C", both give the kitchen choice "A: B: C". For now such a dish is exported, and README.md gives the limit.
 - Should a higher max_options always keep a dish that a lower one fits? Today it may not. Take one required choice whose four options have 2, 3×3, 2 and 3×3×3×3 ways to answer the choices below them, with max_depth = 1. That's 3 items at max_options = 8, but 4 at 9, where the second option just fills a group and parts its neighbors. Trying more layouts would mend it, but could change other dishes' items and ids.
-- Should a dish be refused if its discounts can take a price below zero? A 9.00 dish with an option at -12.00 is exported, and at max_depth = 0 gives an item at -3.00.
 - Should names that only differ in capitals, spaces or an accent's encoding count as the same? Today "Cola" and "Cola " can be side by side at different prices. Refusing them would stop some kitchens' files that work now.
 - Is the cooks' table for a spreadsheet, or for a program? A name such as 1/2 or 3-4 is written as it is, and a spreadsheet may show it as a date. A ' before it would prevent that, but a program that looks up names would have to remove it.
 
@@ -19,6 +19,7 @@
 8. No two things that a customer sees side by side have the same name.
 9. The names on an order lead the cooks to exactly one row for each of its lines, and so to the same food as its ids do. README.md gives the limits on this.
 10. If an item's or a heading's name gives a choice's options, the customer gets one of them, unless that name says that they needn't.
+11. No exported order costs less than 0.00.
 
 ## Other rules
 - Every service gets the one form of XML that README.md shows, and has to say how many items a dish may become.

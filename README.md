@@ -39,6 +39,10 @@ options = [{ name = "Aioli", prices = { Small = 0.40, Large = 0.65 } }]
 ```
 An option's price is added to the dish's, and one with no price is free. Where `prices` leaves a size out, `price` has to cover it.
 
+An option's price may be negative. But a dish whose cheapest valid order costs less than 0.00 is bad input, whatever the services, and nothing is written:
+
+    flatten-menus: kitchen.toml: menus.lunch: Burger: its cheapest order costs -3.00
+
 ## The services' file
 ```toml
 [services.eatnow]
@@ -93,13 +97,14 @@ The "kitchen choices" column has a limit of its own, however a row is found. If 
 - The rows that are handed to the CSV writer are one for each of those items and options, with the same id, names and price, and with the kitchen's dish and choices that it stands for.
 
 **Checked on every run.** The flattening itself isn't proved. Instead each dish's items go through three checks before anything is written, and a failure would stop the command with a panic. It's proved that what follows is true of every listed dish, even after its items are numbered.
-- Every order that an item allows translates to a valid kitchen order, with each required choice answered, at the kitchen's price to the cent.
+- Every order that an item allows translates to a valid kitchen order, with each required choice answered, at the kitchen's price to the cent. None costs less than 0.00.
 - The dish has at least one item, and keeps to the service's limits on items, depth and options.
 - All the orders that its items allow have the same fingerprint as all of the kitchen's. That catches an order that's lost or offered twice, except by a coincidence whose chance is under one in 10^15 for a dish of 1,000 options. That chance isn't proved, and src/census.stet gives the argument for it.
 
 **Only tested**
 - The checks pass, so that a valid kitchen is exported without a panic.
 - Reading the TOML gives the right names, prices and bounds, and the right wording for each of the "kitchen choices".
+- A dish is refused for its discounts just if a valid order costs less than 0.00, and the message gives the cheapest order's price.
 - A dish that fits is left as it is. For any other, the layouts are counted correctly, and the one with the fewest items is chosen. A higher max_depth never loses a dish.
 - Each item, group and option has a name, and an item's or an option's name gives the food that it adds. A customer can go without the food in a name just if the name says so. The checks above go by what's picked and paid, and not by names.
 - The report's counts and reasons are right, and each is under the right service and menu.

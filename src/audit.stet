@@ -1,4 +1,5 @@
-// Checks that every order for an exported item is a valid kitchen order at the kitchen's price.
+// Checks that every order for an exported item is a valid kitchen order at the kitchen's price,
+// and that none costs less than 0.00.
 //
 // An item with thirty toppings has a billion orders, so they can't be tried one by one. But each
 // way for an order to be wrong has a score that adds up over the lines of its receipt, and one pass
@@ -32,6 +33,7 @@ pub proof fn renaming_is_safe(dish: Dish, item: Offer, name: Text) {
 
 pub fn passes(dish: Dish, item: Offer) -> Bool {
   claim if result { is_faithful(dish, item) }
+  claim if result { offers.never_pays_customer(item) }
 
   index = reaches.of_groups(item)
 
@@ -40,6 +42,7 @@ pub fn passes(dish: Dish, item: Offer) -> Bool {
     and stays_within(dish, :dish_missing, item, index, -1)
     and stays_within(dish, :overcharge, item, index, 0)
     and stays_within(dish, :undercharge, item, index, 0)
+    and stays_within(dish, :payout, item, index, 0)
     and parts_pass(dish, item, index)
 }
 
@@ -85,6 +88,7 @@ type Harm =
   | dish_missing
   | overcharge
   | undercharge
+  | payout
   | repeats(PartId)
   | too_few(owner: PartId, Choice)
   | too_many(owner: PartId, Choice)
@@ -95,7 +99,7 @@ fn Harm.ignores(self, low: Int, high: Int) -> Bool {
     :repeats(id) => not (low <= id <= high)
     :too_few(owner, choice) | :too_many(owner, choice) =>
       not (low <= owner <= high) and choice.options.all(id => not (low <= id <= high))
-    :unknown_parts | :dish_missing | :overcharge | :undercharge => false
+    :unknown_parts | :dish_missing | :overcharge | :undercharge | :payout => false
   }
 }
 
@@ -105,6 +109,7 @@ spec fn score(dish: Dish, harm: Harm, picks: [PartId], cents: Int) -> Int {
     :dish_missing => -times_picked(whole_dish, picks)
     :overcharge => cents - cents_due(dish, picks)
     :undercharge => cents_due(dish, picks) - cents
+    :payout => -cents
     :repeats(id) => times_picked(id, picks)
     :too_few(owner, choice) =>
       choice.min * times_picked(owner, picks) - options_picked(choice, picks)
@@ -121,6 +126,7 @@ fn line_score(dish: Dish, harm: Harm, line: Offer) -> Int {
     :dish_missing => -count_part(whole_dish, line)
     :overcharge => line.price.units - kitchen_cents(dish, line.picks)
     :undercharge => kitchen_cents(dish, line.picks) - line.price.units
+    :payout => -line.price.units
     :repeats(id) => count_part(id, line)
     :too_few(owner, choice) => choice.min * count_part(owner, line) - count_options(choice, line)
     :too_many(owner, choice) => count_options(choice, line) - choice.max * count_part(owner, line)
@@ -224,8 +230,10 @@ fn worst_answer(dish: Dish, harm: Harm, group: Group, reach: Reach) -> Int {
     worsts.push(worst_order(dish, harm, option, reach.below[at]))
   }
 
+  // The bound is one answer's score, so it fits in an Int. Its two terms may not.
   cutoff = exact_cutoff(worsts, group)
-  bound = max(cutoff * group.min, cutoff * group.max) + sum_above(worsts, cutoff)
+  up_to_cutoff = max(i128(cutoff) * group.min, i128(cutoff) * group.max)
+  bound = Int(up_to_cutoff + sum_above(worsts, cutoff))
   prove every answers: List<Order?> {
     if is_answered(group, answers) {
       total_score(dish, harm, option_lines(group.options, answers)) <= bound
@@ -249,10 +257,10 @@ fn exact_cutoff(scores: [Int], group: Group) -> Int {
 
 spec fn excess(scores: [Int], cutoff: Int) -> Int { scores.sum(each => max(each - cutoff, 0)) }
 
-fn sum_above(scores: [Int], cutoff: Int) -> Int {
+fn sum_above(scores: [Int], cutoff: Int) -> i128 {
   claim result == excess(scores, cutoff)
 
-  scores.sum(each => max(each - cutoff, 0))
+  scores.sum(each => max(i128(each) - cutoff, 0))
 }
 
 spec fn adds_up(dish: Dish, harm: Harm, lines: [Offer]) -> Bool {

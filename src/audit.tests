@@ -60,3 +60,16 @@ test "the audit agrees with trying every order" (
   valid = kitchen_sales(dish)
   expect passes(dish, item) == service_sales([item]).all(sale => valid.has(sale))
 }
+
+test "discounts pass just if no order costs less than 0.00" (seed: u64) {
+  dish = model.discounted_dish(seed)
+  expect passes(dish, as_written(dish)) == kitchen_sales(dish).all(sale => sale.1 >= 0)
+}
+
+test "the largest prices that a kitchen's file may have don't overflow a score" {
+  (least, most) = each((0, 1), (1, 2), (2, 3), (4, 4))
+  var dish = model.plain_dish()
+  model.add_choice(edit dish, 0, "Extras", least, most, "A B C D")
+  model.change_part(edit dish, 1, part => part.price = Money.units(Int.max_value() - 1000))
+  expect passes(dish, as_written(dish))
+}

@@ -34,6 +34,20 @@ pub fn Dish.new(take parts: List<Part>) -> Dish {
 
 pub fn Dish.name(self) -> Str { @parts[whole_dish].name }
 
+// The least that a part can cost, with all that's picked below it.
+pub fn Dish.lowest_price(self, id: PartId) -> Money {
+  var total = @parts[id].price
+  for choice in @parts[id].choices {
+    // The cheapest answer has the `min` cheapest options, and then any discounts, up to `max`.
+    prices = choice.options.map(option => @lowest_price(option)).sorted()
+    for at, price in prices[..choice.max] {
+      if at < choice.min or price < 0 { total += price }
+    }
+  }
+
+  total
+}
+
 // Each part but the dish itself is offered exactly once, and by an earlier part.
 pub spec fn is_tree(parts: [Part]) -> Bool {
   every id, part in parts { offers_between(part.choices, id, parts.size) }

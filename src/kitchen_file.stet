@@ -2,7 +2,7 @@
 // spells it out at each use, with the prices that apply in that place.
 import json { Json }
 import ./kitchen {
-  Choice, Dish, Menu, Money, Part, PartId, offers_between, times_listed, times_offered,
+  Choice, Dish, Menu, Money, Part, PartId, offers_between, times_listed, times_offered, whole_dish,
 }
 import ./names { Name, Slug }
 import ./services { Positive }
@@ -91,7 +91,11 @@ fn KitchenFile.build_dish(self, dish: DishEntry) -> Dish {
   var builder = DishBuilder { file: self }
   _ = builder.add_part(dish.name, dish.price, dish.choices, above: [])
   if not can_add_up(builder.parts) { fail mistake("its prices are too large to add up") }
-  Dish(builder.parts)
+
+  built = Dish(builder.parts)
+  lowest = built.lowest_price(whole_dish)
+  if lowest < 0 { fail mistake("its cheapest order costs {lowest}") }
+  built
 }
 
 // If this holds, no total of a dish's prices can overflow later.

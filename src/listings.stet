@@ -149,7 +149,7 @@ fn fit(dish: Dish, limits: Limits) -> Outcome {
   clashes.resolve_below(edit items)
   if not offers.fit_within(items, limits) { panic("the planner broke a service's limits") }
   for item in items {
-    if not audit.passes(dish, item) { panic("the planner changed an order or its price") }
+    if not audit.passes(dish, item) { panic("an item allows a wrong order or a wrong price") }
   }
 
   if not census.passes(dish, items) { panic("the planner lost or repeated an order") }

@@ -120,6 +120,17 @@ pub fn random_dish(seed: u64) -> Dish {
   dish
 }
 
+// Returns a random dish whose options cost from -1.00 to 1.00, often with ties.
+pub fn discounted_dish(seed: u64) -> Dish {
+  var rng = random.new(seed), dish = random_dish(seed)
+  for id in 0..dish.parts.size {
+    cents = 25 * rng.below(9) - if id == 0 { 0 } else { 100 }
+    change_part(edit dish, id, part => part.price = Money.units(cents))
+  }
+
+  dish
+}
+
 // Returns a chain of choices, each of which is short or else just too long for one or two groups.
 // There, a small change in how one option is shown changes the layout of all that's above it.
 pub fn crowded_dish(seed: u64, max_options: Int) -> Dish {
