@@ -92,7 +92,14 @@ fn Planner.plan_part(self, dish: Dish, id: PartId, max_depth: Int) -> Ladders {
 
   part = dish.parts[id]
   choices = part.choices.map(choice => @plan_choice(dish, choice, max_depth))
-  plain = part_ladder(id, part, choices.map(choice => copy choice.plain))
+  plain_choices = choices.map(choice => copy choice.plain)
+  prove every at, choice in part.choices {
+    every depth in 0..=max_depth {
+      if choice_fits(dish, choice, depth, @max_options) { is_unsplit(plain_choices[at], depth) }
+    }
+  }
+
+  plain = part_ladder(id, part, plain_choices)
   if choices.all(choice => choice.staggered is none) { return Ladders { plain } }
   Ladders { plain, staggered: part_ladder(id, part, choices.map(choice => copy choice.best())) }
 }
