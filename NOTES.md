@@ -3,10 +3,6 @@
 ## Open questions
 - May an item's own price be below 0.00, if no order for it is? A 1.00 wrap with a Small at -2.00 and a required filling at 3.00 can become the item "Wrap (Size: Small)" at -1.00. It's exported, since its cheapest order costs 2.00, but a service might not accept it.
 - Should a dish be staggered just to avoid names such as "list 1 of 2"? One that takes 6 items by pages, and 6 or 8 by staggering, keeps its pages and its ids, since a layout stays where it takes as few items. Staggering would give it plainer names.
-- Should a dish be refused if two of its options read the same to the cooks? Choice "A: B" with option "C", and choice "A" with option "B: C", both give the kitchen choice "A: B: C". For now such a dish is exported, and README.md gives the limit.
-- Should a higher max_options always keep a dish that a lower one fits? Today it may not. Take one required choice whose four options have 2, 3×3, 2 and 3×3×3×3 ways to answer the choices below them, with max_depth = 1. That's 3 items at max_options = 8, but 4 at 9, where the second option just fills a group and parts its neighbors. Trying more layouts would mend it, but could change other dishes' items and ids.
-- Should names that only differ in capitals, spaces or an accent's encoding count as the same? Today "Cola" and "Cola " can be side by side at different prices. Refusing them would stop some kitchens' files that work now.
-- Is the cooks' table for a spreadsheet, or for a program? A name such as 1/2 or 3-4 is written as it is, and a spreadsheet may show it as a date. A ' before it would prevent that, but a program that looks up names would have to remove it.
 
 ## Rules that must always hold
 1. Whatever a customer orders on a service is one order that the kitchen accepts.
@@ -26,7 +22,7 @@
 - An option's price may be negative, as in "No cheese, -0.50", and it's exported as it is.
 - An option is picked at most once, in the kitchen and on a service.
 - An earlier export is never replaced, since the cooks need its tables until its menus are taken down. A new one appears whole or not at all, and its parent folder has to exist. An empty folder is replaced by the new one, so it can't be given as "." or by a link, and may not keep its permissions.
-- An id keeps meaning the same food from one export to the next. A change of price keeps it. A clash of names changes only the ids of what's renamed, and of what's below that.
+- An id keeps meaning the same food from one export to the next. It changes only where its own name, food or layout does, or that of something above it, so a change of price keeps it. A clash of names changes only the ids of what's renamed, and of what's below that.
 - One mistake in either input file stops the whole run. An unknown key and a fraction of a cent are mistakes.
 - A dish's own price is required, and can't be negative.
 - The key of a menu or a service names a file, so it's made of a-z, 0-9, - and _.

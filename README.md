@@ -68,7 +68,7 @@ Those two files give this menu. Each item, group and option also has an `id`, le
 ```
 On a deeper service, an option holds groups too. To translate an order, look up its item and each chosen option in the CSV, by id or by name. The "group" column gives the whole way down from the item, in the names that the service shows, as in `Side: Fries > Size: Large > Sauce`. Make the rows' "kitchen dish" with all of their "kitchen choices", such as `Side: Fries; Side: Fries > Size: Large`.
 
-A choice that fits is left as it is. Any other is combined with the choices below it, divided into several groups, put under headings or turned into separate dishes, whichever takes the fewest items. Those are the only layouts tried, so a person might sometimes fit a dish that the command can't.
+A choice that fits is left as it is. Any other is combined with the choices below it, divided into several groups, put under headings or turned into separate dishes, whichever takes the fewest items. Those are the only layouts tried, so a person might sometimes fit a dish that the command can't. A higher max_options may even, rarely, lose a dish, where an option comes to fill a group and parts its neighbors.
 
 A long list is cut into runs, and an item or a heading is named for its run, as in "Meal (Drink: Cola or Juice)". If the run may be left empty, the name says so: "Meal (Drink: Tea or Water or None)", or where several may be picked, "0 to 3 of Feta to Tofu".
 
@@ -105,7 +105,7 @@ The "kitchen choices" column has a limit of its own, however a row is found. If 
 - The checks pass, so that a valid kitchen is exported without a panic.
 - Reading the TOML gives the right names, prices and bounds, and the right wording for each of the "kitchen choices".
 - A dish is refused for its discounts just if a valid order costs less than 0.00, and the message gives the cheapest order's price.
-- A dish that fits is left as it is. For any other, the layouts are counted correctly, and the one with the fewest items is chosen. A higher max_depth never loses a dish.
+- A dish that fits is left as it is. For any other, the layouts are counted correctly, and the one with the fewest items is chosen. Staggering saves items wherever it changes a dish. A higher max_depth never loses a dish.
 - Each item, group and option has a name, and an item's or an option's name gives the food that it adds. A customer can go without the food in a name just if the name says so. The checks above go by what's picked and paid, and not by names.
 - The report's counts and reasons are right, and each is under the right service and menu.
 - Things that clash get just the new names given above, an order's names lead to the same rows as its ids, and an id keeps its meaning in a later export.
