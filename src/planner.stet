@@ -33,7 +33,7 @@ pub fn plan(dish: Dish, limits: Limits) -> Layout {
   (plain, readable) = planner.plan(dish, limits.max_depth)
   if plain.count <= limits.max_items_per_dish { return fewer(plain, readable) }
 
-  // Even so, a dish isn't staggered just to avoid pages.
+  // Staggering has to save items here too, so it isn't used just to avoid pages.
   (plain_paged, paged) = Planner { ..planner, may_page: true }.plan(dish, limits.max_depth)
   fewer(plain_paged, if readable.count <= limits.max_items_per_dish { readable } else { paged })
 }
@@ -93,6 +93,8 @@ fn Planner.plan_part(self, dish: Dish, id: PartId, max_depth: Int) -> Ladders {
   part = dish.parts[id]
   choices = part.choices.map(choice => @plan_choice(dish, choice, max_depth))
   plain_choices = choices.map(choice => copy choice.plain)
+
+  // What's claimed of each choice's plain ladder holds of its copy.
   prove every at, choice in part.choices {
     every depth in 0..=max_depth {
       if choice_fits(dish, choice, depth, @max_options) { is_unsplit(plain_choices[at], depth) }
