@@ -1,8 +1,7 @@
 # Notes
 
 ## Open questions
-- May an item's own price be below 0.00, if no order for it is? A 1.00 wrap with a Small at -2.00 and a required filling at 3.00 can become the item "Wrap (Size: Small)" at -1.00. It's exported, since its cheapest order costs 2.00, but a service might not accept it.
-- Should a dish be staggered just to avoid names such as "list 1 of 2"? One that takes 6 items by pages, and 6 or 8 by staggering, keeps its pages and its ids, since a layout stays where it takes as few items. Staggering would give it plainer names.
+None.
 
 ## Rules that must always hold
 1. Whatever a customer orders on a service is one order that the kitchen accepts.
@@ -16,6 +15,8 @@
 9. The names on an order lead the cooks to exactly one row for each of its lines, and so to the same food as its ids do. README.md gives the limits on this.
 10. If an item's or a heading's name gives a choice's options, the customer gets one of them, unless that name says that they needn't.
 11. No exported order costs less than 0.00.
+12. A ticket is printed only for an order that the exported menu allows, and shows exactly that food, at the kitchen's price when exported.
+13. The same food reads the same on a ticket, whichever service it came through, by ids or by names.
 
 ## Other rules
 - Every service gets the one form of XML that README.md shows, and has to say how many items a dish may become.
@@ -23,7 +24,7 @@
 - An option is picked at most once, in the kitchen and on a service.
 - An earlier export is never replaced, since the cooks need its tables until its menus are taken down. A new one appears whole or not at all, and its parent folder has to exist. An empty folder is replaced by the new one, so it can't be given as "." or by a link, and may not keep its permissions.
 - An id keeps meaning the same food from one export to the next. It changes only where its own name, food or layout does, or that of something above it, so a change of price keeps it. A clash of names changes only the ids of what's renamed, and of what's below that.
-- One mistake in either input file stops the whole run. An unknown key and a fraction of a cent are mistakes.
+- One mistake in any input file stops the whole run. An unknown key and a fraction of a cent are mistakes.
 - A dish's own price is required, and can't be negative.
 - The key of a menu or a service names a file, so it's made of a-z, 0-9, - and _.
 - A name is one line. It can't be repeated among a menu's dishes, a choice's options, or the choices of one dish or option.
@@ -34,3 +35,8 @@
 - A choice keeps its unstaggered layout, with all that's below it, unless staggering gives it fewer items, or fewer entries in the group above it.
 - Raising max_depth never leaves out a dish that fitted. A level goes unused where using it would take more items.
 - A menu whose dishes are all left out is still written, with no items.
+- An export that has lost a menu's data for tickets, or whose data has changed, is unreadable. That's noticed only if an order names the menu, and it's never given as "no menu".
+- Tickets go by the menu as it was exported, so editing or removing its XML or its table doesn't change them.
+- A text that's one item's id and another's name is ambiguous.
+- A note isn't trimmed. It counts as blank if it's blank once its spaces are put in.
+- A file with no orders prints nothing and exits with 0, if the export can be read.

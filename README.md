@@ -43,6 +43,8 @@ An option's price may be negative. But a dish whose cheapest valid order costs l
 
     flatten-menus: kitchen.toml: menus.lunch: Burger: its cheapest order costs -3.00
 
+An item's own price may still be negative, which a service might not accept. A 1.00 wrap with a Small at -2.00 and a required filling at 3.00 can become the item "Wrap (Size: Small)" at -1.00.
+
 ## The services' file
 ```toml
 [services.eatnow]
@@ -72,7 +74,7 @@ A choice that fits is left as it is. Any other is combined with the choices belo
 
 A long list is cut into runs, and an item or a heading is named for its run, as in "Meal (Drink: Cola or Juice)". If the run may be left empty, the name says so: "Meal (Drink: Tea or Water or None)", or where several may be picked, "0 to 3 of Feta to Tofu".
 
-"At least one" of a long list is *staggered*, if its max lets every option be picked and each option fits as one entry. It takes one item or heading for each run, which requires one or more from that run, offers any from the later runs, and offers none from the earlier ones. Six toppings at three to a group give "Bowl (Toppings: 1 to 3 of Bean to Corn + 0 to 3 of Feta to Tofu)" and "Bowl (Toppings: 1 to 3 of Feta to Tofu)". That's done only where it saves items.
+"At least one" of a long list is *staggered*, if its max lets every option be picked and each option fits as one entry. It takes one item or heading for each run, which requires one or more from that run, offers any from the later runs, and offers none from the earlier ones. Six toppings at three to a group give "Bowl (Toppings: 1 to 3 of Bean to Corn + 0 to 3 of Feta to Tofu)" and "Bowl (Toppings: 1 to 3 of Feta to Tofu)". That's done only where it saves items. So a dish keeps its pages, with names such as "Meal (Side: list 1 of 2)", unless staggering takes fewer items, even if staggering would give it plainer names.
 
 ## Names that clash
 A group that moves up a level is named for the options that lead to it, as in "Small / Sauce". If groups of one item or option would share a name, each gives the choice before every such option: "Wings: Small / Sauce" and "Fries: Small / Sauce".
