@@ -1,15 +1,16 @@
 // Writes a service's XML menu and the cooks' table. One walk makes both, so each item and option in
-// the menu has its row in the table.
+// the menu has its row in the table. The catalog for tickets is made from that table.
 import codec
 import csv
 import sha256
+import ./catalogs { Catalog }
 import ./contents { Entry, Spot, id_of }
 import ./kitchen { Dish, whole_dish }
 import ./listings { Listing, ServiceMenu }
 import ./offers { Group, Offer }
 import ./xml_writer { Element, XmlWriter }
 
-pub data Documents { xml: Text, cooks_table: Text }
+pub data Documents { xml: Text, cooks_table: Text, catalog: Catalog }
 
 pub fn write(menu: ServiceMenu) -> Documents {
   // The XML has the menu's names, prices and bounds, and the table translates each id in it.
@@ -30,7 +31,11 @@ pub fn write(menu: ServiceMenu) -> Documents {
   }
 
   MenuWriter { elements, rows, .. } = take walk(menu)
-  Documents { xml: XmlWriter.to_document([root] + elements), cooks_table: to_csv(rows) }
+  Documents {
+    xml: XmlWriter.to_document([root] + elements),
+    cooks_table: to_csv(rows),
+    catalog: catalogs.of_menu(menu, rows),
+  }
 }
 
 fn walk(menu: ServiceMenu) -> MenuWriter {

@@ -2,7 +2,8 @@
 
 pub type Money = Decimal(2)
 
-// A position in a dish's `parts`. A kitchen order is a list of these, called its picks.
+// A position in a dish's `parts`. A kitchen order is a list of these, called its picks. The parts
+// are numbered depth first, which is the order that a ticket gives them in.
 pub type PartId = Size
 
 // The part that stands for the dish itself. Every order has it.
