@@ -7,6 +7,7 @@ import file_trees
 import glue
 import io
 import system
+import ./catalog_files
 import ./documents
 import ./kitchen_file
 import ./listings { ServiceMenu }
@@ -56,8 +57,12 @@ fn save(out: Path, menus: [ServiceMenu], summary: Str) {
       written = documents.write(menu)
       tree.add_file("{menu.service}/{menu.key}.xml", add => add(written.xml))
       tree.add_file("{menu.service}/{menu.key}.csv", add => add(written.cooks_table))
+      catalog = catalog_files.catalog_file(menu, written.catalog)
+      tree.add_file(catalog.name, add => add(catalog.contents))
     }
 
+    index = catalog_files.index_file(menus)
+    tree.add_file(index.name, add => add(index.contents))
     tree.add_file("report.txt", add => add(summary))
   })
 }
