@@ -8,8 +8,20 @@ pub type Name = Text
 // The key of a menu or a service, which names a file. Some disks can't tell capitals apart.
 pub type Slug = Text where is_slug(it), "has to be made of a-z, 0-9, - and _"
 
-fn is_one_line(text: Str) -> Bool {
-  not text.chars.any(c => Int(c) is 0..=0x1f | 0x7f..=0x9f | 0x2028 | 0x2029 | 0xfffe | 0xffff)
+fn is_one_line(text: Str) -> Bool { not text.chars.any(c => is_forbidden(c)) }
+
+fn is_forbidden(c: Char) -> Bool {
+  Int(c) is 0..=0x1f | 0x7f..=0x9f | 0x2028 | 0x2029 | 0xfffe | 0xffff
+}
+
+// Each character that a name can't hold becomes a space.
+pub fn on_one_line(text: Str) -> Text {
+  var line = ""
+  for c in text.chars {
+    line.push_char(if is_forbidden(c) { ' ' } else { c })
+  }
+
+  line
 }
 
 fn is_slug(text: Str) -> Bool {

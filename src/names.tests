@@ -12,3 +12,10 @@ test "whatever a name may hold is allowed in XML, and doesn't break the line" {
     if is_one_line("a{c}b") { expect is_xml_char(code) and not is_break }
   }
 }
+
+test "putting text on one line changes just what a name can't hold" {
+  for code in 0..=0x10ffff {
+    c = Char.of(u32(code)) else continue
+    expect on_one_line("a{c}b") == if is_one_line("a{c}b") { "a{c}b" } else { "a b" }
+  }
+}

@@ -1,5 +1,6 @@
 // Reads the TOML file of orders that customers have placed on the services.
 import json { Json }
+import ./catalog_files { MenuKey }
 import ./kitchen { Money }
 import ./names { Name }
 import ./toml_reader
@@ -16,3 +17,5 @@ pub type Lines = List<Line> where it.size > 0, "needs at least one line"
 pub type Quantity = Int where 1 <= it <= 999, "has to be from 1 to 999"
 
 pub fn parse(source: Str) -> List<Order> { toml_reader.decode<OrdersFile>(source).orders }
+
+pub fn Order.menu_key(self) -> MenuKey { MenuKey { service: @service, menu: @menu } }
