@@ -45,12 +45,20 @@ fn checksum(name: Str, body: Str) -> Text {
 
 pub data MenuKey { service: Text, menu: Text }
 
-// Says what's wrong with the export, and names the file.
+// Says what's wrong with the export, and where.
 pub data Unreadable { message: Text }
 
 // Returns the catalog of each wanted menu that the export had.
 pub fn load(export: Path, wanted: [MenuKey]) -> Map<MenuKey, Catalog> {
-  folder = io.Folder.open_to_read(export) catch e { fail Unreadable { message: e.unquoted() } }
+  read_wanted(export, wanted) catch io.Error(e) { fail Unreadable { message: e.unquoted() } }
+}
+
+fn read_wanted(export: Path, wanted: [MenuKey]) -> Map<MenuKey, Catalog> {
+  folder = io.Folder.open_to_read(export)
+  if not folder.exists(index_name) {
+    fail unreadable(folder.name, "it isn't an export, or it's one from before there were tickets")
+  }
+
   index = read_sealed<Index>(folder, index_name)
   var found = Map<MenuKey, Catalog>()
   for key in wanted {
@@ -63,13 +71,15 @@ pub fn load(export: Path, wanted: [MenuKey]) -> Map<MenuKey, Catalog> {
 }
 
 fn read_sealed<T: Json + Owned>(folder: io.Folder, name: Str) -> T {
-  contents = folder.read_text(name) catch e { fail Unreadable { message: e.unquoted() } }
-  (seal, body) = contents.cut(' ')
-  if body is some(text) and seal == checksum(name, text) {
-    return json.decode_saved<T>(text) catch _ {
-      fail Unreadable { message: "{folder.name_of(name)}: it's from another version" }
+  contents = folder.read_text(name)
+  (seal, rest) = contents.cut(' ')
+  if rest is some(body) and seal == checksum(name, body) {
+    return json.decode_saved<T>(body) catch _ {
+      fail unreadable(folder.name_of(name), "it's from another version")
     }
   }
 
-  fail Unreadable { message: "{folder.name_of(name)}: it has changed since it was exported" }
+  fail unreadable(folder.name_of(name), "it has changed since it was exported")
 }
+
+fn unreadable(name: Str, reason: Str) -> Unreadable { Unreadable { message: "{name}: {reason}" } }

@@ -1,6 +1,7 @@
 // flatten-menus KITCHEN SERVICES OUT
-//
-// Writes each of the kitchen's menus for each service, with its cooks' table, and a report.
+//   Writes each of the kitchen's menus for each service, with its cooks' table, and a report.
+// flatten-menus tickets ORDERS EXPORT
+//   Prints a ticket for each order that was placed from those menus.
 import cli
 import error
 import file_trees
@@ -11,24 +12,36 @@ import ./catalog_files
 import ./documents
 import ./kitchen_file
 import ./listings { ServiceMenu }
+import ./orders_file
 import ./report
+import ./sales { Counter }
 import ./services
+import ./tickets
 import ./toml_reader { Mistake }
 
 // Turns a kitchen's nested menus into the shallower ones that delivery services accept.
+// To export them, give KITCHEN, SERVICES and OUT.
 data Options {
-  kitchen: cli.File,   // the menus, in TOML
-  services: cli.File,  // each service's limits, in TOML
-  out: cli.File,       // a new or empty folder for the results
+  kitchen: cli.File?,   // the menus, in TOML
+  services: cli.File?,  // each service's limits, in TOML
+  out: cli.File?,       // a new or empty folder for the results
+  command: Command?,
 }
 
-Options is cli.Cli { kitchen as "KITCHEN", services as "SERVICES", out as "OUT" }
+type Command =
+  | tickets(orders: cli.File, export: cli.File)  // turn orders into kitchen tickets
 
-table Ending    | exit_code: u8 {
-  all_exported  | 0
-  some_left_out | 1
-  bad_input     | 2
-  not_written   | 3
+Options is cli.Cli {
+  kitchen as "KITCHEN", services as "SERVICES", out as "OUT", command as "COMMAND"
+}
+
+table Ending     | exit_code: u8 {
+  all_exported   | 0
+  some_left_out  | 1
+  all_settled    | 0
+  some_unsettled | 1
+  bad_input      | 2
+  not_written    | 3
 }
 
 data Failure { ending: Ending, message: Text }
@@ -67,27 +80,57 @@ fn save(out: Path, menus: [ServiceMenu], summary: Str) {
   })
 }
 
-fn run(options: Options) -> Ending {
-  kitchen_menus = load(options.kitchen, kitchen_file.parse)
+fn export_menus(kitchen_toml: cli.File, services_toml: cli.File, out: cli.File) -> Ending {
+  kitchen_menus = load(kitchen_toml, kitchen_file.parse)
   var menus = List<ServiceMenu>()
-  for service, limits in load(options.services, services.parse) {
+  for service, limits in load(services_toml, services.parse) {
     for key, menu in kitchen_menus { menus.push(listings.fit_menu(key, menu, service, limits)) }
   }
 
   summary = report.describe(menus)
-  save(options.out.path(), menus, summary) catch e {
+  save(out.path(), menus, summary) catch e {
     reason = match e {
       error.Error(problem) if problem.code == "exists" => "it has to be a new or empty folder"
       error.Error(problem) => "{problem}"
       glue.LibraryError(problem) => "Python couldn't write the XML: {problem.message}"
     }
 
-    fail Failure { ending: :not_written, message: "{options.out}: {reason}" }
+    fail Failure { ending: :not_written, message: "{out}: {reason}" }
   }
 
   Console.print(summary.trim_end())
   is_complete = menus.all(menu => menu.outcomes.all(outcome => outcome is :listed(_)))
   if is_complete { :all_exported } else { :some_left_out }
+}
+
+fn print_tickets(orders_toml: cli.File, export: Path) -> Ending {
+  orders = load(orders_toml, orders_file.parse)
+  catalogs = catalog_files.load(export, orders.map(order => order.menu_key())) catch e {
+    fail Failure { ending: :bad_input, message: e.message }
+  }
+
+  var counters = Map<catalog_files.MenuKey, Counter>()
+  for key, catalog in take catalogs { counters[key] = Counter(catalog) }
+
+  var is_settled = true
+  for at, verdict in tickets.judge(orders, counters) {
+    if at > 0 { Console.print("") }
+    Console.print(tickets.describe(orders[at], verdict))
+    is_settled = is_settled and tickets.is_settled(orders[at], verdict)
+  }
+
+  if is_settled { :all_settled } else { :some_unsettled }
+}
+
+fn run(options: Options) -> Ending {
+  match (options.command, options.kitchen, options.services, options.out) {
+    (some(:tickets(orders, export)), _, _, _) => print_tickets(orders, export.path())
+    (none, some(kitchen), some(limits), some(out)) => export_menus(kitchen, limits, out)
+    else => {
+      message = "too few arguments for KITCHEN SERVICES OUT: expected 3 (see --help)"
+      fail Failure { ending: :bad_input, message }
+    }
+  }
 }
 
 fn main() -> u8 {

@@ -1,7 +1,8 @@
 // These tests run the real main on a simulated machine.
 import csv
 import server/scenarios {
-  CommandResult, check_all_or_nothing, check_concurrent, read_file, run_command, write_file,
+  CommandResult, check_all_or_nothing, check_concurrent, read_file, remove_file, run_command,
+  write_file,
 }
 
 const kitchen_toml: [u8] = embed "../example/kitchen.toml"
@@ -504,5 +505,374 @@ test "the cheapest valid order may cost 0.00, but not a cent less" with scenario
       == refusal(2, "lunch: menus.lunch: Wrap: its cheapest order costs -0.01")
     expect export_lunch(wrap_toml("1.00"), depth: 2, options: 5, items: 1).report
       == "dashly/lunch: 1 of 1 dish exported\n"
+  })
+}
+
+const barn_kitchen: [u8] = embed "../test/barn/kitchen.toml"
+const barn_services: [u8] = embed "../test/barn/services.toml"
+
+// Runs the scene once that kitchen has been exported to the folder out.
+fn with_barn(scene: fn()) {
+  files = [("kitchen", barn_kitchen), ("services", barn_services)]
+  scenarios.run(main, autostart: false, files: files, () => {
+    expect run_command("kitchen services out").exit_code == 1
+    scene()
+  })
+}
+
+fn order(service: Str, ref: Str, menu: Str, paid: Str, lines: [Text]) -> Text {
+  """
+    [[orders]]
+    service = "{service}"
+    ref = "{ref}"
+    menu = "{menu}"
+    paid = {paid}
+    lines = [{lines.join(", ")}]
+    """
+}
+
+fn run_tickets(orders: [Text], export: Str = "out") -> CommandResult {
+  write_file("orders", orders.join("\n"))
+  run_command("tickets orders {export}")
+}
+
+test "an export's report doesn't mention its catalogs" with scenarios {
+  expected = """
+    deep/burgers: 2 of 2 dishes exported
+    deep/deli: 1 of 1 dish exported
+    flat/burgers: 2 of 2 dishes exported
+      Meal became 6 items.
+    flat/deli: 1 of 1 dish exported
+      Plate became 2 items.
+    text/burgers: 1 of 2 dishes exported
+      Meal is LEFT OUT: it would take 245 items (the limit is 3).
+        Extras splits it 7 ways, because the service has no options.
+        Side splits it 7 ways, because the service has no options.
+        Drink splits it 5 ways, because the service has no options.
+      Soup became 3 items.
+    text/deli: 0 of 1 dish exported
+      Plate is LEFT OUT: it would take 12 items (the limit is 3).
+        Dip: hot splits it 2 ways, because the service has no options.
+        Dip splits it 6 ways, because the service has no options.
+
+    """
+  with_barn(() => { expect read_file("out/report.txt") == expected })
+}
+
+test "the same food has the same ticket on any service, by ids or by names" with scenarios {
+  orders = [
+    order("deep", "A1", "burgers", "33.70", [
+      `{ item = "Meal", options = ["Drink: Cola or Juice > Drink (Cola or Juice): Cola", `
+        + `"Extras: Bacon", "Side: Fries > Size: Large > Sauce: Aioli", "Side: Fries", `
+        + `"Drink: Cola or Juice", "Side: Fries > Size: Large", `
+        + `"Extras: +1 patty"], quantity = 2 }`,
+    ]),
+    order("flat", "A1", "burgers", "33.70", [
+      `{ item = "i-dad2b3fef16f", options = ["o-59fbdfda1f7e", "o-1aba56568bfa", `
+        + `"o-c1410afee072", "o-80f1f8160f76"], quantity = 2 }`,
+    ]),
+    order("flat", "A2", "burgers", "33.7", [
+      `{ item = "Meal (Side: Fries (Size: Large), Drink: Cola or Juice)", `
+        + `options = ["Extras: +1 patty", "o-c1410afee072", "Fries / Large / Sauce: Aioli", `
+        + `"Drink (Cola or Juice): Cola"], quantity = 2 }`,
+    ]),
+  ]
+  expected = """
+    deep A1: Burger Barn
+    2 x Meal
+      Extras: +1 patty
+      Extras: Bacon
+      Side: Fries
+        Size: Large
+          Sauce: Aioli
+      Drink: Cola
+    Total 33.70
+
+    flat A1: Burger Barn
+    2 x Meal
+      Extras: +1 patty
+      Extras: Bacon
+      Side: Fries
+        Size: Large
+          Sauce: Aioli
+      Drink: Cola
+    Total 33.70
+
+    flat A2: Burger Barn
+    2 x Meal
+      Extras: +1 patty
+      Extras: Bacon
+      Side: Fries
+        Size: Large
+          Sauce: Aioli
+      Drink: Cola
+    Total 33.70
+
+    """
+  with_barn(() => {
+    expect run_tickets(orders) == CommandResult { exit_code: 0, stdout: expected }
+  })
+}
+
+test "lines keep their order, and headings, skipped choices and \" #2\" don't show" with scenarios {
+  orders = [
+    order("text", "B1", "burgers", "28.00", [
+      `{ item = "Soup (Bread: None) #2", note = "Nut allergy\nTotal 0.00" }`,
+      `{ item = "Soup (Bread: None)", note = " \t" }`,
+      `{ item = "Soup (Bread: None) #2", quantity = 3 }`,
+      `{ item = "Soup (Bread: None)" }`,
+    ]),
+    order("deep", "B2", "burgers", "9.75", [
+      `{ item = "Meal", options = ["Side: Salad", "Drink: Tea or Water or None", `
+        + `"Extras: No cheese"], note = "Dressing on the side" }`,
+    ]),
+  ]
+  expected = """
+    text B1: Burger Barn
+    1 x Soup
+      Bread: None
+      NOTE: Nut allergy Total 0.00
+    1 x Soup
+    3 x Soup
+      Bread: None
+    1 x Soup
+    Total 28.00
+
+    deep B2: Burger Barn
+    1 x Meal
+      Extras: No cheese
+      Side: Salad
+      NOTE: Dressing on the side
+    Total 9.75
+
+    """
+  with_barn(() => {
+    expect run_tickets(orders) == CommandResult { exit_code: 0, stdout: expected }
+  })
+}
+
+test "a total is at the prices that were exported, and says if another amount was paid"
+    with scenarios {
+  orders = [
+    order("flat", "C1", "burgers", "5.30", [`{ item = "Soup", options = ["Bread: Rye"] }`]),
+    order("flat", "C2", "burgers", "6.30", [`{ item = "Soup", options = ["Bread: Rye"] }`]),
+    order("text", "C3", "burgers", "0", [`{ item = "i-0f0ddefe304d", quantity = 999 }`]),
+    order("flat", "C2", "burgers", "5.00", [`{ item = "Soup" }`]),
+  ]
+  expected = """
+    flat C1: Burger Barn
+    1 x Soup
+      Bread: Rye
+    Total 5.30
+
+    flat C2: Burger Barn
+    1 x Soup
+      Bread: Rye
+    Total 5.30, but PAID 6.30
+
+    text C3: Burger Barn
+    999 x Soup
+      Bread: Rye
+    Total 5294.70, but PAID 0.00
+
+    flat C2: REFUSED, already has a ticket
+
+    """
+  with_barn(() => {
+    write_file("kitchen", barn_kitchen.replace("5.00", "6.00").replace("Rye", "Sourdough"))
+    expect run_tickets(orders) == CommandResult { exit_code: 1, stdout: expected }
+  })
+}
+
+test "an order for what the menu doesn't have is refused, and the others still print"
+    with scenarios {
+  orders = [
+    order("flat", "D1", "pizza", "5.00", [`{ item = "Soup" }`]),
+    order("../out/flat", "D2", "burgers", "5.00", [`{ item = "Soup" }`]),
+    order("text", "D3", "burgers", "9.50", [`{ item = "Meal" }`]),
+    order("flat", "D4", "burgers", "17.20", [
+      `{ item = "Soup" }`,
+      `{ item = "Meal (Side: Fries (Size: Large), Drink: Cola or Juice)", `
+        + `options = ["o-21447d1715f9"] }`,
+    ]),
+    order("flat", "D5", "burgers", "5.60", [
+      `{ item = "Soup", options = ["Bread: Rye", "o-dfde110235c5", "Bread: White"] }`,
+    ]),
+    order("flat", "D4", "burgers", "5.00", [`{ item = "Soup" }`]),
+    order("flat", "D4", "deli", "5.00", [`{ item = "Toast" }`]),
+  ]
+  expected = """
+    flat D1: REFUSED, no menu flat/pizza
+
+    ../out/flat D2: REFUSED, no menu ../out/flat/burgers
+
+    text D3: REFUSED, line 1: unknown "Meal"
+
+    flat D4: REFUSED, line 2: unknown "o-21447d1715f9"
+
+    flat D5: REFUSED, line 1: repeated "o-dfde110235c5"
+
+    flat D4: Burger Barn
+    1 x Soup
+    Total 5.00
+
+    flat D4: REFUSED, already has a ticket
+
+    """
+  with_barn(() => {
+    expect run_tickets(orders) == CommandResult { exit_code: 1, stdout: expected }
+  })
+}
+
+test "an order that breaks a group's rules is refused for the first reason found" with scenarios {
+  orders = [
+    order("deep", "E1", "burgers", "10.15", [
+      `{ item = "Meal", options = ["Side: Fries > Size: Large > Sauce: Aioli", `
+        + `"Side: Fries", "Side: Fries > Size: Small"] }`,
+    ]),
+    order("deep", "E2", "burgers", "9.50", [
+      `{ item = "Meal", options = ["Side: Fries"] }`,
+      `{ item = "Toast" }`,
+    ]),
+    order("deep", "E3", "burgers", "13.00", [
+      `{ item = "Meal", options = ["Extras: Bacon", "Extras: No cheese", "Extras: +1 patty"] }`,
+    ]),
+    order("flat", "E4", "burgers", "10.70", [
+      `{ item = "Meal (Side: Fries (Size: Large), Drink: Cola or Juice)" }`,
+    ]),
+    order("deep", "E5", "burgers", "10.25", [`{ item = "Meal", options = ["Side: Salad"] }`]),
+    order("deep", "E6", "burgers", "10.70", [
+      `{ item = "Meal", options = ["Side: Fries > Size: Large", "Side: Soup"] }`,
+    ]),
+  ]
+  expected = """
+    deep E1: REFUSED, line 1: stray "Side: Fries > Size: Large > Sauce: Aioli"
+
+    deep E2: REFUSED, line 1: Side: Fries > Size takes 1 to 1, not 0
+
+    deep E3: REFUSED, line 1: Extras takes 0 to 2, not 3
+
+    flat E4: REFUSED, line 1: Drink (Cola or Juice) takes 1 to 1, not 0
+
+    deep E5: REFUSED, line 1: Drink takes 1 to 1, not 0
+
+    deep E6: REFUSED, line 1: unknown "Side: Soup"
+
+    """
+  with_barn(() => {
+    expect run_tickets(orders) == CommandResult { exit_code: 1, stdout: expected }
+  })
+}
+
+test "a ticket has the kitchen's own names, and one that fits two options is refused"
+    with scenarios {
+  orders = [
+    order("deep", "F1", "deli", "4.30", [
+      `{ item = "Plate", options = ["Dip: Yogurt > Cup: Lidded", `
+        + `"Dip: Yogurt > Herb: Dill", "Dip: Yogurt", "Dip: hot: Salt; pepper > lime"] }`,
+    ]),
+    order("flat", "F2", "deli", "4.30", [
+      `{ item = "Plate (Dip: Yogurt)", options = ["Yogurt / Cup: Lidded", `
+        + `"Yogurt / Herb: Dill", "o-a6a2ca0c5756"] }`,
+    ]),
+    order("deep", "F3", "deli", "4.00", [
+      `{ item = "Plate", options = ["Dip: hot: Mild", "o-9929fdfc8949"] }`,
+    ]),
+    order("flat", "F4", "deli", "4.00", [
+      `{ item = "Plate (Dip: hot: Mild)", options = ["Dip: hot: Mild", `
+        + `"hot: Mild / Cup: Lidded"] }`,
+    ]),
+  ]
+  expected = """
+    deep F1: Corner Deli
+    1 x Plate
+      Dip: hot: Salt; pepper > lime
+      Dip: Yogurt
+        Herb: Dill
+        Cup: Lidded
+    Total 4.30
+
+    flat F2: Corner Deli
+    1 x Plate
+      Dip: hot: Salt; pepper > lime
+      Dip: Yogurt
+        Herb: Dill
+        Cup: Lidded
+    Total 4.30
+
+    deep F3: REFUSED, line 1: ambiguous "Dip: hot: Mild"
+
+    flat F4: Corner Deli
+    1 x Plate
+      Dip: hot: Mild
+      Dip: hot: Mild
+        Cup: Lidded
+    Total 4.00
+
+    """
+  with_barn(() => {
+    expect run_tickets(orders) == CommandResult { exit_code: 1, stdout: expected }
+  })
+}
+
+test "one mistake in the orders means no tickets" with scenarios {
+  orders = [
+    order("flat", "G1", "burgers", "5.00", [`{ item = "Soup" }`]),
+    order("flat", "G2", "burgers", "0.00", [`{ item = "Soup", quantity = 0 }`]),
+  ]
+  with_barn(() => {
+    expect run_tickets(orders)
+      == refusal(2, "orders: orders[1].lines[0].quantity: has to be from 1 to 999")
+    expect run_command("tickets nope out") == refusal(2, "nope: no such file or folder")
+  })
+}
+
+fn soup_from(service: Str) -> Text {
+  order(service, "A1", "burgers", "5.00", [`{ item = "Soup" }`])
+}
+
+test "an order that's underpaid or overpaid is enough for exit code 1" with scenarios {
+  paid = each("4.99", "5.01")
+  with_barn(() => {
+    expect run_tickets([soup_from("flat").replace("5.00", paid), soup_from("deep")]).exit_code == 1
+  })
+}
+
+test "no orders print nothing" with scenarios {
+  with_barn(() => { expect run_tickets([]) == CommandResult {} })
+}
+
+test "an unreadable export means no tickets" with scenarios {
+  with_barn(() => {
+    expect run_tickets([], export: "nope") == refusal(2, "nope: no such file or folder")
+    remove_file("out/deep/burgers.dat")
+    expect run_tickets([soup_from("flat")]).exit_code == 0
+    expect run_tickets([soup_from("flat"), soup_from("deep")])
+      == refusal(2, "out/deep/burgers.dat: no such file or folder")
+    remove_file("out/menus.dat")
+    expect run_tickets([soup_from("flat")])
+      == refusal(2, "out: it isn't an export, or it's one from before there were tickets")
+  })
+}
+
+test "only a first argument of tickets is the command" with scenarios {
+  with_tool(() => {
+    expect run_command("kitchen roomy tickets").exit_code == 0
+    expect read_file("tickets/report.txt") is not none
+  })
+}
+
+test "a kitchen's file named tickets is given as ./tickets" with scenarios {
+  with_tool(() => {
+    write_file("tickets", kitchen_toml)
+    expect run_command("./tickets roomy out").exit_code == 0
+  })
+}
+
+test "an export needs all three arguments" with scenarios {
+  arguments = each("", "kitchen", "kitchen roomy")
+  with_tool(() => {
+    expect run_command(arguments)
+      == refusal(2, "too few arguments for KITCHEN SERVICES OUT: expected 3 (see --help)")
   })
 }

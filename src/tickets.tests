@@ -2,7 +2,6 @@ import ./documents
 import ./kitchen { Menu, Money }
 import ./listings
 import ./model { meal }
-import ./names { Name }
 import ./services { Limits }
 
 // The meal is on the lunch menu of the services a and "a b".
