@@ -4,6 +4,7 @@
 Translated by the cooks' table, those have to be exactly the kitchen's orders, at its prices.
 Each line's names have to lead to just one row, the same one as its id.
 A kitchen has to be refused if any of its orders costs less than 0.00.
+Random orders, right and wrong, have to get the tickets and refusals that ticket_model.py gives.
 Set KITCHENS to try more of them.
 """
 import csv
@@ -18,6 +19,8 @@ from decimal import Decimal
 from pathlib import Path
 from xml.etree import ElementTree
 
+import ticket_model
+
 MAX_ORDERS = 300
 SERVICES = {
     f"s{depth}-{options}-{items}": (depth, options, items)
@@ -28,7 +31,7 @@ SERVICES = {
 CASES = [
     "exported", "left out", "several menus", "a choice used twice in a dish",
     "a choice shared by dishes", "priced from further up", "dishes with clashing items",
-    "an order below 0.00", "an order at 0.00",
+    "an order below 0.00", "an order at 0.00", *ticket_model.CASES,
 ]
 met = Counter()
 
@@ -257,6 +260,7 @@ def check_kitchen(seed, discount, markup=0):
                 return check_kitchen(seed, discount, markup - cheapest)
 
     check_export(out, expected)
+    ticket_model.check_tickets(random.Random(seed), kitchen, out, met)
     note_cases(kitchen)
 
 
