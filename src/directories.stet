@@ -3,26 +3,55 @@
 // The two ways to ask for one thing.
 pub data Handle { id: Text, name: Text }
 
-pub type Match = nothing | one(Size) | several
+// Things are given by their positions among the handles. Of several, only two are.
+pub type Match = nothing | one(Size) | several(Size, Size)
 
-pub type Directory { matches: Map<Text, Match> }
+pub type Directory { matches: Map<Text, Match>, pub readonly handles: ProofOnly<List<Handle>> }
+  claim every text: Text { is_match(@handles, text, @matches.get(text) else :nothing) }
+
+pub spec fn fits(handle: Handle, text: [u8]) -> Bool { text == handle.id or text == handle.name }
+
+pub spec fn is_only_fit(handles: [Handle], text: [u8], at: Int) -> Bool {
+  0 <= at < handles.size and every other, handle in handles { fits(handle, text) == (other == at) }
+}
+
+pub spec fn is_match(handles: [Handle], text: [u8], found: Match) -> Bool {
+  match found {
+    :nothing => every handle in handles { not fits(handle, text) }
+    :one(at) => is_only_fit(handles, text, at)
+    :several(first, second) =>
+      first < second < handles.size and fits(handles[first], text) and fits(handles[second], text)
+  }
+}
 
 pub fn Directory.new(handles: [Handle]) -> Directory {
+  claim result.handles == handles
+
   var matches = Map<Text, Match>()
   for at, handle in handles {
+    invariant every text: Text {
+      is_match(handles[..at], text, matches.get(text) else :nothing)
+    }
+
     add(edit matches, handle.id, at)
     if handle.name != handle.id { add(edit matches, handle.name, at) }
   }
 
-  Directory { matches }
+  Directory { matches, handles: proof_only(handles) }
 }
 
 fn add(edit matches: Map<Text, Match>, text: Str, at: Size) {
-  matches[text] = if matches.has(text) { :several } else { :one(at) }
+  matches[text] = match matches.get(text) else :nothing {
+    :nothing => :one(at)
+    :one(first) | :several(first, _) => :several(first, at)
+  }
 }
 
-// A single match is given by its position among the handles.
-pub fn Directory.find(self, text: Str) -> Match { @matches.get(text) else :nothing }
+pub fn Directory.find(self, text: Str) -> Match {
+  claim is_match(@handles, text, result)
+
+  @matches.get(text) else :nothing
+}
 
 test "a text that fits two things is never taken for either" {
   directory = Directory([
@@ -31,7 +60,7 @@ test "a text that fits two things is never taken for either" {
     Handle { id: "i-3", name: "i-1" },
     Handle { id: "i-4", name: "i-4" },
   ])
-  expect directory.find("Soup") == :several and directory.find("i-1") == :several
+  expect directory.find("Soup") == :several(0, 1) and directory.find("i-1") == :several(0, 2)
   expect directory.find("i-2") == :one(1) and directory.find("i-4") == :one(3)
   expect directory.find("soup") == :nothing
 }

@@ -49,7 +49,7 @@ fn find_one(directory: Directory, text: Str) -> Size {
   match directory.find(text) {
     :one(at) => at
     :nothing => fail refusal("unknown", text)
-    :several => fail refusal("ambiguous", text)
+    :several(_, _) => fail refusal("ambiguous", text)
   }
 }
 
