@@ -104,6 +104,8 @@ fn export_menus(kitchen_toml: cli.File, services_toml: cli.File, out: cli.File) 
 }
 
 fn print_tickets(orders_toml: cli.File, export: Path) -> Ending {
+  claim never uses files except [files.read]
+
   orders = load(orders_toml, orders_file.parse)
   catalogs = catalog_files.load(export, orders.map(order => order.menu_key())) catch e {
     fail Failure { ending: :bad_input, message: e.message }

@@ -73,14 +73,7 @@ pub spec fn is_sale(catalog: Catalog, line: Line, sale: Sale) -> Bool {
 
 pub fn Counter.sell(self, line: Line) -> Sale {
   claim if succeeds { is_sale(@catalog, line, result) }
-
-  // A line that the menu allows is never refused.
-  claim every selection: Selection {
-    if is_meant(@catalog, line, selection)
-        and is_allowed(@catalog.items[selection.item], selection.options) {
-      succeeds
-    }
-  }
+  claim if selections.can_be_ordered(@catalog, line) { succeeds }
 
   at = find_one(@items, line.item)
   item = @catalog.items[at]

@@ -7,6 +7,13 @@ import ./orders_file { Line }
 // The positions of one of a catalog's items, and of some of that item's options.
 pub spec data Selection { item: Size, options: List<Size> }
 
+pub spec fn can_be_ordered(catalog: Catalog, line: Line) -> Bool {
+  any selection: Selection {
+    is_meant(catalog, line, selection)
+      and is_allowed(catalog.items[selection.item], selection.options)
+  }
+}
+
 // Each of the line's texts fits what's selected for it, and nothing else.
 pub spec fn is_meant(catalog: Catalog, line: Line, selection: Selection) -> Bool {
   catalog.items.get(selection.item) is some(item)

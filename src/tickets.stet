@@ -1,16 +1,67 @@
 // Gives each order a ticket for the cooks, or else the reason that it's refused.
 import ./catalog_files { MenuKey }
+import ./catalogs { Catalog }
 import ./names
 import ./orders_file { Line, Order }
-import ./sales { Counter, Refusal, Sale }
+import ./sales { Counter, Sale, is_sale }
+import ./selections { can_be_ordered }
 
 // There's a sale for each of the order's lines. Quantities can take a total past what Money holds.
 pub data Ticket { menu_name: Text, sales: List<Sale>, cents: i128 }
 pub type Verdict = ticket(Ticket) | refused(reason: Text)
 
+spec fn is_ticket_for(order: Order, counters: Map<MenuKey, Counter>, ticket: Ticket) -> Bool {
+  counters.get(MenuKey { service: order.service, menu: order.menu }) is some(counter)
+    and ticket.menu_name == counter.catalog.name
+    and are_sales(counter.catalog, order.lines, ticket.sales)
+    and ticket.cents == total(order.lines, ticket.sales)
+}
+
+spec fn are_sales(catalog: Catalog, lines: [Line], sold: [Sale]) -> Bool {
+  sold.size == lines.size and every at, line in lines { is_sale(catalog, line, sold[at]) }
+}
+
+spec fn total(lines: [Line], sold: [Sale]) -> Int {
+  if lines.size == 0 or sold.size != lines.size { return 0 }
+  last = lines.size - 1
+  total(lines[..last], sold[..last]) + lines[last].quantity * sold[last].cents
+}
+
+spec fn is_on_menu(order: Order, counters: Map<MenuKey, Counter>) -> Bool {
+  counters.get(MenuKey { service: order.service, menu: order.menu }) is some(counter)
+    and every line in order.lines { can_be_ordered(counter.catalog, line) }
+}
+
+// One of the orders that have a verdict so far got a ticket with this service and ref.
+spec fn is_ticketed(key: (Text, Text), orders: [Order], verdicts: [Verdict]) -> Bool {
+  any at, verdict in verdicts {
+    verdict is :ticket(_)
+      and orders.get(at) is some(order)
+      and order.service == key.0
+      and order.ref == key.1
+  }
+}
+
 pub fn judge(orders: [Order], counters: Map<MenuKey, Counter>) -> List<Verdict> {
+  claim result.size == orders.size
+  claim every at, order in orders {
+    if result[at] is :ticket(ticket) { is_ticket_for(order, counters, ticket) }
+  }
+
+  // Nothing is cooked twice, and no customer goes without what they could order.
+  claim every at, order in orders {
+    if is_ticketed((order.service, order.ref), orders, result[..at]) {
+      result[at] is :refused(_)
+    } else if is_on_menu(order, counters) {
+      result[at] is :ticket(_)
+    }
+  }
+
   var verdicts = List<Verdict>(), ticketed = Set<(Text, Text)>()
-  for order in orders {
+  for done, order in orders {
+    invariant verdicts.size == done
+    invariant every key: (Text, Text) { ticketed.has(key) == is_ticketed(key, orders, verdicts) }
+
     key: (Text, Text) = (order.service, order.ref)
     verdict = judge_one(order, counters, has_ticket: ticketed.has(key))
     if verdict is :ticket(_) { ticketed.add(key) }
@@ -21,12 +72,18 @@ pub fn judge(orders: [Order], counters: Map<MenuKey, Counter>) -> List<Verdict> 
 }
 
 fn judge_one(order: Order, counters: Map<MenuKey, Counter>, has_ticket: Bool) -> Verdict {
+  claim if result is :ticket(ticket) { not has_ticket and is_ticket_for(order, counters, ticket) }
+  claim if is_on_menu(order, counters) and not has_ticket { result is :ticket(_) }
+
   counter =
     counters.get(order.menu_key()) else return :refused("no menu {order.service}/{order.menu}")
   if has_ticket { return :refused("already has a ticket") }
 
   var sold = List<Sale>(), cents: i128 = 0
   for at, line in order.lines {
+    invariant are_sales(counter.catalog, order.lines[..at], sold)
+    invariant cents == total(order.lines[..at], sold)
+
     sale = counter.sell(line) catch e { return :refused("line {at + 1}: {e.reason}") }
     cents += sale.cents * line.quantity
     sold.push(sale)
