@@ -1,7 +1,7 @@
 # Notes
 
 ## Open questions
-None.
+- Should a kitchen be refused if two lines of a ticket could read the same? The choice "Dip: hot" with "Mild", and "Dip" with "hot: Mild", both print as "Dip: hot: Mild", and a choice named NOTE reads as a note. They're exported and printed as they are.
 
 ## Rules that must always hold
 1. Whatever a customer orders on a service is one order that the kitchen accepts.

@@ -1,11 +1,12 @@
 # Delivery Menu Flattener
 
-Turns a kitchen's nested menus into the shallower XML menus that delivery services accept, with the same orders at the same prices, and writes a table that translates orders back for the cooks. It's written in Stet, and calls Python's `tomllib` and `xml.etree.ElementTree` in a sandbox.
+Turns a kitchen's nested menus into the shallower XML menus that delivery services accept, with the same orders at the same prices, and writes a table that translates orders back for the cooks. It can then turn the services' orders into kitchen tickets. It's written in Stet, and calls Python's `tomllib` and `xml.etree.ElementTree` in a sandbox.
 
     stet build    # needs Python 3.11 or later, and a C compiler
     tmp/main example/kitchen.toml example/services.toml tmp/export
+    tmp/main tickets example/orders.toml tmp/export
 
-Keep the folder main.foreign beside the program. The last argument is a new or empty folder. It gets SERVICE/MENU.xml, the cooks' SERVICE/MENU.csv, and report.txt, which is also printed. Here is part of it:
+Keep the folder main.foreign beside the program. An export's last argument is a new or empty folder. It gets SERVICE/MENU.xml, the cooks' SERVICE/MENU.csv, some .dat files for tickets, and report.txt, which is also printed. Here is part of it:
 
     eatnow/burgers: 2 of 2 dishes exported
       Burger meal became 3 items.
@@ -68,7 +69,7 @@ Those two files give this menu. Each item, group and option also has an `id`, le
   </item>
 </menu>
 ```
-On a deeper service, an option holds groups too. To translate an order, look up its item and each chosen option in the CSV, by id or by name. The "group" column gives the whole way down from the item, in the names that the service shows, as in `Side: Fries > Size: Large > Sauce`. Make the rows' "kitchen dish" with all of their "kitchen choices", such as `Side: Fries; Side: Fries > Size: Large`.
+On a deeper service, an option holds groups too. To translate an order by hand, look up its item and each chosen option in the CSV, by id or by name. The "group" column gives the whole way down from the item, in the names that the service shows, as in `Side: Fries > Size: Large > Sauce`. Make the rows' "kitchen dish" with all of their "kitchen choices", such as `Side: Fries; Side: Fries > Size: Large`.
 
 A choice that fits is left as it is. Any other is combined with the choices below it, divided into several groups, put under headings or turned into separate dishes, whichever takes the fewest items. Those are the only layouts tried, so a person might sometimes fit a dish that the command can't. A higher max_options may even, rarely, lose a dish, where an option comes to fill a group and parts its neighbors.
 
@@ -89,6 +90,44 @@ Looking up by name has these limits, and looking up by id has none of them:
 
 The "kitchen choices" column has a limit of its own, however a row is found. If the kitchen's names contain " > ", ": " or "; ", two foods can read the same there.
 
+## Tickets
+`flatten-menus tickets ORDERS EXPORT` prints a ticket for each order, in the file's order, and writes nothing. To export a kitchen's file that's named tickets, call it ./tickets.
+```toml
+[[orders]]
+service = "dashly"
+ref = "A18"
+menu = "burgers"
+paid = 21.40
+
+[[orders.lines]]
+item = "Burger meal"
+options = ["Side: Fries (Size: Large)"]
+quantity = 2      # from 1 to 999, and 1 unless you set it
+note = "No salt"
+```
+An order needs all five keys and a line, and a line needs only its item. Give an item by id or name, and an option by id or as "GROUP: OPTION", with the whole way down as in the table's group column. Names are as the service shows them, with no ' added. Options come in any order, and include headings.
+
+    dashly A18: Burger Barn
+    2 x Burger meal
+      Side: Fries
+        Size: Large
+      NOTE: No salt
+    Total 21.40
+
+A ticket has the kitchen's own names, in the kitchen's order, and the export's prices. If another amount was paid, it ends "Total 21.40, but PAID 21.00". In a note, each character that a name can't hold becomes a space.
+
+An order that the exported menu doesn't allow gets one line, such as `dashly A18: REFUSED, line 1: unknown "Soup"`, with the first of these reasons:
+1. `no menu SERVICE/MENU`, if the export never had it.
+2. `already has a ticket`, if an earlier order in this file, with that service and ref, got one. Other files and earlier runs aren't remembered.
+3. For each line in turn:
+   - For the item and then each option, `unknown` if it fits nothing, `ambiguous` if it fits several, or `repeated` if that option was already given.
+   - `stray`, for the first option that's given without the one directly above it.
+   - `GROUP takes MIN to MAX, not COUNT`, for the first such group in the XML.
+
+The exit code is 0 if every order got a ticket and was paid exactly, and otherwise 1. A mistake in ORDERS or an unreadable export gives 2, and no tickets.
+
+The export alone decides the answer, wherever it's moved. Tickets read its menus.dat, and SERVICE/MENU.dat for each menu that an order names. Those *catalogs* have checksums, so don't edit them. An export from before there were tickets is refused, so export again. If the kitchen's names contain ": ", or a choice is named NOTE, two different lines of a ticket can read the same.
+
 ## How sure it is
 **Proved**
 - Each dish that's read is a tree: every option belongs to exactly one choice. So a valid kitchen order has no option without the one that leads to it.
@@ -97,6 +136,9 @@ The "kitchen choices" column has a limit of its own, however a row is found. If 
 - No two items of a menu have the same name, and nor do two groups of one item or option, or two options of one group.
 - The elements that are handed to the XML writer are just the listed items, with their groups and options, in order. Each has its level, its name, its price or its min and max, and an id that none of the others has.
 - The rows that are handed to the CSV writer are one for each of those items and options, with the same id, names and price, and with the kitchen's dish and choices that it stands for.
+- An order gets a ticket just if its menu's catalog allows every line, and no earlier order with that service and ref got one. Each id or name in it fits just one thing in the catalog.
+- A ticket holds just the picks that the catalog gives for each line's item and options, in the catalog's order however they were given. Its total is the catalog's prices times the quantities.
+- The tickets command changes no file.
 
 **Checked on every run.** The flattening itself isn't proved. Instead each dish's items go through three checks before anything is written, and a failure would stop the command with a panic. It's proved that what follows is true of every listed dish, even after its items are numbered.
 - Every order that an item allows translates to a valid kitchen order, with each required choice answered, at the kitchen's price to the cent. None costs less than 0.00.
@@ -113,7 +155,11 @@ The "kitchen choices" column has a limit of its own, however a row is found. If 
 - Things that clash get just the new names given above, an order's names lead to the same rows as its ids, and an id keeps its meaning in a later export.
 - The elements and rows become the right XML and CSV text.
 - Each menu is saved for each service, under that service's limits, all or nothing, and with the right exit code.
+- A catalog has the XML's ids, names, groups and prices, and the kitchen's food in the kitchen's words and order. So it's only tested that a ticket is for an order that the XML allows, at the kitchen's price, and reads the same through any service.
+- Reading the orders and the right catalogs, noticing a damaged export, the text of a ticket, the reason for a refusal, and the tickets' exit code are right.
 
-test/every_order.py tries the whole way from the TOML to the files. It exports random kitchens with several menus, dishes and shared choices, places every order in the XML, and compares the table's translations with the TOML. It looks up each line by name too.
+test/every_order.py tries the whole way from the TOML to the files. It exports random kitchens with several menus, dishes and shared choices, places every order in the XML, and compares the table's translations with the TOML. It looks up each line by name too. Then it compares the tickets for random orders, right and wrong, with those of a slow model that never reads a catalog.
 
 A kitchen of 200 dishes, each with 38 trillion possible orders, takes about 10 seconds and 250 MB for four services (test/large.py). A shared choice is spelled out at each use, so time and memory multiply with each level of them. Five levels of ten options make 111,110, which take about 2 seconds and 200 MB for one service (test/big_dish.py). Limits far above a service's real ones cost more too.
+
+Tickets for 50,000 orders take about 7 seconds and 60 MB, mostly to read the TOML. One order from that kitchen of 200 dishes takes 0.3 seconds and 50 MB, and one from each of its menus takes 0.6 seconds and 300 MB.

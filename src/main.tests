@@ -876,3 +876,21 @@ test "an export needs all three arguments" with scenarios {
       == refusal(2, "too few arguments for KITCHEN SERVICES OUT: expected 3 (see --help)")
   })
 }
+
+const orders_toml: [u8] = embed "../example/orders.toml"
+
+test "the example's order gets the ticket that README.md shows" with scenarios {
+  expected = """
+    dashly A18: Burger Barn
+    2 x Burger meal
+      Side: Fries
+        Size: Large
+      NOTE: No salt
+    Total 21.40
+
+    """
+  with_tool(() => {
+    _ = run_command("kitchen services out")
+    expect run_tickets([orders_toml.utf8_lossy()]) == CommandResult { stdout: expected }
+  })
+}
