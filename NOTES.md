@@ -1,13 +1,13 @@
 # Notes
 
 ## Open questions
-- Should a kitchen be refused if two lines of a ticket could read the same? The choice "Dip: hot" with "Mild", and "Dip" with "hot: Mild", both print as "Dip: hot: Mild", and a choice named NOTE reads as a note. They're exported and printed as they are.
+- What should happen when marks leave a required choice with fewer options than its `min`? The ticket doesn't say, and rule 3 forbids skipping the choice or asking for fewer. So the option that asks it is taken off too, with no line of its own in the report. If a dish asks it, the dish is LEFT OUT on every service, with the reason, and the exit code is 1, as for any dish that's left out.
 
 ## Rules that must always hold
 1. Whatever a customer orders on a service is one order that the kitchen accepts.
 2. The customer pays the kitchen's price for that order, to the cent.
 3. A customer can't skip a choice that the kitchen requires.
-4. If a dish is on a service, every way to order it from the kitchen is there too, once.
+4. If a dish is on a service, every way to order it from the kitchen, with nothing that's sold out, is there too, once.
 5. No menu breaks its service's limits.
 6. No dish goes missing without an explanation.
 7. The cooks' table always matches the menu beside it.
@@ -17,6 +17,8 @@
 11. No exported order costs less than 0.00.
 12. A ticket is printed only for an order that the exported menu allows, and shows exactly that food, at the kitchen's price when exported.
 13. The same food reads the same on a ticket, whichever service it came through, by ids or by names.
+14. Nothing that's marked as sold out can be ordered from the export, on any service.
+15. A mark never changes the price of an order that can still be placed.
 
 ## Other rules
 - Every service gets the one form of XML that README.md shows, and has to say how many items a dish may become.
@@ -28,7 +30,9 @@
 - A dish's own price is required, and can't be negative.
 - The key of a menu or a service names a file, so it's made of a-z, 0-9, - and _.
 - A name is one line. It can't be repeated among a menu's dishes, a choice's options, or the choices of one dish or option.
-- A choice's `max` may be more than its number of options, but its `min` may not.
+- A choice's `max` may be more than its number of options, but its `min` may not. Sold-out options count for that.
+- A mark never lowers a choice's `min`. An optional choice with no options left isn't asked, and a choice with one left still is.
+- The report has a "Sold out" line for each mark, even if two of them read the same.
 - A choice that no dish uses may name choices that don't exist, as what follows it.
 - A choice with `priced_by` is refused wherever it's used without that choice above it.
 - Items with names such as "Meal (Side: list 1 of 2)" are made only for a dish that would be left out with neither such pages nor staggering. If staggering alone fits it, in fewer items than pages alone, it gets no pages.
