@@ -6,8 +6,8 @@
 // over the item finds the highest score that any order can reach. A pass skips the groups that
 // can't affect its score, or the time would grow as the square of a dish's size.
 import ./kitchen {
-  Choice, Dish, PartId, cents_due, is_part_valid, is_valid_order, options_picked, times_picked,
-  whole_dish,
+  Choice, Dish, PartId, cents_due, is_part_valid, is_valid_order, options_picked, sold_out_picks,
+  times_picked, whole_dish,
 }
 import ./offers {
   Group, Offer, Order, cents_charged, group_lines, is_allowed, is_answered, option_lines, receipt,
@@ -39,6 +39,7 @@ pub fn passes(dish: Dish, item: Offer) -> Bool {
 
   // Unknown parts come first, since they have no price to look up.
   stays_within(dish, :unknown_parts, item, index, 0)
+    and stays_within(dish, :sold_out, item, index, 0)
     and stays_within(dish, :dish_missing, item, index, -1)
     and stays_within(dish, :overcharge, item, index, 0)
     and stays_within(dish, :undercharge, item, index, 0)
@@ -85,6 +86,7 @@ fn part_passes(dish: Dish, item: Offer, index: [Reach], id: PartId, choices: [Ch
 // score 1 for `repeats`, and has to score -1 for `dish_missing`.
 type Harm =
   | unknown_parts
+  | sold_out
   | dish_missing
   | overcharge
   | undercharge
@@ -99,13 +101,14 @@ fn Harm.ignores(self, low: Int, high: Int) -> Bool {
     :repeats(id) => not (low <= id <= high)
     :too_few(owner, choice) | :too_many(owner, choice) =>
       not (low <= owner <= high) and choice.options.all(id => not (low <= id <= high))
-    :unknown_parts | :dish_missing | :overcharge | :undercharge | :payout => false
+    :unknown_parts | :sold_out | :dish_missing | :overcharge | :undercharge | :payout => false
   }
 }
 
 spec fn score(dish: Dish, harm: Harm, picks: [PartId], cents: Int) -> Int {
   match harm {
     :unknown_parts => picks.count(pick => pick >= dish.parts.size)
+    :sold_out => sold_out_picks(dish, picks)
     :dish_missing => -times_picked(whole_dish, picks)
     :overcharge => cents - cents_due(dish, picks)
     :undercharge => cents_due(dish, picks) - cents
@@ -123,6 +126,7 @@ fn line_score(dish: Dish, harm: Harm, line: Offer) -> Int {
 
   match harm {
     :unknown_parts => line.picks.count(pick => pick >= dish.parts.size)
+    :sold_out => line.picks.count(pick => dish.parts[pick].is_sold_out)
     :dish_missing => -count_part(whole_dish, line)
     :overcharge => line.price.units - kitchen_cents(dish, line.picks)
     :undercharge => kitchen_cents(dish, line.picks) - line.price.units

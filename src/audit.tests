@@ -42,6 +42,14 @@ test "a size can't be ordered without its fries" {
   })
 }
 
+test "a sold-out option can't be offered at any level, or come with an item" {
+  dish = model.with_sold_out(meal(), [each(1..meal().parts.size)])
+  expect not passes(dish, as_written(dish))
+
+  with_salad = Offer { price: 9.20, picks: [0, 2] }
+  expect passes(dish, with_salad) == not dish.parts[2].is_sold_out
+}
+
 test "an item has to order the dish, and nothing that the kitchen doesn't know" {
   expect not passes(meal(), Offer {})
   expect not passes_after(item => item.picks.push(99))

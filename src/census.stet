@@ -62,6 +62,7 @@ type Tally { fingerprint: Fingerprint, orders: ProofOnly<List<Picks>> }
 fn of_part(dish: Dish, id: PartId) -> Tally {
   claim result.orders == orders.of_part(dish, id)
 
+  if dish.parts[id].is_sold_out { return no_orders() }
   choices = dish.parts[id].choices
   tallies = choices.map(choice => of_choice(dish, choice))
   prove every choice in choices {

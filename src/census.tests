@@ -21,6 +21,15 @@ test "a lost or repeated item is caught" {
   expect not passes(meal(), items + [items[0]])
 }
 
+test "no order with a sold-out option is wanted, and all the others are" {
+  sold_out = each(1..meal().parts.size)
+  dish = model.with_sold_out(meal(), [sold_out])
+  items = planned(meal(), max_depth: 0, max_options: 1)
+  left = items.filter(item => not item.picks.has(sold_out))
+  expect passes(dish, left)
+  expect not passes(dish, items) and not passes(dish, left[1..])
+}
+
 test "a repeated order doesn't hide a lost one, even if each part is picked as often" {
   var dish = plain_dish()
   add_choice(edit dish, 0, "Side", 1, 1, "Fries Salad")

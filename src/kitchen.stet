@@ -15,6 +15,7 @@ pub data Part {
   name: Text,
   path: Text,  // What the cooks read, such as "Side: Fries > Size: Large".
   price: Money,
+  is_sold_out: Bool = false,
   choices: List<Choice> = [],  // These are asked only if this part is picked.
 }
 
@@ -35,7 +36,7 @@ pub fn Dish.new(take parts: List<Part>) -> Dish {
 
 pub fn Dish.name(self) -> Str { @parts[whole_dish].name }
 
-// The least that a part can cost, with all that's picked below it.
+// The least that a part can cost, with all that's picked below it. Sold-out options count too.
 pub fn Dish.lowest_price(self, id: PartId) -> Money {
   var total = @parts[id].price
   for choice in @parts[id].choices {
@@ -75,11 +76,16 @@ pub spec fn options_picked(choice: Choice, picks: [PartId]) -> Int {
   picks.count(pick => choice.options.has(pick))
 }
 
-// A valid order has the dish, and no part twice. It answers every choice of the parts that it has,
-// and no choice of the others.
+pub spec fn sold_out_picks(dish: Dish, picks: [PartId]) -> Int {
+  picks.count(pick => dish.parts.get(pick) is some(part) and part.is_sold_out)
+}
+
+// A valid order has the dish, no part twice, and none that's sold out. It answers every choice of
+// the parts that it has, and no choice of the others.
 pub spec fn is_valid_order(dish: Dish, picks: [PartId]) -> Bool {
   times_picked(whole_dish, picks) == 1
     and picks.count(pick => pick >= dish.parts.size) == 0
+    and sold_out_picks(dish, picks) == 0
     and every id in 0..dish.parts.size { is_part_valid(id, dish.parts[id].choices, picks) }
 }
 

@@ -16,6 +16,7 @@ pub fn service_sales(items: [Offer]) -> List<Sale> {
 fn in_order(sales: [Sale]) -> List<Sale> { sales.map(sale => (sale.0.sorted(), sale.1)).sorted() }
 
 fn part_sales(dish: Dish, id: PartId) -> List<Sale> {
+  if dish.parts[id].is_sold_out { return [] }
   var sales: List<Sale> = [([id], dish.parts[id].price.units)]
   for choice in dish.parts[id].choices {
     options = choice.options.map(option => part_sales(dish, option))
@@ -73,6 +74,11 @@ pub fn change_part(edit dish: Dish, id: PartId, change: fn(edit Part)) {
   var parts = copy dish.parts
   change(edit parts[id])
   dish = Dish(parts)
+}
+
+pub fn with_sold_out(take dish: Dish, ids: [PartId]) -> Dish {
+  for id in ids { change_part(edit dish, id, part => part.is_sold_out = true) }
+  dish
 }
 
 // Adds a choice below `owner`. Each option costs ten cents for each part that came before it.

@@ -14,6 +14,7 @@ pub spec fn of_part(dish: Dish, id: PartId) -> [Picks] {
   decreases (max(dish.parts.size - id, 0), 2, 0)
 
   part = dish.parts.get(id) else return []
+  if part.is_sold_out { return [] }
   one_of_each(Picks { parts: [id] }, of_each_choice(dish, id, part.choices))
 }
 
