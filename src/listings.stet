@@ -2,12 +2,13 @@
 import ./audit
 import ./census
 import ./clashes
-import ./kitchen { Choice, Dish, Menu, whole_dish }
+import ./kitchen { Choice, Dish, Menu, PartId, whole_dish }
 import ./layouts { Layout }
 import ./names { Slug }
 import ./offers { Offer, are_renamed }
 import ./planner
 import ./services { Limits }
+import ./stock
 
 // The items that stand for one dish. Only this module can make one, and only these are exported.
 pub type Listing { pub readonly dish: Dish, pub readonly items: List<Offer> }
@@ -140,6 +141,8 @@ fn fit(dish: Dish, limits: Limits) -> Outcome {
   claim is_acceptable(result, limits)
   claim if result is :left_out(_) { may_be_left_out(dish, limits) }
 
+  if not stock.can_order(dish, whole_dish) { return :left_out(explain_shortage(dish)) }
+
   layout = planner.plan(dish, limits)
   if layout.count > limits.max_items_per_dish or layout.count == layouts.countless {
     return :left_out(explain(dish, layout, limits))
@@ -156,9 +159,30 @@ fn fit(dish: Dish, limits: Limits) -> Outcome {
   :listed(Listing { dish, items })
 }
 
+fn explain_shortage(dish: Dish) -> LeftOut {
+  var causes = List<Text>()
+  add_shortages(dish, whole_dish, edit causes)
+  LeftOut { dish: dish.name(), reason: "too many of its options are sold out", causes }
+}
+
+// Follows the required choices that have run short, down to the marks that are to blame.
+fn add_shortages(dish: Dish, id: PartId, edit causes: List<Text>) {
+  part = dish.parts[id]
+  if part.is_sold_out { return }
+  for choice in part.choices {
+    left = stock.options_left(dish, choice).size
+    if left >= choice.min { continue }
+    _ = causes.push_unique(
+      "{part.name} needs {choice.min} from {choice.name}, which has {left} left."
+    )
+
+    for option in choice.options { add_shortages(dish, option, edit causes) }
+  }
+}
+
 fn explain(dish: Dish, layout: Layout, limits: Limits) -> LeftOut {
   var causes = List<Text>()
-  for at, choice in dish.parts[whole_dish].choices {
+  for at, choice in stock.choices_left(dish, whole_dish) {
     ways = layout.choices()[at].count
     if ways > 1 {
       excesses = excesses_of(dish, choice, limits).join(", and ")
@@ -174,7 +198,7 @@ fn in_words(count: Int) -> Text {
   if count == layouts.countless { "over 9 quintillion" } else { count.with_commas() }
 }
 
-// Says which of the service's limits the choice breaks, as the kitchen wrote it.
+// Says which of the service's limits the choice breaks, not counting what's sold out.
 fn excesses_of(dish: Dish, choice: Choice, limits: Limits) -> List<Text> {
   var excesses = List<Text>()
   chain = deepest_chain(dish, choice)
@@ -193,7 +217,7 @@ fn excesses_of(dish: Dish, choice: Choice, limits: Limits) -> List<Text> {
 fn deepest_chain(dish: Dish, choice: Choice) -> List<Text> {
   var deepest = List<Text>()
   for option in choice.options {
-    for below in dish.parts[option].choices {
+    for below in stock.choices_left(dish, option) {
       chain = deepest_chain(dish, below)
       if chain.size > deepest.size { deepest = chain }
     }
@@ -210,6 +234,8 @@ fn add_long_choices(dish: Dish, choice: Choice, limit: Int, edit excesses: List<
   }
 
   for option in choice.options {
-    for below in dish.parts[option].choices { add_long_choices(dish, below, limit, edit excesses) }
+    for below in stock.choices_left(dish, option) {
+      add_long_choices(dish, below, limit, edit excesses)
+    }
   }
 }

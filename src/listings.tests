@@ -1,4 +1,4 @@
-import ./model { add_choice, kitchen_sales, meal, plain_dish, random_dish }
+import ./model { add_choice, kitchen_sales, meal, plain_dish, random_dish, with_sold_out }
 
 fn meal_with_drink() -> Dish {
   var dish = meal()
@@ -61,4 +61,46 @@ test "a dish that's left out takes no name from the others" {
   limits = Limits { max_depth: 0, max_options: 1, max_items_per_dish: 1 }
   expect fit_menu("lunch", menu, "dashly", limits).outcomes.map(outcome => outcome.names())
     == [[], ["Meal"], [], ["Meal #2"]]
+}
+
+test "what's sold out isn't counted or blamed when a dish doesn't fit" {
+  // The napkin, two drinks, and the sauces for both sizes.
+  dish = with_sold_out(meal_with_drink(), [5, 6, 7, 8, 9, 10, 11])
+  expect fit(dish, Limits { max_depth: 1, max_options: 2, max_items_per_dish: 2 })
+    == :left_out(LeftOut {
+      dish: "Meal",
+      reason: "it would take 6 items (the limit is 2)",
+      causes: [
+        "Side splits it 2 ways, because Side > Size is 2 levels deep (the limit is 1).",
+        "Drink splits it 3 ways, because Drink has 5 options (the limit is 2).",
+      ],
+    })
+}
+
+test "a dish is left out if a required choice runs short, and the causes lead to the marks" {
+  // The salad, both sizes of fries, the napkin, and the small fries' sauces.
+  dish = with_sold_out(meal_with_drink(), [2, 3, 4, 5, 6, 9])
+  expect fit(dish, Limits { max_depth: each(0, 3), max_options: 9, max_items_per_dish: 99 })
+    == :left_out(LeftOut {
+      dish: "Meal",
+      reason: "too many of its options are sold out",
+      causes: [
+        "Meal needs 1 from Side, which has 0 left.",
+        "Fries needs 1 from Size, which has 0 left.",
+      ],
+    })
+}
+
+test "marks take away just the orders that have them, and change no price" (
+  seed: u64,
+  max_depth: Levels,
+  max_options: Few,
+) {
+  dish = model.depleted_dish(seed)
+  unmarked = kitchen_sales(random_dish(seed))
+  wanted = unmarked.filter(sale => not sale.0.any(pick => dish.parts[pick].is_sold_out))
+  match fit(dish, Limits { max_depth, max_options, max_items_per_dish: max(wanted.size, 1) }) {
+    :listed(listing) => expect model.service_sales(listing.items) == wanted
+    :left_out(left_out) => expect wanted.is_empty() and not left_out.causes.is_empty()
+  }
 }

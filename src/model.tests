@@ -137,6 +137,13 @@ pub fn discounted_dish(seed: u64) -> Dish {
   dish
 }
 
+// Returns a random dish with some of its options sold out, and sometimes too many to order it.
+pub fn depleted_dish(seed: u64) -> Dish {
+  var rng = random.new(seed), dish = random_dish(seed)
+  marks = List.filled_by(1 + rng.below(5), _ => PartId(1 + rng.below(dish.parts.size - 1)))
+  with_sold_out(dish, marks)
+}
+
 // Returns a chain of choices, each of which is short or else just too long for one or two groups.
 // There, a small change in how one option is shown changes the layout of all that's above it.
 pub fn crowded_dish(seed: u64, max_options: Int) -> Dish {

@@ -5,6 +5,7 @@
 import ./kitchen { Choice, Dish, Part, PartId, whole_dish }
 import ./layouts { Layout, PickOne, Section, Split, even_pieces }
 import ./services { Depth, Limits }
+import ./stock
 
 // Says whether the service would accept the part's choices just as the kitchen wrote them.
 pub spec fn fits_as_written(dish: Dish, id: Int, max_depth: Int, max_options: Int) -> Bool {
@@ -22,7 +23,8 @@ spec fn choice_fits(dish: Dish, choice: Choice, max_depth: Int, max_options: Int
     and every id in choice.options { fits_as_written(dish, id, max_depth - 1, max_options) }
 }
 
-// The layout keeps to the limits on nesting and options, but may have too many items.
+// The layout keeps to the limits on nesting and options, but may have too many items. The dish has
+// to be one that can be ordered, and just what's left of it is laid out.
 pub fn plan(dish: Dish, limits: Limits) -> Layout {
   claim if fits_as_written(dish, whole_dish, limits.max_depth, limits.max_options) {
     result.count <= 1
@@ -91,11 +93,12 @@ fn Planner.plan_part(self, dish: Dish, id: PartId, max_depth: Int) -> Ladders {
   }
 
   part = dish.parts[id]
-  choices = part.choices.map(choice => @plan_choice(dish, choice, max_depth))
+  asked = stock.choices_left(dish, id)
+  choices = asked.map(choice => @plan_choice(dish, choice, max_depth))
   plain_choices = choices.map(choice => copy choice.plain)
 
   // What's claimed of each choice's plain ladder holds of its copy.
-  prove every at, choice in part.choices {
+  prove every at, choice in asked {
     every depth in 0..=max_depth {
       if choice_fits(dish, choice, depth, @max_options) { is_unsplit(plain_choices[at], depth) }
     }
