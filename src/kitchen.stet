@@ -28,6 +28,9 @@ pub type Dish { pub readonly parts: List<Part> } where parts.size > 0
 
 pub data Menu { name: Text, dishes: List<Dish> }
 
+// An option that the kitchen has marked as sold out, whether or not any dish uses its choice.
+pub data Mark { choice: Text, option: Text }
+
 pub fn Dish.new(take parts: List<Part>) -> Dish {
   proved require is_tree(parts)
 

@@ -1,8 +1,10 @@
 // Reads the kitchen's TOML file. A choice is written once there and used by its key, and this
-// spells it out at each use, with the prices that apply in that place.
+// spells it out at each use, with the prices that apply in that place. Sold-out options are spelled
+// out and checked like any others, so taking a mark off never uncovers a mistake.
 import json { Json }
 import ./kitchen {
-  Choice, Dish, Menu, Money, Part, PartId, offers_between, times_listed, times_offered, whole_dish,
+  Choice, Dish, Mark, Menu, Money, Part, PartId, offers_between, times_listed, times_offered,
+  whole_dish,
 }
 import ./names { Name, Slug }
 import ./services { Positive }
@@ -27,9 +29,12 @@ data OptionEntry {
   price: Money?,
   prices: Map<Text, Money> = Map(),  // By the name of the option picked for `priced_by`.
   choices: List<Text> = [],
+  sold_out: Bool = false,
 }
 
-pub fn parse(source: Str) -> Map<Slug, Menu> {
+pub data Kitchen { menus: Map<Slug, Menu>, marks: List<Mark> }
+
+pub fn parse(source: Str) -> Kitchen {
   file = toml_reader.decode<KitchenFile>(source)
   if file.menus.is_empty() { fail mistake("menus: needs at least one menu") }
   for key, choice in file.choices {
@@ -41,7 +46,20 @@ pub fn parse(source: Str) -> Map<Slug, Menu> {
     menus[key] = file.build_menu(menu) catch e { fail mistake("menus.{key}: {e.message}") }
   }
 
-  menus
+  Kitchen { menus, marks: file.marks() }
+}
+
+fn KitchenFile.marks(self) -> List<Mark> {
+  var marks = List<Mark>()
+  for _, choice in @choices {
+    for option in choice.options {
+      if option.sold_out {
+        marks.push(Mark { choice: choice.name, option: option.name })
+      }
+    }
+  }
+
+  marks
 }
 
 fn mistake(take message: Text) -> Mistake { Mistake { message } }
@@ -89,7 +107,7 @@ fn KitchenFile.build_menu(self, menu: MenuEntry) -> Menu {
 
 fn KitchenFile.build_dish(self, dish: DishEntry) -> Dish {
   var builder = DishBuilder { file: self }
-  _ = builder.add_part(dish.name, dish.price, dish.choices, above: [])
+  _ = builder.add_part(dish.name, dish.price, is_sold_out: false, dish.choices, above: [])
   if not can_add_up(builder.parts) { fail mistake("its prices are too large to add up") }
 
   built = Dish(builder.parts)
@@ -120,7 +138,14 @@ spec fn once_if(condition: Bool) -> Int {
   if condition { 1 } else { 0 }
 }
 
-fn DishBuilder.add_part(edit self, name: Str, price: Money, keys: [Text], above: [Step]) -> PartId {
+fn DishBuilder.add_part(
+  edit self,
+  name: Str,
+  price: Money,
+  is_sold_out: Bool,
+  keys: [Text],
+  above: [Step],
+) -> PartId {
   // The new parts form a tree, whose top nothing offers yet.
   claim if succeeds {
     result == old @parts.size
@@ -134,7 +159,8 @@ fn DishBuilder.add_part(edit self, name: Str, price: Money, keys: [Text], above:
 
   id = @parts.size
   steps = above.map(step => "{step.choice}: {step.option}")
-  @parts.push(Part { name, path: if steps.is_empty() { name } else { steps.join(" > ") }, price })
+  path: Text = if steps.is_empty() { name } else { steps.join(" > ") }
+  @parts.push(Part { name, path, price, is_sold_out })
 
   var choices = List<Choice>()
   for key in keys {
@@ -171,7 +197,7 @@ fn DishBuilder.add_choice(edit self, key: Str, above: [Step]) -> Choice {
     price = choice.price_of(option, above)
     step = Step { key, choice: choice.name, option: option.name }
     keys = option.choices + copy choice.then
-    options.push(@add_part(option.name, price, keys, above + [step]))
+    options.push(@add_part(option.name, price, option.sold_out, keys, above + [step]))
   }
 
   // "Up to three" still makes sense on a day with two options.

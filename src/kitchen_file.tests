@@ -1,16 +1,22 @@
+import ./model
+
 const example_bytes: [u8] = embed "../example/kitchen.toml"
 
 fn example() -> Text { example_bytes.utf8_lossy() }
 
 fn burger_meal(source: Str) -> Dish {
-  menus = parse(source)
+  menus = parse(source).menus
   (menus.get("burgers") else panic("the example has this menu")).dishes[0]
+}
+
+fn mistake_in(source: Str) -> Text {
+  _ = parse(source) catch e { return e.message }
+  "no mistake"
 }
 
 // Returns what's wrong with the example after one edit.
 fn mistake_after(original: Str, edited: Str) -> Text {
-  _ = parse(example().replace(original, edited)) catch e { return e.message }
-  "no mistake"
+  mistake_in(example().replace(original, edited))
 }
 
 test "a choice is spelled out at each use, and the size sets the sauce's price" {
@@ -90,4 +96,55 @@ test "a name that XML can't hold is refused" {
 test "a name with Unicode's line or paragraph separator is refused" {
   expect mistake_after("Egg", each(`Fried\u2028egg`, `Fried\u2029egg`))
     == "choices.extras.options[1].name: has to be one line, with no control characters"
+}
+
+fn marked(source: Str, options: [Str]) -> Text {
+  var edited = "{source}"
+  for option in options {
+    edited = edited.replace("name = \"{option}\"", "sold_out = true, name = \"{option}\"")
+  }
+
+  edited
+}
+
+test "a mark is on each use of its option, and changes nothing else" {
+  dish = burger_meal(marked(example(), ["Small", "Aioli"]))
+  expect dish == model.with_sold_out(burger_meal(example()), [2, 4, 7])
+}
+
+test "marks go by choice, in the file's order, even if no dish uses it" {
+  unused = `choices.a = { name = "Extras", options = [{ name = "Egg" }] }`
+  expect parse(marked("{unused}\n{example()}", ["Egg", "Bacon", "Small", "Salad"])).marks
+      .map(mark => "{mark.choice}/{mark.option}")
+    == ["Extras/Egg", "Side/Salad", "Size/Small", "Extras/Bacon", "Extras/Egg"]
+}
+
+test "sold_out is true or false" {
+  value = each(`"yes"`, `"true"`, "1", "0", "1.0", "[]", "[true]", "\{}")
+  expect mistake_after("price = 0.75", "sold_out = {value}")
+    == "choices.side.options[1].sold_out: must be true or false"
+}
+
+test "only an option may be sold out" {
+  mark = "sold_out = {each(true, false)}"
+  expect mistake_after("price = 8.25", "price = 8.25, {mark}")
+    == "menus.chicken.dishes[0].sold_out: isn't allowed here"
+  expect mistake_after("max = 2", mark) == "choices.extras.sold_out: isn't allowed here"
+  expect mistake_after("[menus.chicken]", "[menus.chicken]\n{mark}")
+    == "menus.chicken.sold_out: isn't allowed here"
+}
+
+test "a mark hides no mistake" {
+  (original, edited) = each(
+    ("Small = 0.40,", ""),
+    (`["sauce"]`, `["side"]`),
+    (`["sauce"]`, `["dip"]`),
+    ("Egg", "Bacon"),
+    ("1.20", "-12.00"),
+    ("0.65", "92233720368547758.07"),
+  )
+  source = example().replace(original, edited)
+  expect mistake_in(source) != "no mistake"
+  expect mistake_in(marked(source, ["Fries", "Small", "Large", "Aioli", "Bacon"]))
+    == mistake_in(source)
 }

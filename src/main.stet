@@ -81,13 +81,13 @@ fn save(out: Path, menus: [ServiceMenu], summary: Str) {
 }
 
 fn export_menus(kitchen_toml: cli.File, services_toml: cli.File, out: cli.File) -> Ending {
-  kitchen_menus = load(kitchen_toml, kitchen_file.parse)
+  kitchen = load(kitchen_toml, kitchen_file.parse)
   var menus = List<ServiceMenu>()
   for service, limits in load(services_toml, services.parse) {
-    for key, menu in kitchen_menus { menus.push(listings.fit_menu(key, menu, service, limits)) }
+    for key, menu in kitchen.menus { menus.push(listings.fit_menu(key, menu, service, limits)) }
   }
 
-  summary = report.describe(menus)
+  summary = report.describe(menus, kitchen.marks)
   save(out.path(), menus, summary) catch e {
     reason = match e {
       error.Error(problem) if problem.code == "exists" => "it has to be a new or empty folder"
@@ -98,7 +98,7 @@ fn export_menus(kitchen_toml: cli.File, services_toml: cli.File, out: cli.File) 
     fail Failure { ending: :not_written, message: "{out}: {reason}" }
   }
 
-  Console.print(summary.trim_end())
+  Console.print(summary.trim_suffix("\n"))
   is_complete = menus.all(menu => menu.outcomes.all(outcome => outcome is :listed(_)))
   if is_complete { :all_exported } else { :some_left_out }
 }

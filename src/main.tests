@@ -88,9 +88,9 @@ test "a damaged kitchen file is either refused or exported" (position: u16, new_
   var source = copy kitchen_toml
   at = Int(position) % source.size
   if new_byte is some(byte) { source[at] = byte } else { _ = source.remove(at) }
-  menus = kitchen_file.parse(source.utf8_lossy()) catch _ { return }
+  kitchen = kitchen_file.parse(source.utf8_lossy()) catch _ { return }
   for service, limits in services.parse(services_toml.utf8_lossy()) {
-    for key, menu in menus {
+    for key, menu in kitchen.menus {
       _ = documents.write(listings.fit_menu(key, menu, service, limits))
     }
   }
@@ -892,5 +892,15 @@ test "the example's order gets the ticket that README.md shows" with scenarios {
   with_tool(() => {
     _ = run_command("kitchen services out")
     expect run_tickets([orders_toml.utf8_lossy()]) == CommandResult { stdout: expected }
+  })
+}
+
+test "the report gives a sold-out option's whole name, even if it ends in a space" with scenarios {
+  dishes = `dishes = [{ name = "Soup", price = 5.00 }]`
+  menu = "{dishes}\n{bread_toml}".replace(`"Rye"`, `"Rye ", sold_out = true`)
+  with_tool(() => {
+    lunch = export_lunch(menu, depth: 0, options: 1, items: 1)
+    expect lunch.report == "dashly/lunch: 1 of 1 dish exported\nSold out: Bread: Rye \n"
+    expect read_file("out/report.txt") == lunch.report
   })
 }

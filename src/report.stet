@@ -1,4 +1,5 @@
-// Tells the kitchen what became of each dish on each service.
+// Tells the kitchen what became of each dish on each service, and what it has marked as sold out.
+import ./kitchen { Mark }
 import ./listings { Outcome, ServiceMenu }
 
 spec fn explains(text: [u8], outcome: Outcome) -> Bool {
@@ -7,7 +8,7 @@ spec fn explains(text: [u8], outcome: Outcome) -> Bool {
   }
 }
 
-pub fn describe(menus: [ServiceMenu]) -> Text {
+pub fn describe(menus: [ServiceMenu], marks: [Mark]) -> Text {
   // Each dish that's left out is named, with the reason.
   claim every menu in menus {
     every outcome in menu.outcomes { explains(result, outcome) }
@@ -15,6 +16,7 @@ pub fn describe(menus: [ServiceMenu]) -> Text {
 
   var text = ""
   for menu in menus { text.add(describe_menu(menu)) }
+  for mark in marks { text.add("Sold out: {mark.choice}: {mark.option}\n") }
 
   text
 }
