@@ -904,3 +904,248 @@ test "the report gives a sold-out option's whole name, even if it ends in a spac
     expect read_file("out/report.txt") == lunch.report
   })
 }
+
+fn meal_toml(is_sold_out: Bool) -> Text {
+  """
+    [menus.burgers]
+    name = "Burger Barn"
+    dishes = [\{ name = "Meal", price = 9.50, choices = ["side"] }]
+
+    [choices.side]
+    name = "Side"
+    options = [
+      \{ name = "Fries", choices = ["size"], sold_out = {is_sold_out} },
+      \{ name = "Salad", price = 0.75 },
+      \{ name = "Slaw" },
+    ]
+
+    [choices.size]
+    name = "Size"
+    options = [\{ name = "Small" }, \{ name = "Large", price = 1.20 }]
+    """
+}
+
+fn export_to(out: Str, kitchen: Str, options: Int = 5, text_items: Int = 3) -> CommandResult {
+  limits = """
+    services.deep = \{ max_depth = 2, max_options = {options}, max_items_per_dish = 1 }
+    services.text = \{ max_depth = 0, max_options = {options}, max_items_per_dish = {text_items} }
+    """
+  write_file("kitchen", kitchen)
+  write_file("services", limits)
+  run_command("kitchen services {out}")
+}
+
+test "a dish may fit once an option is sold out" with scenarios {
+  monday = """
+    deep/burgers: 1 of 1 dish exported
+    text/burgers: 0 of 1 dish exported
+      Meal is LEFT OUT: it would take 4 items (the limit is 3).
+        Side splits it 4 ways, because the service has no options.
+
+    """
+  tuesday = """
+    deep/burgers: 1 of 1 dish exported
+    text/burgers: 1 of 1 dish exported
+      Meal became 2 items.
+    Sold out: Side: Fries
+
+    """
+  with_tool(() => {
+    expect export_to("monday", meal_toml(is_sold_out: false))
+      == CommandResult { exit_code: 1, stdout: monday }
+    expect export_to("tuesday", meal_toml(is_sold_out: true)) == CommandResult { stdout: tuesday }
+    for name in ["deep/burgers.xml", "deep/burgers.csv", "text/burgers.xml", "text/burgers.csv"] {
+      expect read_file("tuesday/{name}") is some(text)
+        and not text.contains("Fries")
+        and not text.contains("Size")
+    }
+  })
+}
+
+test "a sold-out option is unknown to the new export, and an earlier one gives its ticket"
+    with scenarios {
+  orders = [
+    order("deep", "A1", "burgers", "10.70", [
+      `{ item = "Meal", options = ["Side: Fries", "Side: Fries > Size: Large"] }`,
+    ]),
+    order("deep", "A2", "burgers", "10.25", [`{ item = "Meal", options = ["Side: Salad"] }`]),
+    order("text", "A3", "burgers", "9.50", [`{ item = "Meal (Side: Slaw)", options = [] }`]),
+  ]
+  tuesday = """
+    deep A1: REFUSED, line 1: unknown "Side: Fries"
+
+    deep A2: Burger Barn
+    1 x Meal
+      Side: Salad
+    Total 10.25
+
+    text A3: Burger Barn
+    1 x Meal
+      Side: Slaw
+    Total 9.50
+
+    """
+  monday = """
+    deep A1: Burger Barn
+    1 x Meal
+      Side: Fries
+        Size: Large
+    Total 10.70
+
+    deep A2: Burger Barn
+    1 x Meal
+      Side: Salad
+    Total 10.25
+
+    text A3: REFUSED, line 1: unknown "Meal (Side: Slaw)"
+
+    """
+  with_tool(() => {
+    _ = export_to("monday", meal_toml(is_sold_out: false))
+    _ = export_to("tuesday", meal_toml(is_sold_out: true))
+    expect run_tickets(orders, export: "tuesday") == CommandResult { exit_code: 1, stdout: tuesday }
+    expect run_tickets(orders, export: "monday") == CommandResult { exit_code: 1, stdout: monday }
+  })
+}
+
+const depleted_toml = """
+  [menus.fries]
+  name = "Fry Shack"
+  dishes = [\{ name = "Box", price = 3.00, choices = ["size", "extras"] }]
+
+  [menus.wings]
+  name = "Wing Yard"
+  dishes = [\{ name = "Wings", price = 6.00, choices = ["size"] }]
+
+  [choices.size]
+  name = "Size"
+  then = ["sauce"]
+  options = [
+    \{ name = "Small", sold_out = true },
+    \{ name = "Regular", price = 0.50, sold_out = false },
+    \{ name = "Large", price = 1.20 },
+  ]
+
+  [choices.sauce]
+  name = "Sauce"
+  min = 0
+  priced_by = "size"
+  options = [\{ name = "Aioli", prices = \{ Small = 0.30, Regular = 0.40, Large = 0.65 } }]
+
+  [choices.extras]
+  name = "Extras"
+  min = 0
+  max = 2
+  options = [
+    \{ name = "Egg", price = 1.00, sold_out = true },
+    \{ name = "Bacon", price = 1.50, sold_out = true },
+  ]
+
+  [choices.dessert]
+  name = "Dessert"
+  options = [\{ name = "Pie" }, \{ name = "Cake", sold_out = true }]
+  """
+
+test "a mark holds on every menu, and what's left keeps its price" with scenarios {
+  summary = """
+    deep/fries: 1 of 1 dish exported
+    deep/wings: 1 of 1 dish exported
+    text/fries: 1 of 1 dish exported
+      Box became 4 items.
+    text/wings: 1 of 1 dish exported
+      Wings became 4 items.
+    Sold out: Size: Small
+    Sold out: Extras: Egg
+    Sold out: Extras: Bacon
+    Sold out: Dessert: Cake
+
+    """
+  orders = [
+    order("deep", "B1", "fries", "4.85", [
+      `{ item = "Box", options = ["Size: Large", "Size: Large > Sauce: Aioli"] }`,
+    ]),
+    order("deep", "B2", "wings", "6.90", [
+      `{ item = "Wings", options = ["Size: Regular", "Size: Regular > Sauce: Aioli"] }`,
+    ]),
+    order("deep", "B3", "wings", "6.00", [`{ item = "Wings", options = ["Size: Small"] }`]),
+    order("deep", "B4", "fries", "4.50", [
+      `{ item = "Box", options = ["Size: Regular", "Extras: Egg"] }`,
+    ]),
+  ]
+  expected = """
+    deep B1: Fry Shack
+    1 x Box
+      Size: Large
+        Sauce: Aioli
+    Total 4.85
+
+    deep B2: Wing Yard
+    1 x Wings
+      Size: Regular
+        Sauce: Aioli
+    Total 6.90
+
+    deep B3: REFUSED, line 1: unknown "Size: Small"
+
+    deep B4: REFUSED, line 1: unknown "Extras: Egg"
+
+    """
+  with_tool(() => {
+    expect export_to("out", depleted_toml, options: 2, text_items: 4)
+      == CommandResult { stdout: summary }
+    expect run_tickets(orders) == CommandResult { exit_code: 1, stdout: expected }
+  })
+}
+
+test "a dish whose required choice is sold out is left out, and the others are written"
+    with scenarios {
+  expected = """
+    deep/fries: 0 of 1 dish exported
+      Box is LEFT OUT: too many of its options are sold out.
+        Box needs 1 from Extras, which has 0 left.
+    deep/wings: 1 of 1 dish exported
+    text/fries: 0 of 1 dish exported
+      Box is LEFT OUT: too many of its options are sold out.
+        Box needs 1 from Extras, which has 0 left.
+    text/wings: 1 of 1 dish exported
+      Wings became 4 items.
+    Sold out: Size: Small
+    Sold out: Extras: Egg
+    Sold out: Extras: Bacon
+    Sold out: Dessert: Cake
+
+    """
+  with_tool(() => {
+    expect export_to("out", depleted_toml.replace("min = 0\nmax = 2", "max = 2"), text_items: 4)
+      == CommandResult { exit_code: 1, stdout: expected }
+    expect run_tickets([order("deep", "C1", "fries", "3.00", [`{ item = "Box" }`])])
+      == CommandResult { exit_code: 1, stdout: "deep C1: REFUSED, line 1: unknown \"Box\"\n" }
+  })
+}
+
+fn deal_toml(coupon: Str) -> Text {
+  """
+    [menus.lunch]
+    name = "Lunch"
+    dishes = [\{ name = "Burger", price = 2.00, choices = ["deal"] }]
+
+    [choices.deal]
+    name = "Deal"
+    min = 0
+    options = [\{ name = "Student", price = -0.50 }, \{ name = "Coupon", {coupon} }]
+    """
+}
+
+test "a mark that isn't true or false stops the run" with scenarios {
+  with_tool(() => {
+    expect export_to("out", deal_toml(`price = -1.00, sold_out = "yes"`))
+      == refusal(2, "kitchen: choices.deal.options[1].sold_out: must be true or false")
+  })
+}
+
+test "a dish's cheapest order still counts a sold-out discount" with scenarios {
+  with_tool(() => {
+    expect export_to("out", deal_toml("price = -3.00, sold_out = true"))
+      == refusal(2, "kitchen: menus.lunch: Burger: its cheapest order costs -1.00")
+  })
+}
