@@ -5,8 +5,11 @@ Translated by the cooks' table, those have to be exactly the kitchen's orders, a
 Each line's names have to lead to just one row, the same one as its id.
 A kitchen has to be refused if any of its orders costs less than 0.00.
 Random orders, right and wrong, have to get the tickets and refusals that ticket_model.py gives.
+Each kitchen is tried again with some options sold out. That has to give the menus and tables that
+deleting them gives, and the same refusal as with no marks.
 Set KITCHENS to try more of them.
 """
+import copy
 import csv
 import itertools
 import os
@@ -31,7 +34,8 @@ SERVICES = {
 CASES = [
     "exported", "left out", "several menus", "a choice used twice in a dish",
     "a choice shared by dishes", "priced from further up", "dishes with clashing items",
-    "an order below 0.00", "an order at 0.00", *ticket_model.CASES,
+    "an order below 0.00", "an order at 0.00", "a dish sold out", "an option lost with its choice",
+    "an optional choice sold out", "a price for a sold-out size", *ticket_model.CASES,
 ]
 met = Counter()
 
@@ -124,6 +128,8 @@ def answers(options, least, most):
 def kitchen_answers(choices, key, above, picked):
     choice, options = choices[key], []
     for option in choice["options"]:
+        if option.get("sold_out"):
+            continue
         path = f"{above}{choice['name']}: {option['name']}"
         price = option.get("prices", {}).get(picked.get(choice.get("priced_by")), option["price"])
         following = [
@@ -137,6 +143,58 @@ def kitchen_answers(choices, key, above, picked):
 def kitchen_orders(choices, dish):
     following = [kitchen_answers(choices, key, "", {}) for key in dish["choices"]]
     return together([[((), dish["price"])], *following])
+
+
+def menu_orders(kitchen):
+    return {
+        key: {dish["name"]: kitchen_orders(kitchen["choices"], dish) for dish in menu["dishes"]}
+        for key, menu in kitchen["menus"].items()
+    }
+
+
+def with_marks(rng, kitchen):
+    kitchen = copy.deepcopy(kitchen)
+    for choice in kitchen["choices"].values():
+        for option in choice["options"]:
+            option["sold_out"] = rng.random() < 0.25
+    return kitchen
+
+
+def with_marked_deleted(kitchen):
+    """Deletes by hand what's sold out, and then whatever can't be ordered without it."""
+    kitchen = copy.deepcopy(kitchen)
+    choices, short, empty = kitchen["choices"], set(), set()
+
+    def pruned(owners, then=()):
+        left = [each for each in owners if not each.get("sold_out") and not short & {*each["choices"], *then}]
+        return [each | {"choices": [key for key in each["choices"] if key not in empty]} for each in left]
+
+    # A random kitchen's choices only lead to later ones.
+    for key, choice in reversed(choices.items()):
+        unmarked = sum(not option["sold_out"] for option in choice["options"])
+        choice["options"] = pruned(choice["options"], choice["then"])
+        choice["then"] = [each for each in choice["then"] if each not in empty]
+        met["an option lost with its choice"] += len(choice["options"]) < unmarked
+        if len(choice["options"]) < choice["min"]:
+            short.add(key)
+        elif not choice["options"]:
+            empty.add(key)
+            met["an optional choice sold out"] += 1
+
+    for menu in kitchen["menus"].values():
+        menu["dishes"] = pruned(menu["dishes"])
+    for key in short | empty:
+        del choices[key]
+    for choice in choices.values():
+        sizes = {option["name"] for option in choices.get(choice.get("priced_by"), {}).get("options", [])}
+        for option in choice["options"]:
+            met["a price for a sold-out size"] += not sizes >= option.get("prices", {}).keys()
+            option["prices"] = {size: price for size, price in option.get("prices", {}).items() if size in sizes}
+    return kitchen
+
+
+def write_kitchen(kitchen):
+    Path("kitchen").write_text("\n".join(f"{key} = {ticket_model.to_toml(each)}" for key, each in kitchen.items()))
 
 
 def ways_down(choices, keys, above=()):
@@ -211,7 +269,8 @@ def check_menu(path, limits, expected, report):
         is_left_out = f"\n  {dish} is LEFT OUT: " in report
         assert len(own) <= max_items, (path, dish)
         assert Counter(orders) == Counter([] if is_left_out else wanted), (path, dish)
-        met["left out" if is_left_out else "exported"] += 1
+        assert (f"\n  {dish} is LEFT OUT: too many of its options are sold out." in report) == (not wanted), (path, dish)
+        met["a dish sold out" if not wanted else "left out" if is_left_out else "exported"] += 1
 
     assert not table, path
     assert report.startswith(f"{len(set(dish_of.values()))} of {len(expected)} dish"), path
@@ -220,10 +279,12 @@ def check_menu(path, limits, expected, report):
     )
 
 
-def check_export(out, expected):
+def check_export(out, expected, ending=""):
     run = subprocess.run([os.environ["PROGRAM"], "kitchen", "services", out], capture_output=True, text=True)
     assert run.returncode == int("LEFT OUT" in run.stdout), (out, run.stderr)
-    reports = dict(section.split(": ", 1) for section in re.split(r"\n(?=\S)", run.stdout))
+    assert run.stdout.endswith(ending), out
+    sections = re.split(r"\n(?=\S)", run.stdout.removesuffix(ending))
+    reports = dict(section.split(": ", 1) for section in sections)
     for service, limits in SERVICES.items():
         for menu, dishes in expected.items():
             check_menu(f"{out}/{service}/{menu}", limits, dishes, reports.pop(f"{service}/{menu}"))
@@ -236,31 +297,49 @@ def check_refusal(out, message):
     assert not Path(out).exists()
 
 
+def check_marks(rng, kitchen, out):
+    write_kitchen(kitchen)
+    expected = menu_orders(kitchen)
+    check_export(out, expected, ending="".join(
+        f"Sold out: {choice['name']}: {option['name']}\n"
+        for choice in kitchen["choices"].values() for option in choice["options"] if option["sold_out"]
+    ))
+    if any(orders for dishes in expected.values() for orders in dishes.values()):
+        ticket_model.check_tickets(rng, kitchen, out, met)
+
+    write_kitchen(with_marked_deleted(kitchen))
+    subprocess.run([os.environ["PROGRAM"], "kitchen", "services", f"{out}-deleted"], capture_output=True)
+    for file in [*Path(out).glob("*/*.xml"), *Path(out).glob("*/*.csv")]:
+        assert file.read_bytes() == Path(f"{out}-deleted", file.relative_to(out)).read_bytes(), file
+
+
 def check_kitchen(seed, discount, markup=0):
     source = random_kitchen(random.Random(seed), discount, markup)
     kitchen = tomllib.loads(source, parse_float=Decimal)
     try:
-        expected = {
-            key: {dish["name"]: kitchen_orders(kitchen["choices"], dish) for dish in menu["dishes"]}
-            for key, menu in kitchen["menus"].items()
-        }
+        expected = menu_orders(kitchen)
     except TooManyOrders:
         return
     Path("kitchen").write_text(source, encoding="utf-8")
 
     out = f"seed-{seed}-{discount}-{markup}"
+    marked = with_marks(random.Random(out), kitchen)
     for menu, dishes in expected.items():
         for dish, orders in dishes.items():
             cheapest = min(price for _, price in orders)
             met["an order at 0.00"] += cheapest == 0
             if cheapest < 0:
                 met["an order below 0.00"] += 1
-                check_refusal(out, f"menus.{menu}: {dish}: its cheapest order costs {cheapest:.2f}")
+                message = f"menus.{menu}: {dish}: its cheapest order costs {cheapest:.2f}"
+                check_refusal(out, message)
+                write_kitchen(marked)
+                check_refusal(out, message)
                 # Mend it as the kitchen might, with prices that are just high enough.
                 return check_kitchen(seed, discount, markup - cheapest)
 
     check_export(out, expected)
     ticket_model.check_tickets(random.Random(seed), kitchen, out, met)
+    check_marks(random.Random(seed), marked, f"{out}-marked")
     note_cases(kitchen)
 
 

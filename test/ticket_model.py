@@ -133,10 +133,10 @@ def random_line(rng, items):
 def to_toml(value):
     match value:
         case dict():
-            return "{" + ", ".join(f"{key} = {to_toml(each)}" for key, each in value.items()) + "}"
+            return "{" + ", ".join(f"{json.dumps(key)} = {to_toml(each)}" for key, each in value.items()) + "}"
         case list():
             return "[" + ", ".join(map(to_toml, value)) + "]"
-        case str():
+        case str() | bool():
             return json.dumps(value)
     return str(value)
 
