@@ -5,7 +5,8 @@ import ./clashes
 import ./kitchen { Choice, Dish, Menu, PartId, whole_dish }
 import ./layouts { Layout }
 import ./names { Slug }
-import ./offers { Offer, are_renamed }
+import ./offers { Offer, Order, are_renamed }
+import ./orders
 import ./planner
 import ./services { Limits }
 import ./stock
@@ -13,9 +14,21 @@ import ./stock
 // The items that stand for one dish. Only this module can make one, and only these are exported.
 pub type Listing { pub readonly dish: Dish, pub readonly items: List<Offer> }
   claim every item in @items { audit.is_faithful(@dish, item) }
+  claim every item in @items { never_sells_marked(@dish, item) }
   claim every item in @items { offers.never_pays_customer(item) }
   claim every item in @items { offers.has_clear_names(item) }
   claim census.fingerprints_match(@dish, @items)
+
+// No order for the item sends the cooks anything that's sold out.
+spec fn never_sells_marked(dish: Dish, item: Offer) -> Bool {
+  every order: Order {
+    if offers.is_allowed(item, order) {
+      every pick in offers.translated(offers.receipt(item, order)) {
+        dish.parts.get(pick) is some(part) and not part.is_sold_out
+      }
+    }
+  }
+}
 
 pub data LeftOut { dish: Text, reason: Text, causes: List<Text> }
 pub type Outcome = listed(Listing) | left_out(LeftOut)
@@ -49,9 +62,10 @@ spec fn is_acceptable(outcome: Outcome, limits: Limits) -> Bool {
   if outcome is :listed(listing) { offers.keep_limits(listing.items, limits) }
 }
 
-// A dish that the service would accept as it's written is never left out. Any other is left out
-// only if its plan has too many items.
+// A dish with no orders left has to be left out. Otherwise, one that the service would accept as
+// it's written is never left out, and any other only if its plan has too many items.
 spec fn may_be_left_out(dish: Dish, limits: Limits) -> Bool {
+  if orders.from_kitchen(dish).is_empty() { return true }
   not planner.fits_as_written(dish, whole_dish, limits.max_depth, limits.max_options)
     and if planner.plan(dish, limits) returns layout {
       layout.count > limits.max_items_per_dish or layout.count == layouts.countless

@@ -7,20 +7,23 @@ import ./layouts { Layout, PickOne, Section, Split, even_pieces }
 import ./services { Depth, Limits }
 import ./stock
 
-// Says whether the service would accept the part's choices just as the kitchen wrote them.
+// Says whether the service would accept the part's choices just as the kitchen wrote them, but
+// without the options that can't be ordered.
 pub spec fn fits_as_written(dish: Dish, id: Int, max_depth: Int, max_options: Int) -> Bool {
   decreases (max(max_depth, 0), 1)
 
-  dish.parts.get(id) is some(part)
-    and every choice in part.choices { choice_fits(dish, choice, max_depth, max_options) }
+  dish.parts.get(id) is some(part) and every choice in part.choices {
+    stock.with_orders(dish, choice).is_empty()
+      or options_fit(dish, stock.with_orders(dish, choice), max_depth, max_options)
+  }
 }
 
-spec fn choice_fits(dish: Dish, choice: Choice, max_depth: Int, max_options: Int) -> Bool {
+spec fn options_fit(dish: Dish, options: [PartId], max_depth: Int, max_options: Int) -> Bool {
   decreases (max(max_depth, 0), 0)
 
   max_depth >= 1
-    and choice.options.size <= max_options
-    and every id in choice.options { fits_as_written(dish, id, max_depth - 1, max_options) }
+    and options.size <= max_options
+    and every id in options { fits_as_written(dish, id, max_depth - 1, max_options) }
 }
 
 // The layout keeps to the limits on nesting and options, but may have too many items. The dish has
@@ -100,7 +103,9 @@ fn Planner.plan_part(self, dish: Dish, id: PartId, max_depth: Int) -> Ladders {
   // What's claimed of each choice's plain ladder holds of its copy.
   prove every at, choice in asked {
     every depth in 0..=max_depth {
-      if choice_fits(dish, choice, depth, @max_options) { is_unsplit(plain_choices[at], depth) }
+      if options_fit(dish, choice.options, depth, @max_options) {
+        is_unsplit(plain_choices[at], depth)
+      }
     }
   }
 
@@ -123,7 +128,7 @@ fn part_ladder(id: PartId, part: Part, choices: [Ladder]) -> Ladder {
 
 fn Planner.plan_choice(self, dish: Dish, choice: Choice, max_depth: Int) -> Ladders {
   claim every depth in 0..=max_depth {
-    if choice_fits(dish, choice, depth, @max_options) { is_unsplit(result.plain, depth) }
+    if options_fit(dish, choice.options, depth, @max_options) { is_unsplit(result.plain, depth) }
   }
 
   options = choice.options.map(option => @plan_part(dish, option, max_depth))

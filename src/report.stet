@@ -14,6 +14,9 @@ pub fn describe(menus: [ServiceMenu], marks: [Mark]) -> Text {
     every outcome in menu.outcomes { explains(result, outcome) }
   }
 
+  // So is each option that's marked.
+  claim every mark in marks { result.contains("Sold out: {mark.choice}: {mark.option}\n") }
+
   var text = ""
   for menu in menus { text.add(describe_menu(menu)) }
   for mark in marks { text.add("Sold out: {mark.choice}: {mark.option}\n") }
