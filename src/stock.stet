@@ -62,10 +62,7 @@ proof fn orders_need_options(dish: Dish, id: PartId) {
 proof fn each_list_is_needed(base: Picks, lists: [List<Picks>]) {
   claim (orders.one_of_each(base, lists).size > 0) == every list in lists { list.size > 0 }
 
-  if lists.last() is some(last) {
-    each_list_is_needed(base, lists[..lists.size - 1])
-    pairs_need_both(orders.one_of_each(base, lists[..lists.size - 1]), last)
-  }
+  if lists.last() is some(last) { each_list_is_needed(base, lists[..lists.size - 1]) }
 }
 
 proof fn answers_need_options(options: [List<Picks>], least: Int, most: Int) {
@@ -89,12 +86,5 @@ proof fn choosing_needs_options(options: [List<Picks>], count: Int) {
     earlier = options[..options.size - 1]
     choosing_needs_options(earlier, count)
     choosing_needs_options(earlier, count - 1)
-    pairs_need_both(orders.choosing(earlier, count - 1), last)
   }
-}
-
-proof fn pairs_need_both(firsts: [Picks], seconds: [Picks]) {
-  claim (orders.paired(firsts, seconds).size > 0) == (firsts.size > 0 and seconds.size > 0)
-
-  if firsts.size > 0 { pairs_need_both(firsts[..firsts.size - 1], seconds) }
 }
