@@ -64,3 +64,12 @@ for kitchen, depth in [(pizza_deal, 4), (pizza_deal, 2), (bowl, 5), (bowl, 3)]:
 
 export(bowl(10), 5, "largest")
 assert Path("largest/s/m.xml").read_text().count("<option ") == 111_110
+
+# With every topping sold out, the shortage reaches the dish by 10,000 ways, but each cause is given once.
+kitchen = "\n".join(bowl(10)).replace("name = 'topping ", "sold_out = true, name = 'topping ")
+Path("kitchen").write_text(kitchen)
+run = subprocess.run([os.environ["PROGRAM"], "kitchen", "services", "none"], capture_output=True, text=True, timeout=60)
+assert (run.returncode, run.stdout.count("which has 0 left."), run.stdout.count("Sold out: ")) == (1, 41, 10), run.stderr
+
+export([kitchen.replace("sold_out = true, ", "", 1)], 5, "one-topping")
+assert Path("one-topping/s/m.xml").read_text().count("<option ") == 21_110
