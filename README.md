@@ -46,6 +46,22 @@ An option's price may be negative. But a dish whose cheapest valid order costs l
 
 An item's own price may still be negative, which a service might not accept. A 1.00 wrap with a Small at -2.00 and a required filling at 3.00 can become the item "Wrap (Size: Small)" at -1.00.
 
+### Sold out
+```toml
+options = [{ name = "Fries", sold_out = true }, { name = "Salad" }]
+```
+`sold_out` is true or false, and false unless you set it. Only an option may have it. A sold-out option, with all that's below it, is on no menu and in no table, wherever its choice is used. The rest is laid out as if it had been deleted, at the same prices. So a dish may take fewer items, or fit where it didn't. Rarely it takes more, or is left out, as can happen with a higher max_options (see below).
+
+The file is checked for mistakes as though nothing were marked. So `prices` may name a sold-out size, and a dish's cheapest order counts sold-out options.
+
+A choice that has fewer options left than its `min` can't be answered. An option that asks it is taken off too, and a dish that asks it is left out. The report ends with a line for each mark, by choice in the file's order, even if no dish uses the choice. Those lines don't affect the exit code, but a dish that's left out does.
+
+    dashly/burgers: 1 of 2 dishes exported
+      Burger meal is LEFT OUT: too many of its options are sold out.
+        Burger meal needs 1 from Side, which has 0 left.
+    Sold out: Side: Fries
+    Sold out: Side: Salad
+
 ## The services' file
 ```toml
 [services.eatnow]
@@ -126,13 +142,13 @@ An order that the exported menu doesn't allow gets one line, such as `dashly A18
 
 The exit code is 0 if every order got a ticket and was paid exactly, and otherwise 1. A mistake in ORDERS or an unreadable export gives 2, and no tickets.
 
-The export alone decides the answer, wherever it's moved. Tickets read its menus.dat, and SERVICE/MENU.dat for each menu that an order names. Those *catalogs* have checksums, so don't edit them. An export from before there were tickets is refused, so export again. If the kitchen's names contain ": ", or a choice is named NOTE, two different lines of a ticket can read the same.
+The export alone decides the answer, wherever it's moved. So a sold-out option is `unknown` to an export that was made with the mark, and an earlier one still gives its ticket. Tickets read its menus.dat, and SERVICE/MENU.dat for each menu that an order names. Those *catalogs* have checksums, so don't edit them. An export from before there were tickets is refused, so export again. If the kitchen's names contain ": ", or a choice is named NOTE, two different lines of a ticket can read the same.
 
 ## How sure it is
 **Proved**
 - Each dish that's read is a tree: every option belongs to exactly one choice. So a valid kitchen order has no option without the one that leads to it.
-- Each dish of a menu is either listed or left out, and the report's text names each one that's left out, with its reason.
-- A dish that keeps to a service's limits as it's written is never left out. Any other is left out only if the layout chosen for it is counted as too many items.
+- Each dish of a menu is either listed or left out, and the report's text names each one that's left out, with its reason. It also has a line for each mark that was read.
+- A dish that still has an order, and keeps to a service's limits as it's written, not counting the options that can't be ordered, is never left out. Any other that has an order is left out only if the layout chosen for it is counted as too many items.
 - No two items of a menu have the same name, and nor do two groups of one item or option, or two options of one group.
 - The elements that are handed to the XML writer are just the listed items, with their groups and options, in order. Each has its level, its name, its price or its min and max, and an id that none of the others has.
 - The rows that are handed to the CSV writer are one for each of those items and options, with the same id, names and price, and with the kitchen's dish and choices that it stands for.
@@ -142,23 +158,25 @@ The export alone decides the answer, wherever it's moved. Tickets read its menus
 
 **Checked on every run.** The flattening itself isn't proved. Instead each dish's items go through three checks before anything is written, and a failure would stop the command with a panic. It's proved that what follows is true of every listed dish, even after its items are numbered.
 - Every order that an item allows translates to a valid kitchen order, with each required choice answered, at the kitchen's price to the cent. None costs less than 0.00.
+- No such order has anything that's sold out. Its price is checked against the whole dish as it was read, and marks play no part in that sum.
 - The dish has at least one item, and keeps to the service's limits on items, depth and options.
-- All the orders that its items allow have the same fingerprint as all of the kitchen's. That catches an order that's lost or offered twice, except by a coincidence whose chance is under one in 10^15 for a dish of 1,000 options. That chance isn't proved, and src/census.stet gives the argument for it.
+- All the orders that its items allow have the same fingerprint as all of the kitchen's that have nothing sold out. That catches an order that's lost or offered twice, except by a coincidence whose chance is under one in 10^15 for a dish of 1,000 options. That chance isn't proved, and src/census.stet gives the argument for it.
 
 **Only tested**
 - The checks pass, so that a valid kitchen is exported without a panic.
-- Reading the TOML gives the right names, prices and bounds, and the right wording for each of the "kitchen choices".
-- A dish is refused for its discounts just if a valid order costs less than 0.00, and the message gives the cheapest order's price.
+- Reading the TOML gives the right names, prices, bounds and marks, and the right wording for each of the "kitchen choices". A mark changes no price that's read, and hides no mistake.
+- Marking options gives the same XML and tables as deleting them, so no name mentions one.
+- A dish is refused for its discounts just if an order would cost less than 0.00 with nothing sold out, and the message gives the cheapest order's price.
 - A dish that fits is left as it is. For any other, the layouts are counted correctly, and the one with the fewest items is chosen. Staggering saves items wherever it changes a dish. A higher max_depth never loses a dish.
 - Each item, group and option has a name, and an item's or an option's name gives the food that it adds. A customer can go without the food in a name just if the name says so. The checks above go by what's picked and paid, and not by names.
-- The report's counts and reasons are right, and each is under the right service and menu.
+- The report's counts and reasons are right, and each is under the right service and menu. The marks come last, in the file's order.
 - Things that clash get just the new names given above, an order's names lead to the same rows as its ids, and an id keeps its meaning in a later export.
 - The elements and rows become the right XML and CSV text.
 - Each menu is saved for each service, under that service's limits, all or nothing, and with the right exit code.
 - A catalog has the XML's ids, names, groups and prices, and the kitchen's food in the kitchen's words and order. So it's only tested that a ticket is for an order that the XML allows, at the kitchen's price, and reads the same through any service.
 - Reading the orders and the right catalogs, noticing a damaged export, the text of a ticket, the reason for a refusal, and the tickets' exit code are right.
 
-test/every_order.py tries the whole way from the TOML to the files. It exports random kitchens with several menus, dishes and shared choices, places every order in the XML, and compares the table's translations with the TOML. It looks up each line by name too. Then it compares the tickets for random orders, right and wrong, with those of a slow model that never reads a catalog.
+test/every_order.py tries the whole way from the TOML to the files. It exports random kitchens with several menus, dishes and shared choices, places every order in the XML, and compares the table's translations with the TOML. It looks up each line by name too. Then it compares the tickets for random orders, right and wrong, with those of a slow model that never reads a catalog. It does all of that again with random options sold out.
 
 A kitchen of 200 dishes, each with 38 trillion possible orders, takes about 10 seconds and 250 MB for four services (test/large.py). A shared choice is spelled out at each use, so time and memory multiply with each level of them. Five levels of ten options make 111,110, which take about 2 seconds and 200 MB for one service (test/big_dish.py). Limits far above a service's real ones cost more too.
 
