@@ -145,36 +145,43 @@ The exit code is 0 if every order got a ticket and was paid exactly, and otherwi
 The export alone decides the answer, wherever it's moved. So a sold-out option is `unknown` to an export that was made with the mark, and an earlier one still gives its ticket. Tickets read its menus.dat, and SERVICE/MENU.dat for each menu that an order names. Those *catalogs* have checksums, so don't edit them. An export from before there were tickets is refused, so export again. If the kitchen's names contain ": ", or a choice is named NOTE, two different lines of a ticket can read the same.
 
 ## How sure it is
-**Proved**
-- Each dish that's read is a tree: every option belongs to exactly one choice. So a valid kitchen order has no option without the one that leads to it.
-- Each dish of a menu is either listed or left out, and the report's text names each one that's left out, with its reason. It also has a line for each mark that was read.
-- A dish that still has an order, and keeps to a service's limits as it's written, not counting the options that can't be ordered, is never left out. Any other that has an order is left out only if the layout chosen for it is counted as too many items.
-- No two items of a menu have the same name, and nor do two groups of one item or option, or two options of one group.
-- The elements that are handed to the XML writer are just the listed items, with their groups and options, in order. Each has its level, its name, its price or its min and max, and an id that none of the others has.
-- The rows that are handed to the CSV writer are one for each of those items and options, with the same id, names and price, and with the kitchen's dish and choices that it stands for.
-- An order gets a ticket just if its menu's catalog allows every line, and no earlier order with that service and ref got one. Each id or name in it fits just one thing in the catalog.
-- A ticket holds just the picks that the catalog gives for each line's item and options, in the catalog's order however they were given. Its total is the catalog's prices times the quantities.
+The proofs start once the files have been read, and stop before anything is written or printed. So the kitchen's prices and marks, below, are those that were read. Reading and writing are only tested.
+
+**Proved of an export**
+- No valid kitchen order has an option without the one that leads to it, such as a size without its fries.
+- On each service, every dish is either exported or left out.
+- The report names each dish that's left out, with its reason, and each option that's marked as sold out. Where two such lines would read the same, it's only proved that one is there.
+- A dish that can still be ordered is never left out if it already fits the service, not counting the options that can't be ordered. If it doesn't fit, it's left out only when the command counts too many items for it.
+- No two items of a menu have exactly the same name. Nor do two groups of one item or option, or two options of one group.
+- The XML is made from just the exported dishes' items, groups and options, in order and properly nested. Each has its name, its price or its min and max, and an id that's unique in that menu.
+- The cooks' table is made from one row for each of those items and options. A row has the same id, names and price as the XML, and the kitchen's dish and choices that it stands for.
+
+**Proved of tickets.** These rules go by the menu's catalog, which is the .dat file that the export saved. That it matches the XML and the kitchen is only tested.
+- An order is accepted if the catalog allows every line, unless an earlier order in the file, with that service and ref, was accepted. Any other is refused.
+- In an accepted order, each id or name fits just one item, or just one of that item's options.
+- A ticket is made from just the food that the catalog gives for each line, in the catalog's order however the options were given. Its total is the catalog's prices times the quantities.
 - The tickets command changes no file.
 
-**Checked on every run.** The flattening itself isn't proved. Instead each dish's items go through three checks before anything is written, and a failure would stop the command with a panic. It's proved that what follows is true of every listed dish, even after its items are numbered.
-- Every order that an item allows translates to a valid kitchen order, with each required choice answered, at the kitchen's price to the cent. None costs less than 0.00.
-- No such order has anything that's sold out. Its price is checked against the whole dish as it was read, and marks play no part in that sum.
+**Checked on every run.** The flattening itself isn't proved. Instead each dish's items are checked before anything is written, and a failure would stop the command with a panic. It's proved that every exported dish has passed, and that passing means this:
+- Every order that its items allow is a valid kitchen order, with each required choice answered and nothing that's sold out.
+- Each such order costs the kitchen's price to the cent, whatever else is sold out. None costs less than 0.00.
 - The dish has at least one item, and keeps to the service's limits on items, depth and options.
-- All the orders that its items allow have the same fingerprint as all of the kitchen's that have nothing sold out. That catches an order that's lost or offered twice, except by a coincidence whose chance is under one in 10^15 for a dish of 1,000 options. That chance isn't proved, and src/census.stet gives the argument for it.
+- A checksum of all the orders on the service matches one of all the kitchen's orders that have nothing sold out. So no order is lost or offered twice, unless the two match by coincidence. For a dish of 1,000 options that chance is under one in 10^15, which src/census.stet argues but doesn't prove.
 
 **Only tested**
-- The checks pass, so that a valid kitchen is exported without a panic.
+- Those checks pass, so that a valid kitchen is exported without a panic.
 - Reading the TOML gives the right names, prices, bounds and marks, and the right wording for each of the "kitchen choices". A mark changes no price that's read, and hides no mistake.
 - Marking options gives the same XML and tables as deleting them, so no name mentions one.
 - A dish is refused for its discounts just if an order would cost less than 0.00 with nothing sold out, and the message gives the cheapest order's price.
 - A dish that fits is left as it is. For any other, the layouts are counted correctly, and the one with the fewest items is chosen. Staggering saves items wherever it changes a dish. A higher max_depth never loses a dish.
-- Each item, group and option has a name, and an item's or an option's name gives the food that it adds. A customer can go without the food in a name just if the name says so. The checks above go by what's picked and paid, and not by names.
+- Each item, group and option has a name, and an item's or an option's name gives the food that it adds. A customer can go without the food in a name just if the name says so. The checks on every run go by the food and the price, and not by names.
 - The report's counts and reasons are right, and each is under the right service and menu. The marks come last, in the file's order.
 - Things that clash get just the new names given above, an order's names lead to the same rows as its ids, and an id keeps its meaning in a later export.
-- The elements and rows become the right XML and CSV text.
+- The text of the XML and CSV files is right.
 - Each menu is saved for each service, under that service's limits, all or nothing, and with the right exit code.
-- A catalog has the XML's ids, names, groups and prices, and the kitchen's food in the kitchen's words and order. So it's only tested that a ticket is for an order that the XML allows, at the kitchen's price, and reads the same through any service.
-- Reading the orders and the right catalogs, noticing a damaged export, the text of a ticket, the reason for a refusal, and the tickets' exit code are right.
+- A catalog has the XML's ids, names, groups and prices, and the kitchen's food in the kitchen's words and order. So a ticket is for an order that the XML allows, at the kitchen's price, and reads the same through any service.
+- The tickets command reads the orders and the right catalogs, and notices a damaged export. It doesn't notice a .dat file that was copied in from another export.
+- Each ticket and refusal is printed, with the right text, and the exit code is right. But if the output can't be written, as on a full disk, a run that exits with 1 doesn't say so.
 
 test/every_order.py tries the whole way from the TOML to the files. It exports random kitchens with several menus, dishes and shared choices, places every order in the XML, and compares the table's translations with the TOML. It looks up each line by name too. Then it compares the tickets for random orders, right and wrong, with those of a slow model that never reads a catalog. It does all of that again with random options sold out.
 
