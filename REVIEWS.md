@@ -55,3 +55,51 @@ These limits, which the owner has already accepted, are as README.md gives them:
 - "Cola" and "Cola " can be side by side at different prices, and the table writes 1/2 as it is.
 - Names with ": " can make two foods read the same in the table and on a ticket, and a choice named NOTE reads as a note.
 - A higher max_options lost a dish in 1 of 2,000 random kitchens.
+
+## 2027-01-08, second review, at 92ecc0e
+One new bug: a small menu can take minutes and gigabytes to export. I found no wrong food or price. The two bugs above are still there.
+
+### What I tried
+- Limits that a service might really have (up to 5 levels, 10 to 100 options and 100 items), on several thousand dishes of two to four choices, watching the time and the size of the export.
+- The report's "it would take N items", for 3,000 random kitchens at 16 pairs of depth and options. Each N under 60 was exact: the dish fits at a limit of N, and not at N - 1.
+- An export stopped by SIGINT, SIGTERM or SIGKILL, or by killing its Python. There was no half-made export, and the next run worked and cleared the hidden folder that was left.
+- 200 runs of tickets while a link flipped between two exports. None mixed their prices.
+- The example's kitchen and orders cut short at every byte, swapped arguments, odd folder names, an empty environment, names that look like formulas, misplaced `priced_by`, and totals beyond 64 bits.
+
+### Bugs
+**1. "At least one" of a long list can take two minutes and 11 GB, where half a second gives as few items.** Here 15 salads each have 3 sizes and one or more of 91 toppings, and then one topping sells out. The last line needs that much free memory, so change 15 to 1 to see it in 7 seconds.
+
+```sh
+python3 - > salads <<'END'
+def each(form, n): return ", ".join(form % (i + 1) for i in range(n))
+print('menus.m = { name = "M", dishes = [%s] }' % each('{ name = "Salad %d", price = 9, choices = ["size"] }', 15))
+print('choices.size = { name = "Size", then = ["top"], options = [%s] }' % each('{ name = "Size %d" }', 3))
+print('choices.top = { name = "Toppings", max = 91, options = [%s] }' % each('{ name = "Topping %d" }', 91))
+END
+sed 's/"Topping 91"/&, sold_out = true/' salads > marked
+echo 'services.s = { max_depth = 3, max_options = 30, max_items_per_dish = 10 }' > three
+echo 'services.s = { max_depth = 4, max_options = 30, max_items_per_dish = 10 }' > four
+tmp/main salads four before
+tmp/main marked three shallow
+tmp/main marked four after
+```
+
+| Export | Items | Options | XML | Cooks' table | Time | Memory |
+|-|-|-|-|-|-|-|
+| before | 15 | 10,530 | 0.9 MB | 2.8 MB | 0.4 s | 61 MB |
+| shallow | 15 | 8,280 | 0.7 MB | 2.0 MB | 0.5 s | 52 MB |
+| after | 15 | 3,853,140 | 329 MB | 1.2 GB | 119 s | 10.7 GB |
+
+- Right: a menu about the size of `shallow`, in about a second. That one has the same orders in the same 15 items, and keeps to the limits in `four`. README.md warns only of many levels of shared choices and of limits far above real ones, and this dish has 276 options.
+- Seen: the last row, with exit code 0 and the same report as for `shallow`. The table has more rows than a spreadsheet holds, and a tickets run with one order takes 6 seconds and 2.3 GB. A customer picks "list 1 of 4", then "Size 1 (Toppings: list 1 of 33)", and then among headings such as "30 of Topping 1 to Topping 30 + 30 of Topping 31 to Topping 60 + 0 to 30 of Topping 61 to Topping 90".
+- It needs no mark. With 20 such salads of 60 toppings, at 20 to a group, max_depth 3 takes 0.3 seconds, and max_depth 4 takes 41 seconds and 4.4 GB.
+- The owner did rule that pages stay unless staggering saves items, but README.md gives the cost of that only as less plain names. A fix may have to change that rule.
+
+### For the owner to decide
+README.md or NOTES.md allows each of these, and each could hurt a user.
+
+1. **Nothing limits a menu's size, or warns of it.** Take a deal of any 3 of 12 pizzas, each with 3 sizes and up to 3 of 30 toppings, each on the whole, left or right. At max_depth 3, max_options 100 and max_items_per_dish 100, that one dish takes 60 seconds and 7 GB, and makes 212 MB of XML. The report says only that it "became 60 items". Unlike the bug, I know of no small layout for it, so it may be better left out and explained.
+2. **Adding one topping can lose a dish.** At max_depth 1, 10 options and 10 items, "1 to 30" of 30 toppings takes 3 items. Add a 31st and leave `max` at 30, and it's LEFT OUT as taking 648. The report blames the number of options, and doesn't say that raising `max` would bring it back. "At least 2" of 30 is left out too.
+3. **A long list gets only one level of headings.** One of 101 wines, at 10 options and 1 item, is LEFT OUT at max_depth 3 and even at 9, though three levels hold 1,000.
+4. **Two menus on one service can't use the same ref.** In the example, order 7 for dashly/burgers gets a ticket, and a different order 7 for dashly/chicken gets "already has a ticket". That's as the owner asked. But if a service numbers each brand's orders separately, a paid order goes uncooked, with words that say it's in hand.
+5. **An orders file that's still being written can give a ticket without its note.** example/orders.toml, cut just before `note`, gives the ticket without "No salt", and exit code 0.
