@@ -1149,3 +1149,63 @@ test "a dish's cheapest order still counts a sold-out discount" with scenarios {
       == refusal(2, "kitchen: menus.lunch: Burger: its cheapest order costs -1.00")
   })
 }
+
+const two_menus_toml = """
+  menus.burgers = \{ name = "Burger Barn", dishes = [\{ name = "Burger", price = 7.00 }] }
+  menus.chicken = \{ name = "Wing Yard", dishes = [\{ name = "Wings", price = 8.25 }] }
+  """
+
+const two_services_toml = """
+  services.dashly = \{ max_depth = 2, max_options = 5, max_items_per_dish = 1 }
+  services.eatnow = \{ max_depth = 1, max_options = 5, max_items_per_dish = 1 }
+  """
+
+// Runs the scene once those menus have been exported to the folder out.
+fn with_two_menus(scene: fn()) {
+  summary = """
+    dashly/burgers: 1 of 1 dish exported
+    dashly/chicken: 1 of 1 dish exported
+    eatnow/burgers: 1 of 1 dish exported
+    eatnow/chicken: 1 of 1 dish exported
+
+    """
+  files = [("kitchen", two_menus_toml.bytes), ("services", two_services_toml.bytes)]
+  scenarios.run(main, autostart: false, files: files, () => {
+    expect run_command("kitchen services out") == CommandResult { stdout: summary }
+    scene()
+  })
+}
+
+fn burger_from(service: Str, ref: Str) -> Text {
+  order(service, ref, "burgers", "7.00", [`{ item = "Burger" }`])
+}
+
+fn wings_from(service: Str, ref: Str) -> Text {
+  order(service, ref, "chicken", "8.25", [`{ item = "Wings" }`])
+}
+
+test "two menus on one service may use the same ref" with scenarios {
+  (burger, wings) = (burger_from("dashly", "7"), wings_from("dashly", "7"))
+  expected = """
+    dashly 7: Burger Barn
+    1 x Burger
+    Total 7.00
+
+    dashly 7: Wing Yard
+    1 x Wings
+    Total 8.25
+
+    eatnow 7: Wing Yard
+    1 x Wings
+    Total 8.25
+
+    dashly 7: REFUSED, already has a ticket
+
+    dashly 7: REFUSED, already has a ticket
+
+    """
+  with_two_menus(() => {
+    expect run_tickets([burger, wings, wings_from("eatnow", "7"), burger, wings])
+      == CommandResult { exit_code: 1, stdout: expected }
+  })
+}
