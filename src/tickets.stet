@@ -42,6 +42,11 @@ spec fn is_ticketed(key: (Text, Text), orders: [Order], verdicts: [Verdict]) -> 
   }
 }
 
+// A service may number each menu's orders separately.
+spec fn is_repeat(order: Order, earlier: Order) -> Bool {
+  order.service == earlier.service and order.menu == earlier.menu and order.ref == earlier.ref
+}
+
 pub fn judge(orders: [Order], counters: Map<MenuKey, Counter>) -> List<Verdict> {
   claim result.size == orders.size
   claim every at, order in orders {
@@ -54,6 +59,13 @@ pub fn judge(orders: [Order], counters: Map<MenuKey, Counter>) -> List<Verdict> 
       result[at] is :refused(_)
     } else if is_on_menu(order, counters) {
       result[at] is :ticket(_)
+    }
+  }
+
+  // An order that the menu allows goes without a ticket only if the cooks have one for it already.
+  claim every at, order in orders {
+    if is_on_menu(order, counters) {
+      any done in 0..=at { result[done] is :ticket(_) and is_repeat(order, orders[done]) }
     }
   }
 
