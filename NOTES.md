@@ -19,6 +19,7 @@
 13. The same food reads the same on a ticket, whichever service it came through, by ids or by names.
 14. Nothing that's marked as sold out can be ordered from the export, on any service.
 15. A mark never changes the price of an order that can still be placed.
+16. An order that the menu allows gets its ticket, unless an earlier one in the file got one with the same service, menu and ref.
 
 ## Other rules
 - Every service gets the one form of XML that README.md shows, and has to say how many items a dish may become.

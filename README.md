@@ -134,7 +134,7 @@ A ticket has the kitchen's own names, in the kitchen's order, and the export's p
 
 An order that the exported menu doesn't allow gets one line, such as `dashly A18: REFUSED, line 1: unknown "Soup"`, with the first of these reasons:
 1. `no menu SERVICE/MENU`, if the export never had it.
-2. `already has a ticket`, if an earlier order in this file, with that service and ref, got one. Other files and earlier runs aren't remembered.
+2. `already has a ticket`, if an earlier order in this file, with that service, menu and ref, got one. Other files and earlier runs aren't remembered.
 3. For each line in turn:
    - For the item and then each option, `unknown` if it fits nothing, `ambiguous` if it fits several, or `repeated` if that option was already given.
    - `stray`, for the first option that's given without the one directly above it.
@@ -157,7 +157,7 @@ The proofs start once the files have been read, and stop before anything is writ
 - The cooks' table is made from one row for each of those items and options. A row has the same id, names and price as the XML, and the kitchen's dish and choices that it stands for.
 
 **Proved of tickets.** These rules go by the menu's catalog, which is the .dat file that the export saved. That it matches the XML and the kitchen is only tested.
-- An order is accepted if the catalog allows every line, unless an earlier order in the file, with that service and ref, was accepted. Any other is refused.
+- An order is accepted if the catalog allows every line, unless an earlier order in the file, with that service, menu and ref, was accepted. Any other is refused.
 - In an accepted order, each id or name fits just one item, or just one of that item's options.
 - A ticket is made from just the food that the catalog gives for each line, in the catalog's order however the options were given. Its total is the catalog's prices times the quantities.
 - The tickets command changes no file.

@@ -716,7 +716,7 @@ test "an order for what the menu doesn't have is refused, and the others still p
     1 x Soup
     Total 5.00
 
-    flat D4: REFUSED, already has a ticket
+    flat D4: REFUSED, line 1: unknown "Toast"
 
     """
   with_barn(() => {

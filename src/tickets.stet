@@ -32,19 +32,22 @@ spec fn is_on_menu(order: Order, counters: Map<MenuKey, Counter>) -> Bool {
     and every line in order.lines { can_be_ordered(counter.catalog, line) }
 }
 
-// One of the orders that have a verdict so far got a ticket with this service and ref.
-spec fn is_ticketed(key: (Text, Text), orders: [Order], verdicts: [Verdict]) -> Bool {
+// A service may number each menu's orders separately.
+data OrderKey { service: Text, menu: Text, ref: Text }
+
+// One of the orders that have a verdict so far got a ticket with this key.
+spec fn is_ticketed(key: OrderKey, orders: [Order], verdicts: [Verdict]) -> Bool {
   any at, verdict in verdicts {
-    verdict is :ticket(_)
-      and orders.get(at) is some(order)
-      and order.service == key.0
-      and order.ref == key.1
+    verdict is :ticket(_) and orders.get(at) is some(order) and key_of(order) == key
   }
 }
 
-// A service may number each menu's orders separately.
 spec fn is_repeat(order: Order, earlier: Order) -> Bool {
   order.service == earlier.service and order.menu == earlier.menu and order.ref == earlier.ref
+}
+
+fn key_of(order: Order) -> OrderKey {
+  OrderKey { service: order.service, menu: order.menu, ref: order.ref }
 }
 
 pub fn judge(orders: [Order], counters: Map<MenuKey, Counter>) -> List<Verdict> {
@@ -53,28 +56,30 @@ pub fn judge(orders: [Order], counters: Map<MenuKey, Counter>) -> List<Verdict> 
     if result[at] is :ticket(ticket) { is_ticket_for(order, counters, ticket) }
   }
 
-  // Nothing is cooked twice, and no customer goes without what they could order.
+  // Nothing is cooked twice.
   claim every at, order in orders {
-    if is_ticketed((order.service, order.ref), orders, result[..at]) {
-      result[at] is :refused(_)
-    } else if is_on_menu(order, counters) {
-      result[at] is :ticket(_)
+    every earlier in 0..at {
+      if result[earlier] is :ticket(_) and is_repeat(order, orders[earlier]) {
+        result[at] is :refused(_)
+      }
     }
   }
 
   // An order that the menu allows goes without a ticket only if the cooks have one for it already.
   claim every at, order in orders {
     if is_on_menu(order, counters) {
-      any done in 0..=at { result[done] is :ticket(_) and is_repeat(order, orders[done]) }
+      any done in 0..=at {
+        result[done] is :ticket(_) and is_repeat(order, orders[done])
+      }
     }
   }
 
-  var verdicts = List<Verdict>(), ticketed = Set<(Text, Text)>()
+  var verdicts = List<Verdict>(), ticketed = Set<OrderKey>()
   for done, order in orders {
     invariant verdicts.size == done
-    invariant every key: (Text, Text) { ticketed.has(key) == is_ticketed(key, orders, verdicts) }
+    invariant every key: OrderKey { ticketed.has(key) == is_ticketed(key, orders, verdicts) }
 
-    key: (Text, Text) = (order.service, order.ref)
+    key = key_of(order)
     verdict = judge_one(order, counters, has_ticket: ticketed.has(key))
     if verdict is :ticket(_) { ticketed.add(key) }
     verdicts.push(verdict)

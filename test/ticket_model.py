@@ -82,7 +82,7 @@ def ticket(kitchen, menus, ticketed, order):
     """Returns the ticket as far as its total, and the total."""
     if (order["service"], order["menu"]) not in menus:
         raise Refused(f"no menu {order['service']}/{order['menu']}")
-    if (order["service"], order["ref"]) in ticketed:
+    if (order["service"], order["menu"], order["ref"]) in ticketed:
         raise Refused("already has a ticket")
 
     items, table = menus[order["service"], order["menu"]]
@@ -99,7 +99,7 @@ def ticket(kitchen, menus, ticketed, order):
         lines += [f"{line['quantity']} x {dish['name']}", *(text for text, _ in picks)]
         total += line["quantity"] * (dish["price"] + sum(price for _, price in picks))
 
-    ticketed.add((order["service"], order["ref"]))
+    ticketed.add((order["service"], order["menu"], order["ref"]))
     return "\n".join([*lines, f"Total {total:.2f}"]), total
 
 
