@@ -125,6 +125,10 @@ fn print_tickets(orders_toml: cli.File, export: Path) -> Ending {
 }
 
 fn run(options: Options) -> Ending {
+  // A command that ends as usual has written all of its output. Console.print couldn't tell.
+  claim if succeeds { io.write_stdout returned _ and io.write_stdout never failed }
+  claim never uses Console except [io.write_stdout]
+
   match (options.command, options.kitchen, options.services, options.out) {
     (some(:tickets(orders, export)), _, _, _) => print_tickets(orders, export.path())
     (none, some(kitchen), some(limits), some(out)) => export_menus(kitchen, limits, out)
