@@ -19,7 +19,7 @@
 13. The same food reads the same on a ticket, whichever service it came through, by ids or by names.
 14. Nothing that's marked as sold out can be ordered from the export, on any service.
 15. A mark never changes the price of an order that can still be placed.
-16. An order that the menu allows gets its ticket, unless an earlier one in the file got one with the same service, menu and ref.
+16. An order that the menu allows gets its ticket, unless an earlier one in the file got one with the same service, menu and ref, or the run says that it failed.
 
 ## Other rules
 - Every service gets the one form of XML that README.md shows, and has to say how many items a dish may become.
@@ -44,4 +44,5 @@
 - Tickets go by the menu as it was exported, so editing or removing its XML or its table doesn't change them.
 - A text that's one item's id and another's name is ambiguous.
 - A note isn't trimmed. It counts as blank if it's blank once its spaces are put in.
+- Exit code 101 is for what's printed, even to a reader that stops early, as `head` does. An export's folder that can't be written still gives 3.
 - A file with no orders prints nothing and exits with 0, if the export can be read.

@@ -15,7 +15,7 @@ Keep the folder main.foreign beside the program. An export's last argument is a 
         Side splits it 7 ways, because the service has no options.
         Extras splits it 4 ways, because the service has no options.
 
-The exit code is 0 if every dish was exported, 1 if the menus were written but a dish was left out, 2 for bad input, and 3 if the folder couldn't be written.
+The exit code is 0 if every dish was exported, 1 if the menus were written but a dish was left out, 2 for bad input, and 3 if the folder couldn't be written. If either command can't print all of its output, as on a full disk or a closed pipe, it says so on standard error and exits with 101, whatever became of the dishes or the orders. A saved export stays.
 
 ## The kitchen's file
 ```toml
@@ -145,7 +145,7 @@ The exit code is 0 if every order got a ticket and was paid exactly, and otherwi
 The export alone decides the answer, wherever it's moved. So a sold-out option is `unknown` to an export that was made with the mark, and an earlier one still gives its ticket. Tickets read its menus.dat, and SERVICE/MENU.dat for each menu that an order names. Those *catalogs* have checksums, so don't edit them. An export from before there were tickets is refused, so export again. If the kitchen's names contain ": ", or a choice is named NOTE, two different lines of a ticket can read the same.
 
 ## How sure it is
-The proofs start once the files have been read, and stop before anything is written or printed. So the kitchen's prices and marks, below, are those that were read. Reading and writing are only tested.
+The proofs start once the files have been read, and stop before anything is written. So the kitchen's prices and marks, below, are those that were read. Reading and writing are only tested, except that it's proved that either command fails if the system reports that its output couldn't be printed.
 
 **Proved of an export**
 - No valid kitchen order has an option without the one that leads to it, such as a size without its fries.
@@ -181,7 +181,7 @@ The proofs start once the files have been read, and stop before anything is writ
 - Each menu is saved for each service, under that service's limits, all or nothing, and with the right exit code.
 - A catalog has the XML's ids, names, groups and prices, and the kitchen's food in the kitchen's words and order. So a ticket is for an order that the XML allows, at the kitchen's price, and reads the same through any service.
 - The tickets command reads the orders and the right catalogs, and notices a damaged export. It doesn't notice a .dat file that was copied in from another export.
-- Each ticket and refusal is printed, with the right text, and the exit code is right. But if the output can't be written, as on a full disk, a run that exits with 1 doesn't say so.
+- Each ticket and refusal is printed, with the right text, and the exit code is right.
 
 test/every_order.py tries the whole way from the TOML to the files. It exports random kitchens with several menus, dishes and shared choices, places every order in the XML, and compares the table's translations with the TOML. It looks up each line by name too. Then it compares the tickets for random orders, right and wrong, with those of a slow model that never reads a catalog. It does all of that again with random options sold out.
 

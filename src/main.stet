@@ -42,6 +42,7 @@ table Ending     | exit_code: u8 {
   some_unsettled | 1
   bad_input      | 2
   not_written    | 3
+  output_lost    | 101
 }
 
 data Failure { ending: Ending, message: Text }
@@ -53,6 +54,12 @@ fn load<T: Owned>(file: cli.File, parse: fn(Str) -> T fails Mistake) -> T {
 
   parse(source) catch e {
     fail Failure { ending: :bad_input, message: "{file}: {e.message}" }
+  }
+}
+
+fn print(output: Str) {
+  io.write_stdout(output) catch e {
+    fail Failure { ending: :output_lost, message: "couldn't write the output: {e.reason}" }
   }
 }
 
@@ -98,7 +105,7 @@ fn export_menus(kitchen_toml: cli.File, services_toml: cli.File, out: cli.File) 
     fail Failure { ending: :not_written, message: "{out}: {reason}" }
   }
 
-  Console.print(summary.trim_suffix("\n"))
+  print(summary)
   is_complete = menus.all(menu => menu.outcomes.all(outcome => outcome is :listed(_)))
   if is_complete { :all_exported } else { :some_left_out }
 }
@@ -114,13 +121,14 @@ fn print_tickets(orders_toml: cli.File, export: Path) -> Ending {
   var counters = Map<catalog_files.MenuKey, Counter>()
   for key, catalog in take catalogs { counters[key] = Counter(catalog) }
 
-  var is_settled = true
+  var output = "", is_settled = true
   for at, verdict in tickets.judge(orders, counters) {
-    if at > 0 { Console.print("") }
-    Console.print(tickets.describe(orders[at], verdict))
+    if at > 0 { output.add("\n") }
+    output.add("{tickets.describe(orders[at], verdict)}\n")
     is_settled = is_settled and tickets.is_settled(orders[at], verdict)
   }
 
+  print(output)
   if is_settled { :all_settled } else { :some_unsettled }
 }
 
