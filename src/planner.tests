@@ -390,3 +390,17 @@ test "a customer can go without the food in a name just if the name says so" (
 ) {
   for_each_item(seed, max_options, (_, item) => expect_promises_kept(item))
 }
+
+fn count_options(offer: Offer) -> Int {
+  offer.groups.sum(group => group.options.sum(option => 1 + count_options(option)))
+}
+
+test "a salad with 90 toppings gets the same small menu on a deeper service" {
+  var dish = with_choice("Size", 1, 1, "Small Medium Large")
+  for size in 1..=3 { add_at_least_one(edit dish, size, "Toppings", 90) }
+
+  limits = Limits { max_depth: 3, max_options: 30, max_items_per_dish: 10 }
+  deeper = plan(dish, Limits { ..limits, max_depth: 4 }).variants()
+  expect deeper.map(item => count_options(item)) == [552]
+  expect deeper == plan(dish, limits).variants()
+}
