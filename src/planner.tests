@@ -404,3 +404,57 @@ test "a salad with 90 toppings gets the same small menu on a deeper service" {
   expect deeper.map(item => count_options(item)) == [552]
   expect deeper == plan(dish, limits).variants()
 }
+
+fn has_pages(offer: Offer) -> Bool {
+  offer.name.contains("list 1 of ")
+    or offer.groups.any(group => group.options.any(option => has_pages(option)))
+}
+
+test "a dish gets no pages if it fits without them" (seeds: (u64, u64), max_options: Few) {
+  for shape in [random_dish(seeds.0), model.crowded_dish(seeds.0, max_options)] {
+    dish = with_at_least_ones(shape, seeds.1)
+    for max_depth in 0..6 {
+      roomy = plan(dish, Limits { max_depth, max_options, max_items_per_dish: Int.max_value() })
+      if roomy.count > 20 { continue }
+
+      expect not roomy.variants().any(item => has_pages(item))
+      tight = plan(dish, Limits { max_depth, max_options, max_items_per_dish: roomy.count })
+      expect tight.count == roomy.count
+      expect tight.variants() == roomy.variants()
+    }
+  }
+}
+
+// Says whether the offer, and each one below it, asks for toppings only as staggering does: one or
+// more from a run, and then any from the later runs.
+fn staggers_toppings(offer: Offer) -> Bool {
+  runs = offer.groups.filter(group => group.name.contains("Toppings ("))
+  runs.all(run => run.max == run.options.size)
+    and runs.map(run => run.min)
+      == List.filled_by(runs.size, at => Size(if at == 0 { 1 } else { 0 }))
+    and offer.groups.all(group => group.options.all(option => staggers_toppings(option)))
+}
+
+// Staggering can't take more items here, since no topping has a choice of its own.
+test "at least one of a long list is staggered, whatever is above it or beside it" (
+  excess: Few,
+  max_options: Few,
+  spare_levels: Levels,
+  is_below_sizes: Bool,
+  drinks: Many,
+) {
+  var dish = if is_below_sizes { with_choice("Size", 1, 1, "Small Large") } else { plain_dish() }
+  owners: List<PartId> = if is_below_sizes { [1, 2] } else { [0] }
+  for owner in owners {
+    add_at_least_one(edit dish, owner, "Toppings", max_options + excess)
+  }
+
+  add_choice(edit dish, 0, "Drink", 1, 1, "d ".repeat(drinks))
+
+  // The lower limits call for pages.
+  for max_items_per_dish in [1, 2, 4, 30] {
+    layout = plan(dish, Limits { max_depth: 1 + spare_levels, max_options, max_items_per_dish })
+    if layout.count > max_items_per_dish { continue }
+    for item in layout.variants() { expect staggers_toppings(item) }
+  }
+}
