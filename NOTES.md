@@ -36,8 +36,7 @@
 - The report has a "Sold out" line for each mark, even if two of them read the same.
 - A choice that no dish uses may name choices that don't exist, as what follows it.
 - A choice with `priced_by` is refused wherever it's used without that choice above it.
-- Items with names such as "Meal (Side: list 1 of 2)" are made only for a dish that would be left out with neither such pages nor staggering. If staggering alone fits it, in fewer items than pages alone, it gets no pages.
-- A choice keeps its unstaggered layout, with all that's below it, unless staggering gives it fewer items, or fewer entries in the group above it.
+- Lists that can be staggered are weighed together if they're below the same one of a dish's choices. So, rarely, one stays unstaggered because staggering them all would take more items.
 - Raising max_depth never leaves out a dish that fitted. A level goes unused where using it would take more items.
 - A menu whose dishes are all left out is still written, with no items.
 - An export that has lost a menu's data for tickets, or whose data has changed, is unreadable. That's noticed only if an order names the menu, and it's never given as "no menu".

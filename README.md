@@ -91,7 +91,9 @@ A choice that fits is left as it is. Any other is combined with the choices belo
 
 A long list is cut into runs, and an item or a heading is named for its run, as in "Meal (Drink: Cola or Juice)". If the run may be left empty, the name says so: "Meal (Drink: Tea or Water or None)", or where several may be picked, "0 to 3 of Feta to Tofu".
 
-"At least one" of a long list is *staggered*, if its max lets every option be picked and each option fits as one entry. It takes one item or heading for each run, which requires one or more from that run, offers any from the later runs, and offers none from the earlier ones. Six toppings at three to a group give "Bowl (Toppings: 1 to 3 of Bean to Corn + 0 to 3 of Feta to Tofu)" and "Bowl (Toppings: 1 to 3 of Feta to Tofu)". That's done only where it saves items. So a dish keeps its pages, with names such as "Meal (Side: list 1 of 2)", unless staggering takes fewer items, even if staggering would give it plainer names.
+"At least one" of a long list is *staggered*, if its max lets every option be picked and each option fits as one entry. It takes one item or heading for each run, which requires one or more from that run, offers any from the later runs, and offers none from the earlier ones. Six toppings at three to a group give "Bowl (Toppings: 1 to 3 of Bean to Corn + 0 to 3 of Feta to Tofu)" and "Bowl (Toppings: 1 to 3 of Feta to Tofu)". A choice that can be staggered is, unless that takes more items, even in a dish that needs pages for another choice.
+
+*Pages* have names such as "Meal (Side: list 1 of 2)". A dish that fits without them, staggered or not, gets none, even if they'd take fewer items.
 
 ## Names that clash
 A group that moves up a level is named for the options that lead to it, as in "Small / Sauce". If groups of one item or option would share a name, each gives the choice before every such option: "Wings: Small / Sauce" and "Fries: Small / Sauce".
@@ -173,7 +175,7 @@ The proofs start once the files have been read, and stop before anything is writ
 - Reading the TOML gives the right names, prices, bounds and marks, and the right wording for each of the "kitchen choices". A mark changes no price that's read, and hides no mistake.
 - Marking options gives the same XML and tables as deleting them, so no name mentions one.
 - A dish is refused for its discounts just if an order would cost less than 0.00 with nothing sold out, and the message gives the cheapest order's price.
-- A dish that fits is left as it is. For any other, the layouts are counted correctly, and the one with the fewest items is chosen. Staggering saves items wherever it changes a dish. A higher max_depth never loses a dish.
+- A dish that fits is left as it is. For any other, the layouts are counted correctly, and the one with the fewest items is chosen, without pages if that fits. A long "at least one" is staggered unless that takes more items. A higher max_depth never loses a dish.
 - Each item, group and option has a name, and an item's or an option's name gives the food that it adds. A customer can go without the food in a name just if the name says so. The checks on every run go by the food and the price, and not by names.
 - The report's counts and reasons are right, and each is under the right service and menu. The marks come last, in the file's order.
 - Things that clash get just the new names given above, an order's names lead to the same rows as its ids, and an id keeps its meaning in a later export.

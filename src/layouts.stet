@@ -10,7 +10,13 @@ import ./offers { Group, Offer }
 pub const countless = Int.max_value()
 
 pub type Count = Int where it >= 0
-pub type Layout { pub readonly name: Text, pub readonly count: Count, shape: Frozen<Shape> }
+
+pub type Layout {
+  pub readonly name: Text,
+  pub readonly count: Count,
+  pub readonly staggers: Int,  // How many choices it staggers, at any depth.
+  shape: Frozen<Shape>,
+}
 
 type Shape =
   | part(Offer, choices: List<Layout>)
@@ -41,30 +47,39 @@ pub fn of_part(id: PartId, part: Part, take choices: List<Layout>) -> Layout {
   claim if choices.all(choice => choice.count <= 1) { result.count <= 1 }
 
   base = Offer { price: part.price, picks: [id] }
-  Layout { name: part.name, count: product(choices), shape: Frozen.of(:part(base, choices)) }
+  (count, staggers) = (product(choices), staggers_in(choices))
+  Layout { name: part.name, count, staggers, shape: Frozen.of(:part(base, choices)) }
 }
 
 pub fn of_split(name: Str, take split: Split) -> Layout {
   claim if split.settled.is_empty() and split.lists.size <= 1 { result.count <= 1 }
 
-  Layout { name, count: split.count(), shape: Frozen.of(:split(split)) }
+  staggers = staggers_in(split.settled) + split.lists.sum(list => staggers_in(list))
+  Layout { name, count: split.count(), staggers, shape: Frozen.of(:split(split)) }
 }
 
 pub fn of_pick_one(take pick: PickOne) -> Layout {
   entries = pick.of.count
   count = if entries == countless { countless } else { entries.ceil_div(pick.page_size) }
-  Layout { name: pick.of.name, count, shape: Frozen.of(:pick_one(pick)) }
+  Layout {
+    name: pick.of.name,
+    count,
+    staggers: pick.of.staggers,
+    shape: Frozen.of(:pick_one(pick)),
+  }
 }
 
 pub fn of_sections(name: Str, take sections: List<Section>) -> Layout {
   count = product(sections.map(section => section.layout))
-  Layout { name, count, shape: Frozen.of(:sections(sections)) }
+  staggers = sections.sum(section => section.layout.staggers)
+  Layout { name, count, staggers, shape: Frozen.of(:sections(sections)) }
 }
 
 // Lays out "at least one" of the runs' options, which each have to have just one variant. An order
 // belongs to the variant for the first run that it picks from.
 pub fn of_staggered(name: Str, take runs: List<List<Layout>>) -> Layout {
-  Layout { name, count: runs.size, shape: Frozen.of(:staggered(runs)) }
+  staggers = 1 + runs.sum(run => staggers_in(run))
+  Layout { name, count: runs.size, staggers, shape: Frozen.of(:staggered(runs)) }
 }
 
 // Cuts a list into the fewest pieces that fit, of about the same size.
@@ -78,6 +93,8 @@ fn product(layouts: [Layout]) -> Int {
   for layout in layouts { count = count.saturating_mul(layout.count) }
   count
 }
+
+fn staggers_in(layouts: [Layout]) -> Int { layouts.sum(layout => layout.staggers) }
 
 // For a part's layout, returns the layout of each of its choices, in order.
 pub fn Layout.choices(self) -> [Layout] {

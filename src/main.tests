@@ -1209,3 +1209,66 @@ test "two menus on one service may use the same ref" with scenarios {
       == CommandResult { exit_code: 1, stdout: expected }
   })
 }
+
+// Returns options or dishes that are named "Topping 1", "Topping 2" and so on.
+fn numbered(name: Str, count: Size, fields: Str = "") -> Text {
+  List.filled_by(count, at => "\{ name = \"{name} {at + 1}\"{fields} }").join(", ")
+}
+
+test "salads get the same staggered headings at max_depth 4 as at 3" with scenarios {
+  salads = numbered("Salad", 15, `, price = 9, choices = ["size"]`)
+  toppings = numbered("Topping", 91, ", price = 0.50").replace(`91"`, `91", sold_out = true`)
+  kitchen = """
+    menus.salads = \{ name = "Salad Bar", dishes = [{salads}] }
+    choices.size = \{ name = "Size", then = ["top"], options = [{numbered("Size", 3)}] }
+    choices.top = \{ name = "Toppings", max = 91, options = [{toppings}] }
+    """
+  limits = """
+    services.three = \{ max_depth = 3, max_options = 30, max_items_per_dish = 10 }
+    services.four = \{ max_depth = 4, max_options = 30, max_items_per_dish = 10 }
+    """
+  summary = """
+    three/salads: 15 of 15 dishes exported
+    four/salads: 15 of 15 dishes exported
+    Sold out: Toppings: Topping 91
+
+    """
+  heading = "Size: Size 2 > Toppings: 1 to 30 of Topping 31 to Topping 60 + 0 to 30 of Topping 61 to Topping 90"
+  line = "\{ item = 'Salad 15', options = ['Size: Size 2', '{heading}', "
+    + "'{heading} > Toppings (Topping 31 to Topping 60): Topping 40', "
+    + "'{heading} > Toppings (Topping 61 to Topping 90): Topping 90'] }"
+  ticket = """
+    A1: Salad Bar
+    1 x Salad 15
+      Size: Size 2
+        Toppings: Topping 40
+        Toppings: Topping 90
+    Total 10.00
+
+    """
+  with_tool(() => {
+    write_file("kitchen", kitchen)
+    write_file("limits", limits)
+    expect run_command("kitchen limits out") == CommandResult { stdout: summary }
+    expect run_tickets(["three", "four"].map(service => order(service, "A1", "salads", "10.00", [
+      line,
+    ]))) == CommandResult { stdout: "three {ticket}\nfour {ticket}" }
+  })
+}
+
+test "a dish takes more items to do without pages, if the service allows that many" with scenarios {
+  menu = """
+    dishes = [\{ name = "Bowl", price = 9, choices = ["top", "drink"] }]
+
+    [choices]
+    top = \{ name = "Toppings", max = 6, options = [{numbered("Topping", 6)}] }
+    drink = \{ name = "Drink", options = [{numbered("Drink", 13)}] }
+    """
+  (limit, taken) = each((5, 5), (4, 2))
+  with_tool(() => {
+    lunch = export_lunch(menu, depth: 2, options: 3, items: limit)
+    expect lunch.report == "dashly/lunch: 1 of 1 dish exported\n  Bowl became {taken} items.\n"
+    expect lunch.xml.contains("list 1 of") == (limit == 4)
+    expect lunch.xml.contains(`name="1 to 3 of Topping 1 to Topping 3 + 0 to 3 of Topping 4 to`)
+  })
+}

@@ -1,7 +1,8 @@
 // Decides how each choice of a dish is shown on a service.
 //
 // A dish's choices multiply its items independently, so each takes the layout with the fewest
-// variants. Of equals it takes the first, which is the one closest to the kitchen's own menu.
+// variants. Of equals it takes the one that staggers most, and then the first, which is the one
+// closest to the kitchen's own menu.
 import ./kitchen { Choice, Dish, Part, PartId, whole_dish }
 import ./layouts { Layout, PickOne, Section, Split, even_pieces }
 import ./services { Depth, Limits }
@@ -35,12 +36,9 @@ pub fn plan(dish: Dish, limits: Limits) -> Layout {
 
   // A name such as "Meal (Side: list 1 of 2)" tells a customer little, so pages are a last resort.
   planner = Planner { max_options: limits.max_options, may_page: false }
-  (plain, readable) = planner.plan(dish, limits.max_depth)
-  if plain.count <= limits.max_items_per_dish { return fewer(plain, readable) }
-
-  // Staggering has to save items here too, so it isn't used just to avoid pages.
-  (plain_paged, paged) = Planner { ..planner, may_page: true }.plan(dish, limits.max_depth)
-  fewer(plain_paged, if readable.count <= limits.max_items_per_dish { readable } else { paged })
+  unpaged = planner.plan(dish, limits.max_depth)
+  if unpaged.count <= limits.max_items_per_dish { return unpaged }
+  Planner { ..planner, may_page: true }.plan(dish, limits.max_depth)
 }
 
 data Planner { max_options: Int, may_page: Bool }
@@ -57,11 +55,21 @@ fn height(ladders: [Ladder]) -> Int {
   ladders.map(ladder => ladder.rungs.size).max() else 1
 }
 
-// A choice is staggered only if that saves items, which the choices above it decide. So the plain
-// ladder, which staggers nothing, is kept too. There's no other if nothing could be staggered.
-data Ladders { plain: Ladder, staggered: Ladder? = none }
+// A choice is staggered unless that takes more items, which only the choices above it can tell. So
+// they have two other ladders to try, except where nothing could be staggered.
+data Ladders {
+  best: Ladder,
 
-fn Ladders.best(self) -> read Ladder { @staggered else @plain }
+  // Has as many variants as if nothing were staggered. Fewer can take more items, if an option then
+  // comes to fill a list.
+  steady: Ladder? = none,
+
+  // Staggers even where that takes more variants, since a group above may have room for them.
+  eager: Ladder? = none,
+}
+
+fn Ladders.steady_or_best(self) -> read Ladder { @steady else @best }
+fn Ladders.eager_or_best(self) -> read Ladder { @eager else @best }
 
 // At this depth, the part or the choice adds no items.
 spec fn is_unsplit(ladder: Ladder, depth: Int) -> Bool {
@@ -75,8 +83,10 @@ data Question {
   min: Size,
   max: Size,
   options: List<Ladder>,
-  may_stagger: Bool = false,
+  staggering: Staggering = :ruled_out,
 }
+
+type Staggering = ruled_out | allowed | eager
 
 spec fn fits_one_group(options: [Ladder], depth: Int, max_options: Int) -> Bool {
   depth >= 1
@@ -84,34 +94,36 @@ spec fn fits_one_group(options: [Ladder], depth: Int, max_options: Int) -> Bool 
     and every option in options { is_unsplit(option, depth - 1) }
 }
 
-// Returns the plain layout and the best one.
-fn Planner.plan(self, dish: Dish, max_depth: Int) -> (Layout, Layout) {
-  ladders = @plan_part(dish, whole_dish, max_depth)
-  (ladders.plain.at(max_depth), ladders.best().at(max_depth))
+fn Planner.plan(self, dish: Dish, max_depth: Int) -> Layout {
+  @plan_part(dish, whole_dish, max_depth).best.at(max_depth)
 }
 
 fn Planner.plan_part(self, dish: Dish, id: PartId, max_depth: Int) -> Ladders {
   claim every depth in 0..=max_depth {
-    if fits_as_written(dish, id, depth, @max_options) { is_unsplit(result.plain, depth) }
+    if fits_as_written(dish, id, depth, @max_options) { is_unsplit(result.best, depth) }
   }
 
   part = dish.parts[id]
   asked = stock.choices_left(dish, id)
   choices = asked.map(choice => @plan_choice(dish, choice, max_depth))
-  plain_choices = choices.map(choice => copy choice.plain)
+  best_choices = choices.map(choice => copy choice.best)
 
-  // What's claimed of each choice's plain ladder holds of its copy.
+  // What's claimed of each choice's best ladder holds of its copy.
   prove every at, choice in asked {
     every depth in 0..=max_depth {
       if options_fit(dish, choice.options, depth, @max_options) {
-        is_unsplit(plain_choices[at], depth)
+        is_unsplit(best_choices[at], depth)
       }
     }
   }
 
-  plain = part_ladder(id, part, plain_choices)
-  if choices.all(choice => choice.staggered is none) { return Ladders { plain } }
-  Ladders { plain, staggered: part_ladder(id, part, choices.map(choice => copy choice.best())) }
+  best = part_ladder(id, part, best_choices)
+  if choices.all(choice => choice.steady is none) { return Ladders { best } }
+  Ladders {
+    best,
+    steady: part_ladder(id, part, choices.map(choice => copy choice.steady_or_best())),
+    eager: part_ladder(id, part, choices.map(choice => copy choice.eager_or_best())),
+  }
 }
 
 fn part_ladder(id: PartId, part: Part, choices: [Ladder]) -> Ladder {
@@ -128,28 +140,41 @@ fn part_ladder(id: PartId, part: Part, choices: [Ladder]) -> Ladder {
 
 fn Planner.plan_choice(self, dish: Dish, choice: Choice, max_depth: Int) -> Ladders {
   claim every depth in 0..=max_depth {
-    if options_fit(dish, choice.options, depth, @max_options) { is_unsplit(result.plain, depth) }
+    if options_fit(dish, choice.options, depth, @max_options) { is_unsplit(result.best, depth) }
   }
 
   options = choice.options.map(option => @plan_part(dish, option, max_depth))
+  may_stagger = choice.min == 1 and choice.max == choice.options.size and choice.max > @max_options
   question = Question {
     name: choice.name,
     choice: choice.name,
     min: choice.min,
     max: choice.max,
-    options: options.map(option => copy option.plain),
+    options: options.map(option => copy option.best),
+    staggering: if may_stagger { :allowed } else { :ruled_out },
   }
 
-  plain = @plan_question(question, max_depth)
-  may_stagger = choice.min == 1 and choice.max == choice.options.size and choice.max > @max_options
-  if not may_stagger and options.all(option => option.staggered is none) {
-    return Ladders { plain }
+  usual = @plan_question(question, max_depth)
+  if not may_stagger and options.all(option => option.steady is none) {
+    return Ladders { best: usual }
   }
 
-  best_options = options.map(option => copy option.best())
-  other = @plan_question(Question { ..question, options: best_options, may_stagger }, max_depth)
-  rungs = List.filled_by(height([plain, other]), depth => fewer(plain.at(depth), other.at(depth)))
-  Ladders { plain, staggered: Ladder { rungs } }
+  steady_options = options.map(option => copy option.steady_or_best())
+  steady = @plan_question(
+    Question { ..question, options: steady_options, staggering: :ruled_out },
+    max_depth,
+  )
+
+  eager_options = options.map(option => copy option.eager_or_best())
+  staggering: Staggering = if may_stagger { :eager } else { :ruled_out }
+  eager = @plan_question(Question { ..question, options: eager_options, staggering }, max_depth)
+
+  best = List.filled_by(height([steady, usual, eager]), depth => {
+    better_if_tied(better(steady.at(depth), usual.at(depth)), eager.at(depth))
+  })
+
+  tied = List.filled_by(steady.rungs.size, depth => better_if_tied(steady.at(depth), best[depth]))
+  Ladders { best: Ladder { rungs: best }, steady: Ladder { rungs: tied }, eager }
 }
 
 fn Planner.plan_question(self, question: Question, max_depth: Int) -> Ladder {
@@ -160,15 +185,12 @@ fn Planner.plan_question(self, question: Question, max_depth: Int) -> Ladder {
   var rungs: List<Layout> = [question.settled(0)]
   for depth in 1..=max_depth {
     var best = @asked_directly(question, depth)
-    if best.count > 1 and depth >= 2 {
-      // A spare level can ask first which part of the choice the customer wants.
-      best = fewer(best, @pick_one(@asked_directly(question, depth - 1), is_required: true))
-    }
+    if best.count > 1 and depth >= 2 { best = better(best, @under_headings(question, depth)) }
 
-    if depth > height(question.options) and best.count >= rungs[depth - 1].count { break }
+    if depth > height(question.options) and not is_better(best, than: rungs[depth - 1]) { break }
 
     // A level can go unused. Using it may add items, if an option moves into a list that's full.
-    rungs.push(fewer(best, rungs[depth - 1]))
+    rungs.push(better(best, rungs[depth - 1]))
   }
 
   Ladder { rungs }
@@ -180,19 +202,27 @@ fn Planner.asked_directly(self, question: Question, depth: Int) -> Layout {
   listed = @listed(question, depth)
   if listed.count == 1 { return listed }
 
-  var best = fewer(question.settled(depth), listed)
+  var best = better(question.settled(depth), listed)
   if question.max == 1 {
-    best = fewer(best, @combined(question, depth))
+    best = better(best, @combined(question, depth))
   } else if question.min == 0 and question.max == question.options.size {
-    best = fewer(best, @divided(question, depth))
+    best = better(best, @divided(question, depth))
   }
 
-  best = fewer(best, @spelled_out(question, depth))
-  fewer(best, @staggered(question, depth))
+  best = better(best, @spelled_out(question, depth))
+  better(best, @staggered(question, depth))
 }
 
-fn fewer(take preferred: Layout, take other: Layout?) -> Layout {
-  if other is some(layout) and layout.count < preferred.count { layout } else { preferred }
+fn is_better(layout: Layout, than: Layout) -> Bool {
+  layout.count < than.count or (layout.count == than.count and layout.staggers > than.staggers)
+}
+
+fn better(take preferred: Layout, take other: Layout?) -> Layout {
+  if other is some(layout) and is_better(layout, than: preferred) { layout } else { preferred }
+}
+
+fn better_if_tied(kept: Layout, other: Layout) -> Layout {
+  if other.count == kept.count { better(kept, other) } else { kept }
 }
 
 // Makes a variant for each answer, so the choice needs no group, and frees a level for those below.
@@ -272,7 +302,7 @@ fn Planner.divided(self, question: Question, depth: Int) -> Layout {
 // For "at least one" of a long list, makes a variant for each run of it. That requires one or more
 // from its own run, and offers any from the later runs.
 fn Planner.staggered(self, question: Question, depth: Int) -> Layout? {
-  if not question.may_stagger { return none }
+  if question.staggering is :ruled_out { return none }
   shown = question.options.map(option => copy option.at(depth - 1))
   if shown.any(option => option.count > 1) { return none }
   layouts.of_staggered(question.name, even_pieces(shown, @max_options))
@@ -282,6 +312,17 @@ fn Planner.staggered(self, question: Question, depth: Int) -> Layout? {
 fn Planner.spelled_out(self, question: Question, depth: Int) -> Layout? {
   answers = Question { ..question, min: max(question.min, 1) }.settled(depth - 1)
   @pick_one(answers, is_required: question.min > 0)
+}
+
+// A spare level can ask first which part of the choice the customer wants.
+fn Planner.under_headings(self, question: Question, depth: Int) -> Layout? {
+  parts = if question.staggering is :eager {
+    try @staggered(question, depth - 1)
+  } else {
+    @asked_directly(question, depth - 1)
+  }
+
+  @pick_one(parts, is_required: true)
 }
 
 fn Planner.pick_one(self, take of: Layout, is_required: Bool) -> Layout? {

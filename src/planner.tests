@@ -161,37 +161,53 @@ fn entries(dish: Dish, depth: Size, options: Size) -> List<List<Text>> {
   item.groups.map(group => group.options.map(option => option.name))
 }
 
-const plain_headings: List<Text> = [
-  "3 of A to C + 0 to 3 of D to F",
-  "2 of A to C + 0 to 3 of D to F",
-  "1 of A to C + 0 to 3 of D to F",
-  "1 to 3 of D to F",
-]
+const staggered_dips: List<Text> = ["1 to 3 of A to C + 0 to 3 of D to F", "1 to 3 of D to F"]
 
-test "a list isn't staggered just to save headings, even beside one that is" {
+test "a list is staggered even if that only saves headings" {
   var dish = with_choice("Dips", 1, 6, "A B C D E F")
-  expect entries(dish, depth: 2, options: 4) == [plain_headings]
+  expect entries(dish, depth: 2, options: 4) == [staggered_dips]
 
   add_choice(edit dish, 0, "Toppings", 1, 8, "S T U V W X Y Z")
   expect entries(dish, depth: 2, options: 4)
-    == [plain_headings, ["1 to 4 of S to V + 0 to 4 of W to Z", "1 to 4 of W to Z"]]
+    == [staggered_dips, ["1 to 4 of S to V + 0 to 4 of W to Z", "1 to 4 of W to Z"]]
 }
 
-test "a list isn't staggered just to save entries in the choice above it" {
+test "a list is staggered even if that only saves entries in the choice above it" {
   var dish = with_choice("Side", 1, 1, "Fries Salad")
   add_choice(edit dish, 1, "Dips", 1, 6, "A B C D E F")
   expect entries(dish, depth: 2, options: 5)
-    == [plain_headings.map(dips => "Fries (Dips: {dips})") + ["Salad"]]
+    == [staggered_dips.map(dips => "Fries (Dips: {dips})") + ["Salad"]]
 }
 
-test "a dish that fits by pages keeps them, unless staggering takes fewer items" {
+// A's own choice takes a level, so staggered dips need three to go under headings.
+fn add_deep_dips(edit dish: Dish, owner: PartId) {
+  first = dish.parts.size
+  add_choice(edit dish, owner, "Dips", 1, 6, "A B C D E F")
+  add_choice(edit dish, first, "Heat", 1, 1, "Mild Hot")
+}
+
+test "a list isn't staggered if that takes more items, until there's a level to spare" {
+  var dish = plain_dish()
+  add_deep_dips(edit dish, 0)
+  expect entries(dish, depth: 2, options: 5) == [["A + 0 to 5 of B to F", "1 to 5 of B to F"]]
+  expect entries(dish, depth: each(3, 4), options: 5) == [staggered_dips]
+}
+
+test "a list is staggered if that takes more entries in the choice above it, but no more items" {
+  var dish = with_choice("Side", 1, 1, "Fries Salad")
+  add_deep_dips(edit dish, 1)
+  expect entries(dish, depth: 3, options: 5)
+    == [staggered_dips.map(dips => "Fries (Dips: {dips})") + ["Salad"]]
+}
+
+test "a dish that fits by staggering gets no pages, even if they'd take no more items" {
   limits = Limits { max_depth: 1, max_options: 4, max_items_per_dish: 8 }
   var short = meal(), long = meal()
   add_choice(edit short, 0, "Dips", 1, 5, "A B C D E")
   add_choice(edit long, 0, "Dips", 1, 6, "A B C D E F")
   expect plan(short, limits).count == 6 and plan(long, limits).count == 6
   expect plan(short, limits).variants()[0].name
-    == "Meal (Side: list 1 of 2, Dips: 2 of A or B + 0 to 3 of C to E)"
+    == "Meal (Side: Fries (Size: Small), Dips: 1 to 2 of A or B + 0 to 3 of C to E)"
   expect plan(long, limits).variants()[0].name
     == "Meal (Side: Fries (Size: Small), Dips: 1 to 3 of A to C + 0 to 3 of D to F)"
 }
@@ -254,7 +270,7 @@ test "any dish keeps exactly its orders and prices, within any limits" (
 test "one more level never takes more items" (seed: u64, max_options: Few, may_page: Bool) {
   dish = model.crowded_dish(seed, max_options)
   planner = Planner { max_options, may_page }
-  counts = List.filled_by(8, depth => planner.plan(dish, depth).1.count)
+  counts = List.filled_by(8, depth => planner.plan(dish, depth).count)
   expect counts.reversed().is_sorted()
 }
 
@@ -304,7 +320,7 @@ fn with_at_least_ones(take dish: Dish, seed: u64) -> Dish {
   dish
 }
 
-test "staggering either saves items or changes nothing, and a deeper service never needs more" (
+test "staggering never takes more items, and a deeper service never needs more" (
   seeds: (u64, u64),
   max_options: Few,
   may_page: Bool,
@@ -312,14 +328,15 @@ test "staggering either saves items or changes nothing, and a deeper service nev
   planner = Planner { max_options, may_page }
   for shape in [random_dish(seeds.0), model.crowded_dish(seeds.0, max_options)] {
     dish = with_at_least_ones(shape, seeds.1)
-    plans = List.filled_by(8, depth => planner.plan(dish, depth))
-    expect plans.map(((_, best)) => best.count).reversed().is_sorted()
-    for (plain, best) in plans {
-      expect best.count <= plain.count
+    plans = List.filled_by(8, depth => planner.plan_part(dish, whole_dish, depth))
+    expect List.filled_by(8, depth => plans[depth].best.at(depth).count).reversed().is_sorted()
+    for depth, ladders in plans {
+      (best, steady) = (ladders.best.at(depth), ladders.steady_or_best().at(depth))
+      expect best.count <= steady.count
       if best.count > 20 { continue }
 
       items = best.variants()
-      if best.count == plain.count { expect items == plain.variants() }
+      if best.count == steady.count and best.staggers == 0 { expect items == steady.variants() }
       expect census.passes(dish, items)
       for item in items { expect_true_names(dish, item) }
     }
@@ -433,6 +450,17 @@ fn staggers_toppings(offer: Offer) -> Bool {
     and runs.map(run => run.min)
       == List.filled_by(runs.size, at => Size(if at == 0 { 1 } else { 0 }))
     and offer.groups.all(group => group.options.all(option => staggers_toppings(option)))
+}
+
+// Staggered, the toppings would let Bowl join the list of sides, which then needs more headings.
+test "staggering doesn't lose a dish by filling a list further up" {
+  var dish = with_choice("Side", 0, 1, "A Wrap C Bowl E F")
+  add_choice(edit dish, 4, "Extras", 0, 5, "G H Rice J K")
+  add_at_least_one(edit dish, 9, "Toppings", 4)
+  add_choice(edit dish, 2, "Sauce", 0, 1, "W X Y Z")
+  [item] = plan(dish, Limits { max_depth: 3, max_options: 3, max_items_per_dish: 1 }).variants()
+    else panic("it fits in one item")
+  expect staggers_toppings(item)
 }
 
 // Staggering can't take more items here, since no topping has a choice of its own.
