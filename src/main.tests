@@ -1272,3 +1272,42 @@ test "a dish takes more items to do without pages, if the service allows that ma
     expect lunch.xml.contains(`name="1 to 3 of Topping 1 to Topping 3 + 0 to 3 of Topping 4 to`)
   })
 }
+
+fn copy_file(from: Str, to: Str) {
+  write_file(to, read_file(from) else panic("it was exported"))
+}
+
+fn expect_unreadable(ran: CommandResult, file: Str) {
+  expect ran.exit_code == 2 and ran.stdout == ""
+  expect ran.stderr.starts_with("flatten-menus: {file}: ")
+}
+
+test "yesterday's catalog doesn't get a ticket for what's sold out today" with scenarios {
+  fries = `{ item = "Meal", options = ["Side: Fries", "Side: Fries > Size: Large"] }`
+  with_tool(() => {
+    _ = export_to("monday", meal_toml(is_sold_out: false))
+    _ = export_to("out", meal_toml(is_sold_out: true))
+    copy_file("monday/deep/burgers.dat", "out/deep/burgers.dat")
+    ran = run_tickets([order("deep", "A1", "burgers", "10.70", [fries])])
+    expect_unreadable(ran, "out/deep/burgers.dat")
+  })
+}
+
+test "a catalog with another export's price means no tickets, even for other menus" with scenarios {
+  with_two_menus(() => {
+    write_file("kitchen", two_menus_toml.replace("7.00", "9.00"))
+    _ = run_command("kitchen services dearer")
+    copy_file("dearer/dashly/burgers.dat", "out/dashly/burgers.dat")
+    ran = run_tickets([wings_from("dashly", "8"), burger_from("dashly", "9")])
+    expect_unreadable(ran, "out/dashly/burgers.dat")
+  })
+}
+
+test "another export's index doesn't hide a menu that's there" with scenarios {
+  with_two_menus(() => {
+    write_file("services", two_services_toml.replace("dashly", "grubgo"))
+    _ = run_command("kitchen services other")
+    copy_file("other/menus.dat", "out/menus.dat")
+    expect_unreadable(run_tickets([burger_from("dashly", "7")]), "out/dashly/burgers.dat")
+  })
+}
