@@ -1,18 +1,23 @@
 import system { FakeDisk }
-import ./kitchen { Menu }
+import ./kitchen { Menu, Money }
 import ./model { meal }
 import ./services { Limits }
 
-fn lunch_on(service: Slug) -> ServiceMenu {
+fn menu_on(service: Slug, key: Slug, price: Money = 9) -> ServiceMenu {
+  var dish = meal()
+  model.change_part(edit dish, 0, part => part.price = price)
   limits = Limits { max_depth: 1, max_options: 9, max_items_per_dish: 1 }
-  listings.fit_menu("lunch", Menu { name: "Lunch", dishes: [meal()] }, service, limits)
+  listings.fit_menu(key, Menu { name: "Lunch", dishes: [dish] }, service, limits)
+}
+
+fn files_of(menus: [ServiceMenu]) -> List<File> {
+  files = menus.map(menu => catalog_file(menu, catalogs.of_menu(menu, blank_rows())))
+  files + [index_file(menus)]
 }
 
 fn disk_with_export() -> FakeDisk {
-  menus = [lunch_on("dashly"), lunch_on("eatnow")]
   var disk = FakeDisk.new()
-  files = menus.map(menu => catalog_file(menu, catalogs.of_menu(menu, blank_rows())))
-  for file in files + [index_file(menus)] {
+  for file in files_of([menu_on("dashly", "lunch"), menu_on("eatnow", "lunch")]) {
     disk.files["out/{file.name}"] = copy file.contents.bytes
   }
 
@@ -32,7 +37,7 @@ fn problem(wanted: MenuKey) -> Text {
 
 test "a catalog reads back as it was saved" {
   expect load("out", [lunch("dashly")]).values()
-    == [catalogs.of_menu(lunch_on("dashly"), blank_rows())]
+    == [catalogs.of_menu(menu_on("dashly", "lunch"), blank_rows())]
 }
 
 test "a menu that the export never had isn't found" {
@@ -75,4 +80,59 @@ test "a catalog that points outside itself is refused, even with the right check
   forged = sealed("dashly/lunch.dat", saved[65..].replace(right, wrong))
   io.save("out/dashly/lunch.dat", forged.contents)
   expect problem(lunch("dashly")) == "out/dashly/lunch.dat: it's from another version"
+}
+
+// Tea is served at its own price, or not at all.
+data Day { has_eatnow: Bool, is_lunch_dearer: Bool, is_tea_dearer: Bool? }
+
+fn Day.menus(self) -> List<ServiceMenu> {
+  var menus = List<ServiceMenu>()
+  services: List<Slug> = if @has_eatnow { ["dashly", "eatnow"] } else { ["dashly"] }
+  for service in services {
+    menus.push(menu_on(service, "lunch", if @is_lunch_dearer { 10 } else { 9 }))
+    if @is_tea_dearer is some(is_dearer) {
+      menus.push(menu_on(service, "tea", if is_dearer { 10 } else { 9 }))
+    }
+  }
+
+  menus
+}
+
+type Source = today | yesterday | lost
+
+test "however two exports are mixed, a menu reads as its index's export had it, or not at all" (
+  today: Day,
+  yesterday: Day,
+  sources: [Source; 4],
+) {
+  keys = ["dashly", "eatnow"].flat_map(service => {
+    ["lunch", "tea"].map(menu => MenuKey { service, menu })
+  })
+
+  (own, other) = (files_of(today.menus()), files_of(yesterday.menus()))
+  io.remove_tree("out")
+  io.make_folders("out")
+  io.save("out/menus.dat", own[own.size - 1].contents)
+  for at, key in keys {
+    name = "{key.service}/{key.menu}.dat"
+    right = own.first_where(file => file.name == name)?.contents
+    found = match sources[at] {
+      :today => right
+      :yesterday => other.first_where(file => file.name == name)?.contents
+      :lost => none
+    }
+
+    if found is some(contents) {
+      io.make_folders("out/{key.service}")
+      io.save("out/{key.service}/{key.menu}.dat", contents)
+    }
+
+    if found == right {
+      exported = today.menus().filter(menu => menu.service == key.service and menu.key == key.menu)
+      expect load("out", [key]).values()
+        == exported.map(menu => catalogs.of_menu(menu, blank_rows()))
+    } else {
+      expect problem(key).starts_with("out/{name}: ")
+    }
+  }
 }
