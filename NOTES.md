@@ -20,6 +20,7 @@
 14. Nothing that's marked as sold out can be ordered from the export, on any service.
 15. A mark never changes the price of an order that can still be placed.
 16. An order that the menu allows gets its ticket, unless an earlier one in the file got one with the same service, menu and ref, or the run says that it failed.
+17. A ticket never mixes two exports.
 
 ## Other rules
 - Every service gets the one form of XML that README.md shows, and has to say how many items a dish may become.
@@ -40,6 +41,7 @@
 - Raising max_depth never leaves out a dish that fitted. A level goes unused where using it would take more items.
 - A menu whose dishes are all left out is still written, with no items.
 - An export that has lost a menu's data for tickets, or whose data has changed, is unreadable. That's noticed only if an order names the menu, and it's never given as "no menu".
+- A menu's .dat from another export is accepted if it's the same, byte for byte, as this export's own.
 - Tickets go by the menu as it was exported, so editing or removing its XML or its table doesn't change them.
 - A text that's one item's id and another's name is ambiguous.
 - A note isn't trimmed. It counts as blank if it's blank once its spaces are put in.

@@ -144,7 +144,7 @@ An order that the exported menu doesn't allow gets one line, such as `dashly A18
 
 The exit code is 0 if every order got a ticket and was paid exactly, and otherwise 1. A mistake in ORDERS or an unreadable export gives 2, and no tickets.
 
-The export alone decides the answer, wherever it's moved. So a sold-out option is `unknown` to an export that was made with the mark, and an earlier one still gives its ticket. Tickets read its menus.dat, and SERVICE/MENU.dat for each menu that an order names. Those *catalogs* have checksums, so don't edit them. An export from before there were tickets is refused, so export again. If the kitchen's names contain ": ", or a choice is named NOTE, two different lines of a ticket can read the same.
+The export alone decides the answer, wherever it's moved. So a sold-out option is `unknown` to an export that was made with the mark, and an earlier one still gives its ticket. Tickets read its menus.dat, and SERVICE/MENU.dat for each menu that an order names. Those *catalogs* have checksums, so don't edit them. The export is unreadable if such a menu's .dat doesn't belong with the menus.dat beside it: it's missing, it differs from the one that was exported, or it's there though menus.dat doesn't list it. An export from before menus.dat kept those checksums is refused, so export again. If the kitchen's names contain ": ", or a choice is named NOTE, two different lines of a ticket can read the same.
 
 ## How sure it is
 The proofs start once the files have been read, and stop before anything is written. So the kitchen's prices and marks, below, are those that were read. Reading and writing are only tested, except that it's proved that either command fails if the system reports that its output couldn't be printed.
@@ -182,7 +182,7 @@ The proofs start once the files have been read, and stop before anything is writ
 - The text of the XML and CSV files is right.
 - Each menu is saved for each service, under that service's limits, all or nothing, and with the right exit code.
 - A catalog has the XML's ids, names, groups and prices, and the kitchen's food in the kitchen's words and order. So a ticket is for an order that the XML allows, at the kitchen's price, and reads the same through any service.
-- The tickets command reads the orders and the right catalogs, and notices a damaged export. It doesn't notice a .dat file that was copied in from another export.
+- The tickets command reads the orders and the right catalogs, and notices a damaged export, or a .dat file from a different one.
 - Each ticket and refusal is printed, with the right text, and the exit code is right.
 
 test/every_order.py tries the whole way from the TOML to the files. It exports random kitchens with several menus, dishes and shared choices, places every order in the XML, and compares the table's translations with the TOML. It looks up each line by name too. Then it compares the tickets for random orders, right and wrong, with those of a slow model that never reads a catalog. It does all of that again with random options sold out.

@@ -12,7 +12,7 @@ fn menu_on(service: Slug, key: Slug, price: Money = 9) -> ServiceMenu {
 
 fn files_of(menus: [ServiceMenu]) -> List<File> {
   files = menus.map(menu => catalog_file(menu, catalogs.of_menu(menu, blank_rows())))
-  files + [index_file(menus)]
+  files + [index_file(menus, Map.of(files, file => (file.name, file.seal)))]
 }
 
 fn disk_with_export() -> FakeDisk {
@@ -46,10 +46,25 @@ test "a menu that the export never had isn't found" {
     .is_empty()
 }
 
+test "a name that can't be a catalog's is just a menu that the export never had" {
+  io.save("out/notes", "")
+  long = "a".repeat(5000)
+  expect load("out", [lunch("notes"), lunch(long), MenuKey { service: "dashly", menu: long }])
+    .is_empty()
+}
+
+test "an export from before there were seals is refused, with advice" {
+  io.save(
+    "out/menus.dat",
+    sealed("menus.dat", `{"services":["dashly"],"menus":["lunch"]}`).contents,
+  )
+  expect problem(lunch("dashly"))
+    == "out/dashly/lunch.dat: menus.dat is from an earlier version, so export again"
+}
+
 test "a lost catalog makes the export unreadable, but only if it's wanted" {
   io.remove_tree("out/eatnow")
-  expect problem(lunch("eatnow")).ends_with("no such file or folder")
-  expect problem(lunch("eatnow")).starts_with("out/eatnow")
+  expect problem(lunch("eatnow")) == "out/eatnow/lunch.dat: no such file or folder"
   expect problem(lunch("dashly")) == "no problem"
 }
 
