@@ -1311,3 +1311,115 @@ test "another export's index doesn't hide a menu that's there" with scenarios {
     expect_unreadable(run_tickets([burger_from("dashly", "7")]), "out/dashly/burgers.dat")
   })
 }
+
+test "the report names each option that's off because a choice ran short, once" with scenarios {
+  kitchen = """
+    [menus.burgers]
+    name = "Burger Barn"
+    dishes = [
+      \{ name = "Meal", price = 9.50, choices = ["side"] },
+      \{ name = "Kids' meal", price = 6.00, choices = ["side"] },
+    ]
+
+    [choices.side]
+    name = "Side"
+    options = [\{ name = "Fries", choices = ["size"] }, \{ name = "Salad", price = 0.75 }]
+
+    [choices.size]
+    name = "Size"
+    then = ["sauce"]
+    options = [\{ name = "Small" }, \{ name = "Large", price = 1.20 }]
+
+    [choices.sauce]
+    name = "Sauce"
+    options = [
+      \{ name = "Ketchup", sold_out = true },
+      \{ name = "Aioli", price = 0.40, sold_out = true },
+    ]
+    """
+  expected = """
+    dashly/burgers: 2 of 2 dishes exported
+    eatnow/burgers: 2 of 2 dishes exported
+    Sold out: Sauce: Ketchup
+    Sold out: Sauce: Aioli
+    Also off: Side: Fries needs 1 from Size, which has 0 left.
+    Also off: Size: Small needs 1 from Sauce, which has 0 left.
+    Also off: Size: Large needs 1 from Sauce, which has 0 left.
+
+    """
+  with_tool(() => {
+    write_file("kitchen", kitchen)
+    write_file("limits", two_services_toml)
+    expect run_command("kitchen limits out") == CommandResult { stdout: expected }
+    expect read_file("out/report.txt") == expected
+  })
+}
+
+test "those lines give the first short choice, and cover just the choices that a dish can reach"
+    with scenarios {
+  kitchen = """
+    [menus.deli]
+    name = "Corner Deli"
+    dishes = [
+      \{ name = "Plate", price = 8.00, choices = ["main"] },
+      \{ name = "Snack", price = 4.00, choices = ["bite"] },
+    ]
+
+    [choices.filling]
+    name = "Filling"
+    options = [\{ name = "Falafel", choices = ["dips"] }, \{ name = "Halloumi" }]
+
+    [choices.main]
+    name = "Main"
+    options = [
+      \{ name = "Wrap", choices = ["filling", "bread"], sold_out = true },
+      \{ name = "Soup", choices = ["herb"] },
+    ]
+
+    [choices.bite]
+    name = "Bite"
+    then = ["bread"]
+    options = [\{ name = "Olives" }, \{ name = "Mezze", choices = ["herb", "dips"] }]
+
+    [choices.unused]
+    name = "Unused"
+    options = [\{ name = "Toast", choices = ["bread"] }]
+
+    [choices.dips]
+    name = "Dips"
+    min = 2
+    max = 2
+    options = [\{ name = "Hummus" }, \{ name = "Tzatziki", sold_out = true }]
+
+    [choices.bread]
+    name = "Bread"
+    options = [\{ name = "Pita", sold_out = true }]
+
+    [choices.herb]
+    name = "Herb"
+    min = 0
+    options = [\{ name = "Mint", sold_out = true }]
+    """
+  expected = """
+    deep/deli: 1 of 2 dishes exported
+      Snack is LEFT OUT: too many of its options are sold out.
+        Snack needs 1 from Bite, which has 0 left.
+        Olives needs 1 from Bread, which has 0 left.
+        Mezze needs 2 from Dips, which has 1 left.
+        Mezze needs 1 from Bread, which has 0 left.
+    Sold out: Main: Wrap
+    Sold out: Dips: Tzatziki
+    Sold out: Bread: Pita
+    Sold out: Herb: Mint
+    Also off: Filling: Falafel needs 2 from Dips, which has 1 left.
+    Also off: Bite: Olives needs 1 from Bread, which has 0 left.
+    Also off: Bite: Mezze needs 2 from Dips, which has 1 left.
+
+    """
+  with_tool(() => {
+    write_file("kitchen", kitchen)
+    write_file("limits", roomy_toml.replace("roomy", "deep").replace("9", "5"))
+    expect run_command("kitchen limits out") == CommandResult { exit_code: 1, stdout: expected }
+    expect read_file("out/report.txt") == expected
+  })
+}
