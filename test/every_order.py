@@ -6,7 +6,8 @@ Each line's names have to lead to just one row, the same one as its id.
 A kitchen has to be refused if any of its orders costs less than 0.00.
 Random orders, right and wrong, have to get the tickets and refusals that ticket_model.py gives.
 Each kitchen is tried again with some options sold out. That has to give the menus and tables that
-deleting them gives, and the same refusal as with no marks.
+deleting them gives, and the same refusal as with no marks. The report has to explain each option
+that can no longer be ordered.
 Set KITCHENS to try more of them.
 """
 import copy
@@ -282,7 +283,7 @@ def check_menu(path, limits, expected, report):
 def check_export(out, expected, ending=""):
     run = subprocess.run([os.environ["PROGRAM"], "kitchen", "services", out], capture_output=True, text=True)
     assert run.returncode == int("LEFT OUT" in run.stdout), (out, run.stderr)
-    assert run.stdout.endswith(ending), out
+    assert run.stdout.endswith(ending), (out, ending)
     sections = re.split(r"\n(?=\S)", run.stdout.removesuffix(ending))
     reports = dict(section.split(": ", 1) for section in sections)
     for service, limits in SERVICES.items():
@@ -297,13 +298,43 @@ def check_refusal(out, message):
     assert not Path(out).exists()
 
 
-def check_marks(rng, kitchen, out):
+def lines_on_marks(kitchen):
+    choices = kitchen["choices"]
+    asked = [key for menu in kitchen["menus"].values() for dish in menu["dishes"] for key in dish["choices"]]
+    reached = {way[-1] for way in ways_down(choices, asked)}
+
+    def unanswerable(choice, option):
+        return [choices[key] for key in option["choices"] + choice["then"] if not kitchen_answers(choices, key, "", {})]
+
+    sold_out, also_off = [], []
+    for key, choice in choices.items():
+        for option in choice["options"]:
+            name = f"{choice['name']}: {option['name']}"
+            if option["sold_out"]:
+                sold_out.append(f"Sold out: {name}\n")
+            elif key in reached and (short := next(iter(unanswerable(choice, option)), None)):
+                left = sum(not each["sold_out"] and not unanswerable(short, each) for each in short["options"])
+                also_off.append(f"Also off: {name} needs {short['min']} from {short['name']}, which has {left} left.\n")
+    return "".join(sold_out + also_off)
+
+
+def check_explained(unmarked, marked, report):
+    """The report has to name each pick that has gone from a dish's orders, or something above it."""
+    for menu, dishes in marked.items():
+        for dish, orders in dishes.items():
+            before, after = ({pick for picks, _ in each for pick in picks} for each in (unmarked[menu][dish], orders))
+            for pick in before - after:
+                names = [f"Sold out: {step}\n" for step in pick.split(" > ")]
+                names += [f"Also off: {step} needs " for step in pick.split(" > ")]
+                names += [f"  {dish} is LEFT OUT: "] * (not orders)
+                assert any(name in report for name in names), f"nothing explains {pick}"
+
+
+def check_marks(rng, kitchen, unmarked, out):
     write_kitchen(kitchen)
     expected = menu_orders(kitchen)
-    check_export(out, expected, ending="".join(
-        f"Sold out: {choice['name']}: {option['name']}\n"
-        for choice in kitchen["choices"].values() for option in choice["options"] if option["sold_out"]
-    ))
+    check_export(out, expected, ending=lines_on_marks(kitchen))
+    check_explained(unmarked, expected, Path(out, "report.txt").read_text(encoding="utf-8"))
     if any(orders for dishes in expected.values() for orders in dishes.values()):
         ticket_model.check_tickets(rng, kitchen, out, met)
 
@@ -339,7 +370,7 @@ def check_kitchen(seed, discount, markup=0):
 
     check_export(out, expected)
     ticket_model.check_tickets(random.Random(seed), kitchen, out, met)
-    check_marks(random.Random(seed), marked, f"{out}-marked")
+    check_marks(random.Random(seed), marked, expected, f"{out}-marked")
     note_cases(kitchen)
 
 
