@@ -1,7 +1,7 @@
 # Notes
 
 ## Open questions
-- What should happen when marks leave a required choice with fewer options than its `min`? The ticket doesn't say, and rule 3 forbids skipping the choice or asking for fewer. So the option that asks it is taken off too, with no line of its own in the report. If a dish asks it, the dish is LEFT OUT on every service, with the reason, and the exit code is 1, as for any dish that's left out.
+None.
 
 ## Rules that must always hold
 1. Whatever a customer orders on a service is one order that the kitchen accepts.
@@ -21,6 +21,7 @@
 15. A mark never changes the price of an order that can still be placed.
 16. An order that the menu allows gets its ticket, unless an earlier one in the file got one with the same service, menu and ref, or the run says that it failed.
 17. A ticket never mixes two exports.
+18. No option that marks take off goes unexplained: the report names it, or something above it.
 
 ## Other rules
 - Every service gets the one form of XML that README.md shows, and has to say how many items a dish may become.
@@ -34,7 +35,7 @@
 - A name is one line. It can't be repeated among a menu's dishes, a choice's options, or the choices of one dish or option.
 - A choice's `max` may be more than its number of options, but its `min` may not. Sold-out options count for that.
 - A mark never lowers a choice's `min`. An optional choice with no options left isn't asked, and a choice with one left still is.
-- The report has a "Sold out" line for each mark, even if two of them read the same.
+- The report has a "Sold out" line for each mark, and an "Also off" line for each option that's off with a short choice, even if two of them read the same.
 - A choice that no dish uses may name choices that don't exist, as what follows it.
 - A choice with `priced_by` is refused wherever it's used without that choice above it.
 - Lists that can be staggered are weighed together if they're below the same one of a dish's choices. So, rarely, one stays unstaggered because staggering them all would take more items.

@@ -54,13 +54,17 @@ options = [{ name = "Fries", sold_out = true }, { name = "Salad" }]
 
 The file is checked for mistakes as though nothing were marked. So `prices` may name a sold-out size, and a dish's cheapest order counts sold-out options.
 
-A choice that has fewer options left than its `min` can't be answered. An option that asks it is taken off too, and a dish that asks it is left out. The report ends with a line for each mark, by choice in the file's order, even if no dish uses the choice. Those lines don't affect the exit code, but a dish that's left out does.
+A choice that has fewer options left than its `min` can't be answered. An option that asks it is taken off too, and a dish that asks it is left out. After the menus, the report has a line for each mark, by choice in the file's order, even if no dish uses the choice.
 
     dashly/burgers: 1 of 2 dishes exported
       Burger meal is LEFT OUT: too many of its options are sold out.
         Burger meal needs 1 from Side, which has 0 left.
     Sold out: Side: Fries
     Sold out: Side: Salad
+
+It ends with a line for each unmarked option that's off because a choice that it asks has run short. That names the first such choice, with the option's `choices` before `then`. The lines are in the file's order, once however many dishes use them, and cover each choice that a dish would reach with nothing marked. Neither kind of line affects the exit code, but a dish that's left out does.
+
+    Also off: Side: Fries needs 1 from Size, which has 0 left.
 
 ## The services' file
 ```toml
@@ -152,7 +156,7 @@ The proofs start once the files have been read, and stop before anything is writ
 **Proved of an export**
 - No valid kitchen order has an option without the one that leads to it, such as a size without its fries.
 - On each service, every dish is either exported or left out.
-- The report names each dish that's left out, with its reason, and each option that's marked as sold out. Where two such lines would read the same, it's only proved that one is there.
+- The report names each dish that's left out, with its reason, each option that's marked as sold out, and each other option of a dish that's off because a choice that it asks has run short. Where two such lines would read the same, it's only proved that one is there.
 - A dish that can still be ordered is never left out if it already fits the service, not counting the options that can't be ordered. If it doesn't fit, it's left out only when the command counts too many items for it.
 - No two items of a menu have exactly the same name. Nor do two groups of one item or option, or two options of one group.
 - The XML is made from just the exported dishes' items, groups and options, in order and properly nested. Each has its name, its price or its min and max, and an id that's unique in that menu.
@@ -177,7 +181,7 @@ The proofs start once the files have been read, and stop before anything is writ
 - A dish is refused for its discounts just if an order would cost less than 0.00 with nothing sold out, and the message gives the cheapest order's price.
 - A dish that fits is left as it is. For any other, the layouts are counted correctly, and the one with the fewest items is chosen, without pages if that fits. A long "at least one" is staggered unless that takes more items. A higher max_depth never loses a dish.
 - Each item, group and option has a name, and an item's or an option's name gives the food that it adds. A customer can go without the food in a name just if the name says so. The checks on every run go by the food and the price, and not by names.
-- The report's counts and reasons are right, and each is under the right service and menu. The marks come last, in the file's order.
+- The report's counts and reasons are right, and each is under the right service and menu. The "Sold out" and "Also off" lines come last, in the file's order. No option that can be ordered is said to be off.
 - Things that clash get just the new names given above, an order's names lead to the same rows as its ids, and an id keeps its meaning in a later export.
 - The text of the XML and CSV files is right.
 - Each menu is saved for each service, under that service's limits, all or nothing, and with the right exit code.

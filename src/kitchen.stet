@@ -19,8 +19,9 @@ pub data Part {
   choices: List<Choice> = [],  // These are asked only if this part is picked.
 }
 
-// The customer picks from `min` to `max` different options.
-pub data Choice { name: Text, min: Size, max: Size, options: List<PartId> }
+// The customer picks from `min` to `max` different options. `position` is where the choice is among
+// those in the kitchen's file, so it's the same at each use.
+pub data Choice { name: Text, min: Size, max: Size, options: List<PartId>, position: Size = 0 }
   where min <= max, 1 <= max <= options.size
 
 pub type Dish { pub readonly parts: List<Part> } where parts.size > 0

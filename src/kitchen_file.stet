@@ -200,8 +200,11 @@ fn DishBuilder.add_choice(edit self, key: Str, above: [Step]) -> Choice {
     options.push(@add_part(option.name, price, option.sold_out, keys, above + [step]))
   }
 
+  position = @file.choices.position(key) else panic("the choice was just found")
+
   // "Up to three" still makes sense on a day with two options.
-  Choice { name: choice.name, min: choice.min, max: min(choice.max, options.size), options }
+  most = min(choice.max, options.size)
+  Choice { name: choice.name, min: choice.min, max: most, options, position }
 }
 
 fn ChoiceEntry.price_of(self, option: OptionEntry, above: [Step]) -> Money {

@@ -36,7 +36,7 @@ test "a choice is spelled out at each use, and the size sets the sauce's price" 
   ]
   expect dish.parts[0].choices == [
     Choice { name: "Side", min: 1, max: 1, options: [1, 8] },
-    Choice { name: "Extras", min: 0, max: 2, options: [9, 10] },
+    Choice { name: "Extras", min: 0, max: 2, options: [9, 10], position: 3 },
   ]
 }
 

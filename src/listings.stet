@@ -184,12 +184,8 @@ fn add_shortages(dish: Dish, id: PartId, edit causes: List<Text>) {
   part = dish.parts[id]
   if part.is_sold_out { return }
   for choice in part.choices {
-    left = stock.options_left(dish, choice).size
-    if left >= choice.min { continue }
-    _ = causes.push_unique(
-      "{part.name} needs {choice.min} from {choice.name}, which has {left} left."
-    )
-
+    shortage = stock.shortage(dish, choice) else continue
+    _ = causes.push_unique("{part.name} {shortage}.")
     for option in choice.options { add_shortages(dish, option, edit causes) }
   }
 }

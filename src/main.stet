@@ -16,6 +16,7 @@ import ./orders_file
 import ./report
 import ./sales { Counter }
 import ./services
+import ./stock
 import ./tickets
 import ./toml_reader { Mistake }
 
@@ -96,7 +97,7 @@ fn export_menus(kitchen_toml: cli.File, services_toml: cli.File, out: cli.File) 
     for key, menu in kitchen.menus { menus.push(listings.fit_menu(key, menu, service, limits)) }
   }
 
-  summary = report.describe(menus, kitchen.marks)
+  summary = report.describe(menus, kitchen.marks, stock.losses(kitchen.menus))
   save(out.path(), menus, summary) catch e {
     reason = match e {
       error.Error(problem) if problem.code == "exists" => "it has to be a new or empty folder"

@@ -1423,3 +1423,22 @@ test "those lines give the first short choice, and cover just the choices that a
     expect read_file("out/report.txt") == expected
   })
 }
+
+test "two choices with one name each get their line, even if those read the same" with scenarios {
+  menu = """
+    dishes = [
+      \{ name = "Meal", price = 9, choices = ["side"] },
+      \{ name = "Snack", price = 5, choices = ["small_side"] },
+    ]
+
+    [choices]
+    side = \{ name = "Side", min = 0, options = [\{ name = "Fries", choices = ["dip"] }] }
+    small_side = \{ name = "Side", min = 0, options = [\{ name = "Fries", choices = ["dip"] }] }
+    dip = \{ name = "Dip", options = [\{ name = "Aioli", sold_out = true }] }
+    """
+  with_tool(() => {
+    expect export_lunch(menu, depth: 1, options: 1, items: 1).report
+      == "dashly/lunch: 2 of 2 dishes exported\nSold out: Dip: Aioli\n"
+        + "Also off: Side: Fries needs 1 from Dip, which has 0 left.\n".repeat(2)
+  })
+}

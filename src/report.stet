@@ -1,6 +1,7 @@
-// Tells the kitchen what became of each dish on each service, and what it has marked as sold out.
+// Tells the kitchen what became of each dish on each service, and which options are off.
 import ./kitchen { Mark }
 import ./listings { Outcome, ServiceMenu }
+import ./stock { Loss }
 
 spec fn explains(text: [u8], outcome: Outcome) -> Bool {
   if outcome is :left_out(left_out) {
@@ -8,18 +9,24 @@ spec fn explains(text: [u8], outcome: Outcome) -> Bool {
   }
 }
 
-pub fn describe(menus: [ServiceMenu], marks: [Mark]) -> Text {
+pub fn describe(menus: [ServiceMenu], marks: [Mark], losses: [Loss]) -> Text {
   // Each dish that's left out is named, with the reason.
   claim every menu in menus {
     every outcome in menu.outcomes { explains(result, outcome) }
   }
 
-  // So is each option that's marked.
+  // So is each option that's marked, and each that's lost with a choice that it asks.
   claim every mark in marks { result.contains("Sold out: {mark.choice}: {mark.option}\n") }
+  claim every loss in losses {
+    result.contains("Also off: {loss.choice}: {loss.option} {loss.shortage}.\n")
+  }
 
   var text = ""
   for menu in menus { text.add(describe_menu(menu)) }
   for mark in marks { text.add("Sold out: {mark.choice}: {mark.option}\n") }
+  for loss in losses {
+    text.add("Also off: {loss.choice}: {loss.option} {loss.shortage}.\n")
+  }
 
   text
 }

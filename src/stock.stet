@@ -2,7 +2,8 @@
 //
 // The dish keeps all of its parts, so the audit and the census judge the items by the kitchen's own
 // choices and prices, and rely on nothing here.
-import ./kitchen { Choice, Dish, PartId }
+import ./kitchen { Choice, Dish, Menu, PartId }
+import ./names { Slug }
 import ./orders { Picks }
 
 pub spec fn has_orders(dish: Dish, id: PartId) -> Bool { orders.of_part(dish, id).size > 0 }
@@ -40,6 +41,83 @@ pub fn choices_left(dish: Dish, id: PartId) -> List<Choice> {
   }
 
   choices
+}
+
+// Returns words such as "needs 1 from Size, which has 0 left", if the choice has run short.
+pub fn shortage(dish: Dish, choice: Choice) -> Text? {
+  claim (result is none) == (with_orders(dish, choice).size >= choice.min)
+
+  left = options_left(dish, choice).size
+  if left >= choice.min { return none }
+  "needs {choice.min} from {choice.name}, which has {left} left"
+}
+
+// An option that isn't marked, but is off because a choice that it asks has run short. `position`
+// is that of its choice in the kitchen's file, and then its own in that choice.
+pub data Loss { position: (Size, Size), choice: Text, option: Text, shortage: Text }
+
+// Each of the choice's options can be ordered, is marked, or is among the losses.
+spec fn accounts_for(losses: [Loss], dish: Dish, choice: Choice) -> Bool {
+  every id in choice.options {
+    dish.parts.get(id) is some(part)
+      and (has_orders(dish, id)
+        or part.is_sold_out
+        or any loss in losses { loss.choice == choice.name and loss.option == part.name })
+  }
+}
+
+spec fn accounts_for_dish(losses: [Loss], dish: Dish) -> Bool {
+  every part in dish.parts {
+    every choice in part.choices { accounts_for(losses, dish, choice) }
+  }
+}
+
+// They're in the file's order, once however many dishes have them.
+pub fn losses(menus: Map<Slug, Menu>) -> List<Loss> {
+  claim every _, menu in menus {
+    every dish in menu.dishes { accounts_for_dish(result, dish) }
+  }
+
+  var found = List<Loss>()
+  for _, menu in menus {
+    invariant every key, done in menus {
+      _rest.has(key) or every dish in done.dishes { accounts_for_dish(found, dish) }
+    }
+
+    lost = menu.dishes.flat_map(dish => losses_of(dish))
+    prove every dish in menu.dishes { accounts_for_dish(lost, dish) }
+    found.append(lost)
+  }
+
+  once_each(found)
+}
+
+fn once_each(losses: [Loss]) -> List<Loss> {
+  claim every loss in losses { result.has(loss) }
+
+  Set.of(losses).keys().sorted_by(loss => loss.position)
+}
+
+fn losses_of(dish: Dish) -> List<Loss> {
+  claim accounts_for_dish(result, dish)
+
+  dish.parts.flat_map(part => part.choices.flat_map(choice => losses_from(dish, choice)))
+}
+
+fn losses_from(dish: Dish, choice: Choice) -> List<Loss> {
+  claim accounts_for(result, dish, choice)
+
+  var found = List<Loss>()
+  for at, id in choice.options {
+    option = dish.parts[id]
+    proof orders_need_options(dish, id)
+    if option.is_sold_out { continue }
+    [first, ..] = option.choices.filter_map(asked => shortage(dish, asked)) else continue
+    position = (choice.position, Size(at))
+    found.push(Loss { position, choice: choice.name, option: option.name, shortage: first })
+  }
+
+  found
 }
 
 proof fn orders_need_options(dish: Dish, id: PartId) {

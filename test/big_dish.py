@@ -69,7 +69,9 @@ assert Path("largest/s/m.xml").read_text().count("<option ") == 111_110
 kitchen = "\n".join(bowl(10)).replace("name = 'topping ", "sold_out = true, name = 'topping ")
 Path("kitchen").write_text(kitchen)
 run = subprocess.run([os.environ["PROGRAM"], "kitchen", "services", "none"], capture_output=True, text=True, timeout=60)
-assert (run.returncode, run.stdout.count("which has 0 left."), run.stdout.count("Sold out: ")) == (1, 41, 10), run.stderr
+causes, _, also_off = run.stdout.partition("Sold out: ")
+assert (run.returncode, causes.count("which has 0 left."), run.stdout.count("Sold out: ")) == (1, 41, 10), run.stderr
+assert also_off.count("Also off: ") == 40
 
 export([kitchen.replace("sold_out = true, ", "", 1)], 5, "one-topping")
 assert Path("one-topping/s/m.xml").read_text().count("<option ") == 21_110
