@@ -1,7 +1,7 @@
 # Notes
 
 ## Open questions
-None.
+- Does "unless that takes more items" have to be judged for each list alone, where several that can be staggered are below the same one of a dish's choices? As built they're weighed together, since trying every mix would take too long. So, rarely, one stays unstaggered because staggering them all would take more items. A dish's own choices are each judged alone.
 
 ## Rules that must always hold
 1. Whatever a customer orders on a service is one order that the kitchen accepts.
@@ -38,7 +38,6 @@ None.
 - The report has a "Sold out" line for each mark, and an "Also off" line for each option that's off with a short choice, even if two of them read the same.
 - A choice that no dish uses may name choices that don't exist, as what follows it.
 - A choice with `priced_by` is refused wherever it's used without that choice above it.
-- Lists that can be staggered are weighed together if they're below the same one of a dish's choices. So, rarely, one stays unstaggered because staggering them all would take more items.
 - Raising max_depth never leaves out a dish that fitted. A level goes unused where using it would take more items.
 - A menu whose dishes are all left out is still written, with no items.
 - An export that has lost a menu's data for tickets, or whose data has changed, is unreadable. That's noticed only if an order names the menu, and it's never given as "no menu".

@@ -150,6 +150,17 @@ The exit code is 0 if every order got a ticket and was paid exactly, and otherwi
 
 The export alone decides the answer, wherever it's moved. So a sold-out option is `unknown` to an export that was made with the mark, and an earlier one still gives its ticket. Tickets read its menus.dat, and SERVICE/MENU.dat for each menu that an order names. Those *catalogs* have checksums, so don't edit them. The export is unreadable if such a menu's .dat doesn't belong with the menus.dat beside it: it's missing, it differs from the one that was exported, or it's there though menus.dat doesn't list it. An export from before menus.dat kept those checksums is refused, so export again. If the kitchen's names contain ": ", or a choice is named NOTE, two different lines of a ticket can read the same.
 
+## Limits
+Besides those given above:
+- Nothing bounds a menu's size, or warns of it. A deal of any 3 of 12 pizzas, each with 3 sizes and up to 3 of 30 toppings on either half or the whole, can make 212 MB of XML, in a minute and 7 GB. The report only says how many items it became.
+- Marking one small option as sold out can take a whole dish off a service, if the option above it then comes to fill a list. The report blames the list, and not the mark.
+- Adding one topping can lose a dish, since a list is only staggered if its `max` lets every option be picked. At max_depth 1 and 10 to a group, "1 to 30" of 30 toppings takes 3 items, but of 31 it takes 648. The report doesn't say that raising `max` would help. Nor is "at least 2" ever staggered.
+- A long list gets only one level of headings. So one of 101 wines, at 10 to a group, never fits in one item, however deep the service is.
+- A mark can move a name to other food. If Fries has sizes and another dish is named "Fries (Size: Large)", marking Large hands that name to the other dish. Run orders against the export that they were placed from.
+- An edited XML isn't noticed. If a price is changed there, tickets still give the one that was exported.
+- Running tickets twice on one file prints every ticket twice. If orders are added to one file through the day, the earlier ones would be cooked again.
+- An orders file that's still being written may be read as if it were whole. One that's cut just before a note gives the ticket without the note, and exit code 0.
+
 ## How sure it is
 The proofs start once the files have been read, and stop before anything is written. So the kitchen's prices and marks, below, are those that were read. Reading and writing are only tested, except that it's proved that either command fails if the system reports that its output couldn't be printed.
 
