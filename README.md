@@ -6,7 +6,7 @@ Turns a kitchen's nested menus into the shallower XML menus that delivery servic
     tmp/main example/kitchen.toml example/services.toml tmp/export
     tmp/main tickets example/orders.toml tmp/export
 
-Keep the folder main.foreign beside the program. An export's last argument is a new or empty folder. It gets SERVICE/MENU.xml, the cooks' SERVICE/MENU.csv, some .dat files for tickets, and report.txt, which is also printed. Here is part of it:
+Keep the folder main.foreign beside the program. An export's last argument is a new or empty folder, since the cooks need an earlier export's tables until its menus are taken down. It appears whole or not at all, and gets SERVICE/MENU.xml, the cooks' SERVICE/MENU.csv, some .dat files for tickets, and report.txt, which is also printed. Here is part of it:
 
     eatnow/burgers: 2 of 2 dishes exported
       Burger meal became 3 items.
@@ -155,9 +155,10 @@ Besides those given above:
 - Nothing bounds a menu's size, or warns of it. A deal of any 3 of 12 pizzas, each with 3 sizes and up to 3 of 30 toppings on either half or the whole, can make 212 MB of XML, in a minute and 7 GB. The report only says how many items it became.
 - Marking one small option as sold out can take a whole dish off a service, if the option above it then comes to fill a list. The report blames the list, and not the mark.
 - Adding one topping can lose a dish, since a list is only staggered if its `max` lets every option be picked. At max_depth 1 and 10 to a group, "1 to 30" of 30 toppings takes 3 items, but of 31 it takes 648. The report doesn't say that raising `max` would help. Nor is "at least 2" ever staggered.
+- Several lists that can be staggered are weighed together if they're below the same one of a dish's choices. So, rarely, one stays unstaggered because staggering them all would take more items.
 - A long list gets only one level of headings. So one of 101 wines, at 10 to a group, never fits in one item, however deep the service is.
 - A mark can move a name to other food. If Fries has sizes and another dish is named "Fries (Size: Large)", marking Large hands that name to the other dish. Run orders against the export that they were placed from.
-- An edited XML isn't noticed. If a price is changed there, tickets still give the one that was exported.
+- Editing or removing an XML file or a table isn't noticed. If a price is changed there, tickets still give the one that was exported.
 - Running tickets twice on one file prints every ticket twice. If orders are added to one file through the day, the earlier ones would be cooked again.
 - An orders file that's still being written may be read as if it were whole. One that's cut just before a note gives the ticket without the note, and exit code 0.
 
