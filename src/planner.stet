@@ -2,10 +2,12 @@
 //
 // A dish's choices multiply its items independently, so each takes the layout with the fewest
 // variants. Of equals it takes the one that staggers most, and then the first, which is the one
-// closest to the kitchen's own menu.
+// closest to the kitchen's own menu. The module staggering has the rule for when to stagger.
 import ./kitchen { Choice, Dish, Part, PartId, whole_dish }
+import ./ladders { Ladder, better, height, is_better, is_unsplit }
 import ./layouts { Layout, PickOne, Section, Split, even_pieces }
 import ./services { Depth, Limits }
+import ./staggering { Plans, Policy, can_stagger, has_nothing_to_stagger }
 import ./stock
 
 // Says whether the service would accept the part's choices just as the kitchen wrote them, but
@@ -43,39 +45,6 @@ pub fn plan(dish: Dish, limits: Limits) -> Layout {
 
 data Planner { max_options: Int, may_page: Bool }
 
-// The best layout for each number of levels of groups, from none until more wouldn't help. No
-// rung has more variants than the one before it.
-data Ladder { rungs: List<Layout> } where rungs.size > 0
-
-fn Ladder.at(self, depth: Int) -> read Layout { @rungs[min(depth, @rungs.size - 1)] }
-
-fn height(ladders: [Ladder]) -> Int {
-  claim every ladder in ladders { ladder.rungs.size <= result }
-
-  ladders.map(ladder => ladder.rungs.size).max() else 1
-}
-
-// A choice is staggered unless that takes more items, which only the choices above it can tell. So
-// they have two other ladders to try, except where nothing could be staggered.
-data Ladders {
-  best: Ladder,
-
-  // Has as many variants as if nothing were staggered. Fewer can take more items, if an option then
-  // comes to fill a list.
-  steady: Ladder? = none,
-
-  // Staggers even where that takes more variants, since a group above may have room for them.
-  eager: Ladder? = none,
-}
-
-fn Ladders.steady_or_best(self) -> read Ladder { @steady else @best }
-fn Ladders.eager_or_best(self) -> read Ladder { @eager else @best }
-
-// At this depth, the part or the choice adds no items.
-spec fn is_unsplit(ladder: Ladder, depth: Int) -> Bool {
-  depth >= 0 and ladder.rungs[min(depth, ladder.rungs.size - 1)].count <= 1
-}
-
 // A choice whose options have been planned. A section of one has a `name` of its own.
 data Question {
   name: Text,
@@ -83,10 +52,8 @@ data Question {
   min: Size,
   max: Size,
   options: List<Ladder>,
-  staggering: Staggering = :ruled_out,
+  staggering: Policy = :ruled_out,
 }
-
-type Staggering = ruled_out | allowed | eager
 
 spec fn fits_one_group(options: [Ladder], depth: Int, max_options: Int) -> Bool {
   depth >= 1
@@ -98,7 +65,7 @@ fn Planner.plan(self, dish: Dish, max_depth: Int) -> Layout {
   @plan_part(dish, whole_dish, max_depth).best.at(max_depth)
 }
 
-fn Planner.plan_part(self, dish: Dish, id: PartId, max_depth: Int) -> Ladders {
+fn Planner.plan_part(self, dish: Dish, id: PartId, max_depth: Int) -> Plans {
   claim every depth in 0..=max_depth {
     if fits_as_written(dish, id, depth, @max_options) { is_unsplit(result.best, depth) }
   }
@@ -118,12 +85,11 @@ fn Planner.plan_part(self, dish: Dish, id: PartId, max_depth: Int) -> Ladders {
   }
 
   best = part_ladder(id, part, best_choices)
-  if choices.all(choice => choice.steady is none) { return Ladders { best } }
-  Ladders {
-    best,
-    steady: part_ladder(id, part, choices.map(choice => copy choice.steady_or_best())),
-    eager: part_ladder(id, part, choices.map(choice => copy choice.eager_or_best())),
-  }
+  if has_nothing_to_stagger(choices) { return Plans { best, alternatives: :nothing_to_stagger } }
+
+  baseline = part_ladder(id, part, choices.map(choice => copy choice.under(:ruled_out)))
+  most_staggered = part_ladder(id, part, choices.map(choice => copy choice.under(:insisted_on)))
+  Plans { best, alternatives: :weighed(baseline, most_staggered) }
 }
 
 fn part_ladder(id: PartId, part: Part, choices: [Ladder]) -> Ladder {
@@ -138,43 +104,32 @@ fn part_ladder(id: PartId, part: Part, choices: [Ladder]) -> Ladder {
   Ladder { rungs }
 }
 
-fn Planner.plan_choice(self, dish: Dish, choice: Choice, max_depth: Int) -> Ladders {
+fn Planner.plan_choice(self, dish: Dish, choice: Choice, max_depth: Int) -> Plans {
   claim every depth in 0..=max_depth {
     if options_fit(dish, choice.options, depth, @max_options) { is_unsplit(result.best, depth) }
   }
 
   options = choice.options.map(option => @plan_part(dish, option, max_depth))
-  may_stagger = choice.min == 1 and choice.max == choice.options.size and choice.max > @max_options
-  question = Question {
+  allowed = @plan_question(@question(choice, options, :allowed), max_depth)
+  if not can_stagger(choice, @max_options) and has_nothing_to_stagger(options) {
+    return Plans { best: allowed, alternatives: :nothing_to_stagger }
+  }
+
+  ruled_out = @plan_question(@question(choice, options, :ruled_out), max_depth)
+  insisted_on = @plan_question(@question(choice, options, :insisted_on), max_depth)
+  staggering.weigh(ruled_out, allowed, insisted_on)
+}
+
+// The policy holds for the choice itself, and for every list below it.
+fn Planner.question(self, choice: Choice, options: [Plans], policy: Policy) -> Question {
+  Question {
     name: choice.name,
     choice: choice.name,
     min: choice.min,
     max: choice.max,
-    options: options.map(option => copy option.best),
-    staggering: if may_stagger { :allowed } else { :ruled_out },
+    options: options.map(option => copy option.under(policy)),
+    staggering: if can_stagger(choice, @max_options) { policy } else { :ruled_out },
   }
-
-  usual = @plan_question(question, max_depth)
-  if not may_stagger and options.all(option => option.steady is none) {
-    return Ladders { best: usual }
-  }
-
-  steady_options = options.map(option => copy option.steady_or_best())
-  steady = @plan_question(
-    Question { ..question, options: steady_options, staggering: :ruled_out },
-    max_depth,
-  )
-
-  eager_options = options.map(option => copy option.eager_or_best())
-  staggering: Staggering = if may_stagger { :eager } else { :ruled_out }
-  eager = @plan_question(Question { ..question, options: eager_options, staggering }, max_depth)
-
-  best = List.filled_by(height([steady, usual, eager]), depth => {
-    better_if_tied(better(steady.at(depth), usual.at(depth)), eager.at(depth))
-  })
-
-  tied = List.filled_by(steady.rungs.size, depth => better_if_tied(steady.at(depth), best[depth]))
-  Ladders { best: Ladder { rungs: best }, steady: Ladder { rungs: tied }, eager }
 }
 
 fn Planner.plan_question(self, question: Question, max_depth: Int) -> Ladder {
@@ -211,18 +166,6 @@ fn Planner.asked_directly(self, question: Question, depth: Int) -> Layout {
 
   best = better(best, @spelled_out(question, depth))
   better(best, @staggered(question, depth))
-}
-
-fn is_better(layout: Layout, than: Layout) -> Bool {
-  layout.count < than.count or (layout.count == than.count and layout.staggers > than.staggers)
-}
-
-fn better(take preferred: Layout, take other: Layout?) -> Layout {
-  if other is some(layout) and is_better(layout, than: preferred) { layout } else { preferred }
-}
-
-fn better_if_tied(kept: Layout, other: Layout) -> Layout {
-  if other.count == kept.count { better(kept, other) } else { kept }
 }
 
 // Makes a variant for each answer, so the choice needs no group, and frees a level for those below.
@@ -316,7 +259,9 @@ fn Planner.spelled_out(self, question: Question, depth: Int) -> Layout? {
 
 // A spare level can ask first which part of the choice the customer wants.
 fn Planner.under_headings(self, question: Question, depth: Int) -> Layout? {
-  parts = if question.staggering is :eager {
+  // Headings can bring any layout down to one variant. An unstaggered one would then beat staggered
+  // runs that don't fit under headings here, though a group above might have had room for them.
+  parts = if question.staggering is :insisted_on {
     try @staggered(question, depth - 1)
   } else {
     @asked_directly(question, depth - 1)

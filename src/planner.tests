@@ -330,13 +330,13 @@ test "staggering never takes more items, and a deeper service never needs more" 
     dish = with_at_least_ones(shape, seeds.1)
     plans = List.filled_by(8, depth => planner.plan_part(dish, whole_dish, depth))
     expect List.filled_by(8, depth => plans[depth].best.at(depth).count).reversed().is_sorted()
-    for depth, ladders in plans {
-      (best, steady) = (ladders.best.at(depth), ladders.steady_or_best().at(depth))
-      expect best.count <= steady.count
+    for depth in 0..plans.size {
+      (best, baseline) = (plans[depth].best.at(depth), plans[depth].under(:ruled_out).at(depth))
+      expect best.count <= baseline.count
       if best.count > 20 { continue }
 
       items = best.variants()
-      if best.count == steady.count and best.staggers == 0 { expect items == steady.variants() }
+      if best.count == baseline.count and best.staggers == 0 { expect items == baseline.variants() }
       expect census.passes(dish, items)
       for item in items { expect_true_names(dish, item) }
     }
