@@ -1,18 +1,18 @@
 // These tests run the real main on a simulated machine.
-import csv
 import server/scenarios {
   CommandResult, check_all_or_nothing, check_concurrent, read_file, remove_file, run_command,
   write_file,
 }
-
-const kitchen_toml: [u8] = embed "../example/kitchen.toml"
-const services_toml: [u8] = embed "../example/services.toml"
-const roomy_toml = "[services.roomy]\nmax_depth = 3\nmax_options = 9\nmax_items_per_dish = 1"
-
-fn with_tool(scene: fn()) {
-  files = [("kitchen", kitchen_toml), ("services", services_toml), ("roomy", roomy_toml.bytes)]
-  scenarios.run(main, autostart: false, files: files, scene)
+import ./end_to_end/tool {
+  lunch_with, numbered, order, read_lunch, refusal, run_export, run_tickets, service, with_tool,
+  without_id, write_inputs,
 }
+
+const example_kitchen: [u8] = embed "../example/kitchen.toml"
+const example_services: [u8] = embed "../example/services.toml"
+
+// Every dish of the example fits this.
+const roomy_service = service("roomy", depth: 3, options: 9, items: 1)
 
 test "a dish that doesn't fit is explained, and the others are still written" with scenarios {
   expected = """
@@ -32,7 +32,8 @@ test "a dish that doesn't fit is explained, and the others are still written" wi
 
     """
   with_tool(() => {
-    expect run_command("kitchen services out") == CommandResult { exit_code: 1, stdout: expected }
+    expect run_export(example_kitchen, example_services)
+      == CommandResult { exit_code: 1, stdout: expected }
     expect read_file("out/report.txt") == expected
     for name in ["out/textabite/burgers.xml", "out/textabite/burgers.csv"] {
       expect read_file(name) is some(text)
@@ -43,15 +44,14 @@ test "a dish that doesn't fit is explained, and the others are still written" wi
 }
 
 test "the exit code is 0 if every dish fits" with scenarios {
-  with_tool(() => { expect run_command("kitchen roomy out").exit_code == 0 })
-}
-
-fn refusal(exit_code: u8, message: Str) -> CommandResult {
-  CommandResult { exit_code, stderr: "flatten-menus: {message}\n" }
+  with_tool(() => {
+    expect run_export(example_kitchen, roomy_service).exit_code == 0
+  })
 }
 
 test "bad input names its file, and nothing is written" with scenarios {
   with_tool(() => {
+    write_inputs(example_kitchen, example_services)
     expect run_command("nope services out") == refusal(2, "nope: no such file or folder")
     write_file("bad", "[services.x]\nmax_depth = ?")
     expect run_command("kitchen bad out") == refusal(2, "bad: Invalid value (at line 2, column 13)")
@@ -61,9 +61,9 @@ test "bad input names its file, and nothing is written" with scenarios {
 
 test "a folder that's in use is left alone" with scenarios {
   with_tool(() => {
-    _ = run_command("kitchen roomy out")
+    _ = run_export(example_kitchen, roomy_service)
     earlier = read_file("out/report.txt")
-    expect run_command("kitchen services out")
+    expect run_export(example_kitchen, example_services)
       == refusal(3, "out: it has to be a new or empty folder")
     expect earlier is not none and read_file("out/report.txt") == earlier
   })
@@ -71,52 +71,37 @@ test "a folder that's in use is left alone" with scenarios {
 
 test "a missing parent folder isn't made" with scenarios {
   with_tool(() => {
-    expect run_command("kitchen roomy missing/out").exit_code == 3
+    expect run_export(example_kitchen, roomy_service, "missing/out").exit_code == 3
     expect read_file("missing/out/report.txt") is none
   })
 }
 
 test "whatever fails, there's a whole export or none" with scenarios {
-  with_tool(() => check_all_or_nothing("kitchen roomy out"))
+  with_tool(() => {
+    write_inputs(example_kitchen, roomy_service)
+    check_all_or_nothing("kitchen services out")
+  })
 }
 
 test "two runs at once don't mix their files" with scenarios {
-  with_tool(() => check_concurrent("kitchen roomy out", "kitchen services out", busy: ["busy"]))
+  with_tool(() => {
+    write_inputs(example_kitchen, example_services)
+    write_file("roomy", roomy_service)
+    check_concurrent("kitchen roomy out", "kitchen services out", busy: ["busy"])
+  })
 }
 
 test "a damaged kitchen file is either refused or exported" (position: u16, new_byte: u8?) {
-  var source = copy kitchen_toml
+  var source = copy example_kitchen
   at = Int(position) % source.size
   if new_byte is some(byte) { source[at] = byte } else { _ = source.remove(at) }
   kitchen = kitchen_file.parse(source.utf8_lossy()) catch _ { return }
-  for service, limits in services.parse(services_toml.utf8_lossy()) {
+  for service_key, limits in services.parse(example_services.utf8_lossy()) {
     for key, menu in kitchen.menus {
-      _ = documents.write(listings.fit_menu(key, menu, service, limits))
+      _ = documents.write(listings.fit_menu(key, menu, service_key, limits))
     }
   }
 }
-
-data Export { report: Text, xml: Text, rows: List<List<Text>> }
-
-fn run_lunch(menu: Str, depth: Int, options: Int, items: Int) -> CommandResult {
-  write_file("lunch", "[menus.lunch]\nname = \"Lunch\"\n{menu}")
-  limits = "max_depth = {depth}\nmax_options = {options}\nmax_items_per_dish = {items}"
-  write_file("dashly", "[services.dashly]\n{limits}")
-  run_command("lunch dashly out")
-}
-
-// Exports a menu with these dishes and choices, all of which have to fit the limits.
-fn export_lunch(menu: Str, depth: Int, options: Int, items: Int) -> Export {
-  ran = run_lunch(menu, depth, options, items)
-  expect ran.exit_code == 0
-
-  xml = read_file("out/dashly/lunch.xml") else panic("the menu is missing")
-  sheet = read_file("out/dashly/lunch.csv") else panic("the table is missing")
-  Export { report: ran.stdout, xml, rows: csv.rows(sheet, ',')[1..] }
-}
-
-// Returns a row's item, group, option, price, kitchen dish and kitchen choices.
-fn without_id(row: [Text]) -> Text { row[1..].join("|") }
 
 const bread_toml = """
   [choices.bread]
@@ -127,9 +112,11 @@ const bread_toml = """
 
 test "the second of a dish's items with one name is numbered" with scenarios {
   dishes = `dishes = [{ name = "Soup", price = 5.00, choices = ["bread"] }]`
+  dashly = service("dashly", depth: 0, options: 1, items: 3)
   with_tool(() => {
-    lunch = export_lunch("{dishes}\n{bread_toml}", depth: 0, options: 1, items: 3)
-    expect lunch.report == "dashly/lunch: 1 of 1 dish exported\n  Soup became 3 items.\n"
+    expect run_export(lunch_with("{dishes}\n{bread_toml}"), dashly)
+      == CommandResult { stdout: "dashly/lunch: 1 of 1 dish exported\n  Soup became 3 items.\n" }
+    lunch = read_lunch()
     expect lunch.rows.map(row => without_id(row)) == [
       "Soup (Bread: None)|||5.00|Soup|",
       "Soup (Bread: None) #2|||4.50|Soup|Bread: None",
@@ -151,9 +138,11 @@ test "an item with the name of another dish's item is numbered" with scenarios {
     name = "Size"
     options = [\{ name = "Small" }, \{ name = "Large", price = 1.00 }]
     """
+  dashly = service("dashly", depth: 0, options: 1, items: 2)
   with_tool(() => {
-    lunch = export_lunch(menu, depth: 0, options: 1, items: 2)
-    expect lunch.report == "dashly/lunch: 2 of 2 dishes exported\n  Fries became 2 items.\n"
+    expect run_export(lunch_with(menu), dashly)
+      == CommandResult { stdout: "dashly/lunch: 2 of 2 dishes exported\n  Fries became 2 items.\n" }
+    lunch = read_lunch()
     expect lunch.rows.map(row => without_id(row)) == [
       "Fries (Size: Small)|||3.00|Fries|Size: Small",
       "Fries (Size: Large)|||4.00|Fries|Size: Large",
@@ -171,9 +160,11 @@ test "the second of a group's options with one name is numbered" with scenarios 
     name = "Starter"
     options = [\{ name = "Soup", choices = ["bread"] }, \{ name = "Salad" }]
     """
+  dashly = service("dashly", depth: 1, options: 4, items: 1)
   with_tool(() => {
-    lunch = export_lunch("{menu}\n{bread_toml}", depth: 1, options: 4, items: 1)
-    expect lunch.report == "dashly/lunch: 1 of 1 dish exported\n"
+    expect run_export(lunch_with("{menu}\n{bread_toml}"), dashly)
+      == CommandResult { stdout: "dashly/lunch: 1 of 1 dish exported\n" }
+    lunch = read_lunch()
     expect lunch.rows[1..3].map(row => without_id(row)) == [
       "Set lunch|Starter|Soup (Bread: None)|0.00|Set lunch|Starter: Soup",
       "Set lunch|Starter|Soup (Bread: None) #2|-0.50|Set lunch|"
@@ -189,11 +180,6 @@ const sauce_toml = """
   options = [\{ name = "Buffalo" }, \{ name = "Aioli", price = 0.40 }, \{ name = "BBQ" }]
   """
 
-fn Export.group_names(self) -> List<Text> {
-  groups = @xml.lines().filter(line => line.contains("<group "))
-  groups.map(line => "{line.split('"').list()[3]}")
-}
-
 test "groups that would share a name say which choice they're for" with scenarios {
   menu = """
     dishes = [\{ name = "Combo", price = 10.00, choices = ["wings", "fries"] }]
@@ -208,9 +194,11 @@ test "groups that would share a name say which choice they're for" with scenario
     then = ["sauce"]
     options = [\{ name = "Small" }, \{ name = "Large", price = 1.00 }]
     """
+  dashly = service("dashly", depth: 1, options: 5, items: 5)
   with_tool(() => {
-    lunch = export_lunch("{menu}\n{sauce_toml}", depth: 1, options: 5, items: 5)
-    expect lunch.report == "dashly/lunch: 1 of 1 dish exported\n  Combo became 4 items.\n"
+    expect run_export(lunch_with("{menu}\n{sauce_toml}"), dashly)
+      == CommandResult { stdout: "dashly/lunch: 1 of 1 dish exported\n  Combo became 4 items.\n" }
+    lunch = read_lunch()
     expect lunch.group_names().chunks(2).map(pair => pair.join("|")) == [
       "Wings: Small / Sauce|Fries: Small / Sauce",
       "Small / Sauce|Large / Sauce",
@@ -223,7 +211,8 @@ test "groups that would share a name say which choice they're for" with scenario
   })
 }
 
-test "such a group gives the choice before every option in its name" with scenarios {
+test "a group whose name would clash gives the choice before every option in that name"
+    with scenarios {
   menu = """
     dishes = [\{ name = "Box", price = 20.00, choices = ["first", "second"] }]
 
@@ -240,9 +229,11 @@ test "such a group gives the choice before every option in its name" with scenar
     then = ["sauce"]
     options = [\{ name = "Small" }, \{ name = "Large", price = 1.00 }]
     """
+  dashly = service("dashly", depth: 1, options: 3, items: 9)
   with_tool(() => {
-    lunch = export_lunch("{menu}\n{sauce_toml}", depth: 1, options: 3, items: 9)
-    expect lunch.report == "dashly/lunch: 1 of 1 dish exported\n  Box became 9 items.\n"
+    expect run_export(lunch_with("{menu}\n{sauce_toml}"), dashly)
+      == CommandResult { stdout: "dashly/lunch: 1 of 1 dish exported\n  Box became 9 items.\n" }
+    lunch = read_lunch()
     expect lunch.group_names()[..4] == [
       "First side: Fries / Size: Small / Sauce",
       "Second side: Fries / Size: Small / Sauce",
@@ -271,9 +262,11 @@ test "the table gives the whole way down to a group" with scenarios {
     priced_by = "size"
     options = [\{ name = "Ketchup" }, \{ name = "Aioli", prices = \{ Small = 0.40, Large = 0.65 } }]
     """
+  dashly = service("dashly", depth: 3, options: 9, items: 1)
   with_tool(() => {
-    lunch = export_lunch(menu, depth: 3, options: 9, items: 1)
-    expect lunch.report == "dashly/lunch: 1 of 1 dish exported\n"
+    expect run_export(lunch_with(menu), dashly)
+      == CommandResult { stdout: "dashly/lunch: 1 of 1 dish exported\n" }
+    lunch = read_lunch()
     expect lunch.group_names() == ["Side", "Size", "Sauce", "Sauce"]
     expect lunch.rows.map(row => row[..4].join("|")) == [
       "i-96affaeda949|Meal||",
@@ -287,10 +280,6 @@ test "the table gives the whole way down to a group" with scenarios {
       "o-ee62b6acfdad|Meal|Side|Slaw",
     ]
   })
-}
-
-fn Export.item_names(self) -> List<Text> {
-  @rows.filter(row => row[2].is_empty()).map(row => row[1])
 }
 
 const optional_drink_toml = """
@@ -317,9 +306,11 @@ test "an item that's named for a drink says if it may come without one" with sce
       \{ name = "Large", price = 0.60 },
     ]
     """
+  dashly = service("dashly", depth: 1, options: 3, items: 5)
   with_tool(() => {
-    lunch = export_lunch(menu, depth: 1, options: 3, items: 5)
-    expect lunch.report == "dashly/lunch: 1 of 1 dish exported\n  Meal became 2 items.\n"
+    expect run_export(lunch_with(menu), dashly)
+      == CommandResult { stdout: "dashly/lunch: 1 of 1 dish exported\n  Meal became 2 items.\n" }
+    lunch = read_lunch()
     expect lunch.item_names() == ["Meal (Drink: Cola)", "Meal (Drink: Water or None)"]
     expect lunch.xml.contains(`name="Meal (Drink: Water or None)" price="9.00"`)
     expect lunch.group_names() == ["Cola / Size", "Drink"]
@@ -338,9 +329,11 @@ const four_drinks_toml = """
 
 test "of the items for a long optional list, the one that can be left empty says so"
     with scenarios {
+  dashly = service("dashly", depth: 1, options: 3, items: 5)
   with_tool(() => {
-    lunch = export_lunch(four_drinks_toml, depth: 1, options: 3, items: 5)
-    expect lunch.report == "dashly/lunch: 1 of 1 dish exported\n  Meal became 2 items.\n"
+    expect run_export(lunch_with(four_drinks_toml), dashly)
+      == CommandResult { stdout: "dashly/lunch: 1 of 1 dish exported\n  Meal became 2 items.\n" }
+    lunch = read_lunch()
     expect lunch.item_names()
       == ["Meal (Drink: Cola or Juice)", "Meal (Drink: Tea or Water or None)"]
     expect lunch.group_names() == ["Drink (Cola or Juice)", "Drink (Tea or Water)"]
@@ -348,9 +341,11 @@ test "of the items for a long optional list, the one that can be left empty says
 }
 
 test "a heading that can be left empty says so" with scenarios {
+  dashly = service("dashly", depth: 2, options: 3, items: 5)
   with_tool(() => {
-    lunch = export_lunch(four_drinks_toml, depth: 2, options: 3, items: 5)
-    expect lunch.report == "dashly/lunch: 1 of 1 dish exported\n"
+    expect run_export(lunch_with(four_drinks_toml), dashly)
+      == CommandResult { stdout: "dashly/lunch: 1 of 1 dish exported\n" }
+    lunch = read_lunch()
     expect lunch.rows.filter(row => row[2] == "Drink").map(row => row[3])
       == ["Cola or Juice", "Tea or Water or None"]
     expect without_id(lunch.rows[6])
@@ -367,14 +362,11 @@ const bowl_toml = """
   """
 
 test "at least one of 30 toppings takes an item for each run" with scenarios {
-  options = List.filled_by(30, at => "\{ name = \"Topping {at + 1}\", price = 0.25 }").join(", ")
-  limits = """
-    [services]
-    dashly = \{ max_depth = 1, max_options = 10, max_items_per_dish = 5 }
-    eatnow = \{ max_depth = 1, max_options = 25, max_items_per_dish = 5 }
-    foodrun = \{ max_depth = 2, max_options = 10, max_items_per_dish = 1 }
-    grubgo = \{ max_depth = 1, max_options = 10, max_items_per_dish = 2 }
-    """
+  menu = "{bowl_toml}\nmax = 30\noptions = [{numbered("Topping", 30, ", price = 0.25")}]"
+  services = service("dashly", depth: 1, options: 10, items: 5)
+    + service("eatnow", depth: 1, options: 25, items: 5)
+    + service("foodrun", depth: 2, options: 10, items: 1)
+    + service("grubgo", depth: 1, options: 10, items: 2)
   expected = """
     dashly/lunch: 1 of 1 dish exported
       Bowl became 3 items.
@@ -387,16 +379,12 @@ test "at least one of 30 toppings takes an item for each run" with scenarios {
 
     """
   with_tool(() => {
-    write_file(
-      "lunch",
-      "[menus.lunch]\nname = \"Lunch\"\n{bowl_toml}\nmax = 30\noptions = [{options}]",
-    )
-    write_file("limits", limits)
-    expect run_command("lunch limits out") == CommandResult { exit_code: 1, stdout: expected }
+    expect run_export(lunch_with(menu), services)
+      == CommandResult { exit_code: 1, stdout: expected }
   })
 }
 
-test "such an item requires its own run, and offers the later ones" with scenarios {
+test "a staggered item requires its own run, and offers the later ones" with scenarios {
   menu = """
     {bowl_toml}
     max = 9
@@ -405,9 +393,11 @@ test "such an item requires its own run, and offers the later ones" with scenari
       \{ name = "Feta", price = 1.00 }, \{ name = "Kale" }, \{ name = "Tofu", price = 1.20 },
     ]
     """
+  dashly = service("dashly", depth: 1, options: 3, items: 2)
   with_tool(() => {
-    lunch = export_lunch(menu, depth: 1, options: 3, items: 2)
-    expect lunch.report == "dashly/lunch: 1 of 1 dish exported\n  Bowl became 2 items.\n"
+    expect run_export(lunch_with(menu), dashly)
+      == CommandResult { stdout: "dashly/lunch: 1 of 1 dish exported\n  Bowl became 2 items.\n" }
+    lunch = read_lunch()
     expect lunch.item_names() == [
       "Bowl (Toppings: 1 to 3 of Bean to Corn + 0 to 3 of Feta to Tofu)",
       "Bowl (Toppings: 1 to 3 of Feta to Tofu)",
@@ -441,9 +431,11 @@ test "at least one topping takes an item for each run below each size" with scen
       \{ name = "Kale" }, \{ name = "Tofu", price = 1.20 },
     ]
     """
+  dashly = service("dashly", depth: 1, options: 3, items: 4)
   with_tool(() => {
-    lunch = export_lunch(menu, depth: 1, options: 3, items: 4)
-    expect lunch.report == "dashly/lunch: 1 of 1 dish exported\n  Bowl became 4 items.\n"
+    expect run_export(lunch_with(menu), dashly)
+      == CommandResult { stdout: "dashly/lunch: 1 of 1 dish exported\n  Bowl became 4 items.\n" }
+    lunch = read_lunch()
     expect lunch.rows
       .map(row => without_id(row))
       .has(
@@ -463,9 +455,10 @@ test "a dish that can cost less than nothing stops the run, whatever the service
     options = [\{ name = "No bacon", price = -12.00 }]
     """
   depth = each(0, 1)
+  dashly = service("dashly", depth, options: 1, items: 5)
   with_tool(() => {
-    expect run_lunch(menu, depth, options: 1, items: 5)
-      == refusal(2, "lunch: menus.lunch: Burger: its cheapest order costs -3.00")
+    expect run_export(lunch_with(menu), dashly)
+      == refusal(2, "kitchen: menus.lunch: Burger: its cheapest order costs -3.00")
     for name in ["report.txt", "dashly/lunch.xml", "dashly/lunch.csv"] {
       expect read_file("out/{name}") is none
     }
@@ -500,41 +493,17 @@ fn wrap_toml(price: Str) -> Text {
 }
 
 test "the cheapest valid order may cost 0.00, but not a cent less" with scenarios {
+  dashly = service("dashly", depth: 2, options: 5, items: 1)
   with_tool(() => {
-    expect run_lunch(wrap_toml("0.99"), depth: 2, options: 5, items: 1)
-      == refusal(2, "lunch: menus.lunch: Wrap: its cheapest order costs -0.01")
-    expect export_lunch(wrap_toml("1.00"), depth: 2, options: 5, items: 1).report
-      == "dashly/lunch: 1 of 1 dish exported\n"
+    expect run_export(lunch_with(wrap_toml("0.99")), dashly)
+      == refusal(2, "kitchen: menus.lunch: Wrap: its cheapest order costs -0.01")
+    expect run_export(lunch_with(wrap_toml("1.00")), dashly)
+      == CommandResult { stdout: "dashly/lunch: 1 of 1 dish exported\n" }
   })
 }
 
 const barn_kitchen: [u8] = embed "../test/barn/kitchen.toml"
 const barn_services: [u8] = embed "../test/barn/services.toml"
-
-// Runs the scene once that kitchen has been exported to the folder out.
-fn with_barn(scene: fn()) {
-  files = [("kitchen", barn_kitchen), ("services", barn_services)]
-  scenarios.run(main, autostart: false, files: files, () => {
-    expect run_command("kitchen services out").exit_code == 1
-    scene()
-  })
-}
-
-fn order(service: Str, ref: Str, menu: Str, paid: Str, lines: [Text]) -> Text {
-  """
-    [[orders]]
-    service = "{service}"
-    ref = "{ref}"
-    menu = "{menu}"
-    paid = {paid}
-    lines = [{lines.join(", ")}]
-    """
-}
-
-fn run_tickets(orders: [Text], export: Str = "out") -> CommandResult {
-  write_file("orders", orders.join("\n"))
-  run_command("tickets orders {export}")
-}
 
 test "an export's report doesn't mention its catalogs" with scenarios {
   expected = """
@@ -556,7 +525,10 @@ test "an export's report doesn't mention its catalogs" with scenarios {
         Dip splits it 6 ways, because the service has no options.
 
     """
-  with_barn(() => { expect read_file("out/report.txt") == expected })
+  with_tool(() => {
+    expect run_export(barn_kitchen, barn_services).exit_code == 1
+    expect read_file("out/report.txt") == expected
+  })
 }
 
 test "the same food has the same ticket on any service, by ids or by names" with scenarios {
@@ -609,12 +581,14 @@ test "the same food has the same ticket on any service, by ids or by names" with
     Total 33.70
 
     """
-  with_barn(() => {
+  with_tool(() => {
+    expect run_export(barn_kitchen, barn_services).exit_code == 1
     expect run_tickets(orders) == CommandResult { exit_code: 0, stdout: expected }
   })
 }
 
-test "lines keep their order, and headings, skipped choices and \" #2\" don't show" with scenarios {
+test "a ticket keeps its lines in order, and shows no heading, skipped choice or \" #2\""
+    with scenarios {
   orders = [
     order("text", "B1", "burgers", "28.00", [
       `{ item = "Soup (Bread: None) #2", note = "Nut allergy\nTotal 0.00" }`,
@@ -646,7 +620,8 @@ test "lines keep their order, and headings, skipped choices and \" #2\" don't sh
     Total 9.75
 
     """
-  with_barn(() => {
+  with_tool(() => {
+    expect run_export(barn_kitchen, barn_services).exit_code == 1
     expect run_tickets(orders) == CommandResult { exit_code: 0, stdout: expected }
   })
 }
@@ -678,7 +653,8 @@ test "a total is at the prices that were exported, and says if another amount wa
     flat C2: REFUSED, already has a ticket
 
     """
-  with_barn(() => {
+  with_tool(() => {
+    expect run_export(barn_kitchen, barn_services).exit_code == 1
     write_file("kitchen", barn_kitchen.replace("5.00", "6.00").replace("Rye", "Sourdough"))
     expect run_tickets(orders) == CommandResult { exit_code: 1, stdout: expected }
   })
@@ -719,7 +695,8 @@ test "an order for what the menu doesn't have is refused, and the others still p
     flat D4: REFUSED, line 1: unknown "Toast"
 
     """
-  with_barn(() => {
+  with_tool(() => {
+    expect run_export(barn_kitchen, barn_services).exit_code == 1
     expect run_tickets(orders) == CommandResult { exit_code: 1, stdout: expected }
   })
 }
@@ -759,7 +736,8 @@ test "an order that breaks a group's rules is refused for the first reason found
     deep E6: REFUSED, line 1: unknown "Side: Soup"
 
     """
-  with_barn(() => {
+  with_tool(() => {
+    expect run_export(barn_kitchen, barn_services).exit_code == 1
     expect run_tickets(orders) == CommandResult { exit_code: 1, stdout: expected }
   })
 }
@@ -810,7 +788,8 @@ test "a ticket has the kitchen's own names, and one that fits two options is ref
     Total 4.00
 
     """
-  with_barn(() => {
+  with_tool(() => {
+    expect run_export(barn_kitchen, barn_services).exit_code == 1
     expect run_tickets(orders) == CommandResult { exit_code: 1, stdout: expected }
   })
 }
@@ -820,30 +799,36 @@ test "one mistake in the orders means no tickets" with scenarios {
     order("flat", "G1", "burgers", "5.00", [`{ item = "Soup" }`]),
     order("flat", "G2", "burgers", "0.00", [`{ item = "Soup", quantity = 0 }`]),
   ]
-  with_barn(() => {
+  with_tool(() => {
+    expect run_export(barn_kitchen, barn_services).exit_code == 1
     expect run_tickets(orders)
       == refusal(2, "orders: orders[1].lines[0].quantity: has to be from 1 to 999")
     expect run_command("tickets nope out") == refusal(2, "nope: no such file or folder")
   })
 }
 
-fn soup_from(service: Str) -> Text {
-  order(service, "A1", "burgers", "5.00", [`{ item = "Soup" }`])
+fn soup_from(service_key: Str) -> Text {
+  order(service_key, "A1", "burgers", "5.00", [`{ item = "Soup" }`])
 }
 
 test "an order that's underpaid or overpaid is enough for exit code 1" with scenarios {
   paid = each("4.99", "5.01")
-  with_barn(() => {
+  with_tool(() => {
+    expect run_export(barn_kitchen, barn_services).exit_code == 1
     expect run_tickets([soup_from("flat").replace("5.00", paid), soup_from("deep")]).exit_code == 1
   })
 }
 
 test "no orders print nothing" with scenarios {
-  with_barn(() => { expect run_tickets([]) == CommandResult {} })
+  with_tool(() => {
+    expect run_export(barn_kitchen, barn_services).exit_code == 1
+    expect run_tickets([]) == CommandResult {}
+  })
 }
 
 test "an unreadable export means no tickets" with scenarios {
-  with_barn(() => {
+  with_tool(() => {
+    expect run_export(barn_kitchen, barn_services).exit_code == 1
     expect run_tickets([], export: "nope") == refusal(2, "nope: no such file or folder")
     remove_file("out/deep/burgers.dat")
     expect run_tickets([soup_from("flat")]).exit_code == 0
@@ -857,27 +842,29 @@ test "an unreadable export means no tickets" with scenarios {
 
 test "only a first argument of tickets is the command" with scenarios {
   with_tool(() => {
-    expect run_command("kitchen roomy tickets").exit_code == 0
+    expect run_export(example_kitchen, roomy_service, "tickets").exit_code == 0
     expect read_file("tickets/report.txt") is not none
   })
 }
 
 test "a kitchen's file named tickets is given as ./tickets" with scenarios {
   with_tool(() => {
-    write_file("tickets", kitchen_toml)
+    write_file("tickets", example_kitchen)
+    write_file("roomy", roomy_service)
     expect run_command("./tickets roomy out").exit_code == 0
   })
 }
 
 test "an export needs all three arguments" with scenarios {
-  arguments = each("", "kitchen", "kitchen roomy")
+  arguments = each("", "kitchen", "kitchen services")
   with_tool(() => {
+    write_inputs(example_kitchen, example_services)
     expect run_command(arguments)
       == refusal(2, "too few arguments for KITCHEN SERVICES OUT: expected 3 (see --help)")
   })
 }
 
-const orders_toml: [u8] = embed "../example/orders.toml"
+const example_orders: [u8] = embed "../example/orders.toml"
 
 test "the example's order gets the ticket that README.md shows" with scenarios {
   expected = """
@@ -890,8 +877,8 @@ test "the example's order gets the ticket that README.md shows" with scenarios {
 
     """
   with_tool(() => {
-    _ = run_command("kitchen services out")
-    expect run_tickets([orders_toml.utf8_lossy()]) == CommandResult { stdout: expected }
+    _ = run_export(example_kitchen, example_services)
+    expect run_tickets([example_orders.utf8_lossy()]) == CommandResult { stdout: expected }
   })
 }
 
@@ -899,9 +886,10 @@ test "the report gives a sold-out option's whole name, even if it ends in a spac
   dishes = `dishes = [{ name = "Soup", price = 5.00 }]`
   menu = "{dishes}\n{bread_toml}".replace(`"Rye"`, `"Rye ", sold_out = true`)
   with_tool(() => {
-    lunch = export_lunch(menu, depth: 0, options: 1, items: 1)
-    expect lunch.report == "dashly/lunch: 1 of 1 dish exported\nSold out: Bread: Rye \n"
-    expect read_file("out/report.txt") == lunch.report
+    summary = "dashly/lunch: 1 of 1 dish exported\nSold out: Bread: Rye \n"
+    expect run_export(lunch_with(menu), service("dashly", depth: 0, options: 1, items: 1))
+      == CommandResult { stdout: summary }
+    expect read_file("out/report.txt") == summary
   })
 }
 
@@ -925,14 +913,9 @@ fn meal_toml(is_sold_out: Bool) -> Text {
     """
 }
 
-fn export_to(out: Str, kitchen: Str, options: Int = 5, text_items: Int = 3) -> CommandResult {
-  limits = """
-    services.deep = \{ max_depth = 2, max_options = {options}, max_items_per_dish = 1 }
-    services.text = \{ max_depth = 0, max_options = {options}, max_items_per_dish = {text_items} }
-    """
-  write_file("kitchen", kitchen)
-  write_file("services", limits)
-  run_command("kitchen services {out}")
+fn deep_and_text(options: Int = 5, text_items: Int = 3) -> Text {
+  service("deep", depth: 2, options: options, items: 1)
+    + service("text", depth: 0, options: options, items: text_items)
 }
 
 test "a dish may fit once an option is sold out" with scenarios {
@@ -951,9 +934,10 @@ test "a dish may fit once an option is sold out" with scenarios {
 
     """
   with_tool(() => {
-    expect export_to("monday", meal_toml(is_sold_out: false))
+    expect run_export(meal_toml(is_sold_out: false), deep_and_text(), "monday")
       == CommandResult { exit_code: 1, stdout: monday }
-    expect export_to("tuesday", meal_toml(is_sold_out: true)) == CommandResult { stdout: tuesday }
+    expect run_export(meal_toml(is_sold_out: true), deep_and_text(), "tuesday")
+      == CommandResult { stdout: tuesday }
     for name in ["deep/burgers.xml", "deep/burgers.csv", "text/burgers.xml", "text/burgers.csv"] {
       expect read_file("tuesday/{name}") is some(text)
         and not text.contains("Fries")
@@ -1001,8 +985,8 @@ test "a sold-out option is unknown to the new export, and an earlier one gives i
 
     """
   with_tool(() => {
-    _ = export_to("monday", meal_toml(is_sold_out: false))
-    _ = export_to("tuesday", meal_toml(is_sold_out: true))
+    _ = run_export(meal_toml(is_sold_out: false), deep_and_text(), "monday")
+    _ = run_export(meal_toml(is_sold_out: true), deep_and_text(), "tuesday")
     expect run_tickets(orders, export: "tuesday") == CommandResult { exit_code: 1, stdout: tuesday }
     expect run_tickets(orders, export: "monday") == CommandResult { exit_code: 1, stdout: monday }
   })
@@ -1091,7 +1075,7 @@ test "a mark holds on every menu, and what's left keeps its price" with scenario
 
     """
   with_tool(() => {
-    expect export_to("out", depleted_toml, options: 2, text_items: 4)
+    expect run_export(depleted_toml, deep_and_text(options: 2, text_items: 4))
       == CommandResult { stdout: summary }
     expect run_tickets(orders) == CommandResult { exit_code: 1, stdout: expected }
   })
@@ -1115,8 +1099,9 @@ test "a dish whose required choice is sold out is left out, and the others are w
     Sold out: Dessert: Cake
 
     """
+  with_required_extras = depleted_toml.replace("min = 0\nmax = 2", "max = 2")
   with_tool(() => {
-    expect export_to("out", depleted_toml.replace("min = 0\nmax = 2", "max = 2"), text_items: 4)
+    expect run_export(with_required_extras, deep_and_text(text_items: 4))
       == CommandResult { exit_code: 1, stdout: expected }
     expect run_tickets([order("deep", "C1", "fries", "3.00", [`{ item = "Box" }`])])
       == CommandResult { exit_code: 1, stdout: "deep C1: REFUSED, line 1: unknown \"Box\"\n" }
@@ -1138,14 +1123,14 @@ fn deal_toml(coupon: Str) -> Text {
 
 test "a mark that isn't true or false stops the run" with scenarios {
   with_tool(() => {
-    expect export_to("out", deal_toml(`price = -1.00, sold_out = "yes"`))
+    expect run_export(deal_toml(`price = -1.00, sold_out = "yes"`), deep_and_text())
       == refusal(2, "kitchen: choices.deal.options[1].sold_out: must be true or false")
   })
 }
 
 test "a dish's cheapest order still counts a sold-out discount" with scenarios {
   with_tool(() => {
-    expect export_to("out", deal_toml("price = -3.00, sold_out = true"))
+    expect run_export(deal_toml("price = -3.00, sold_out = true"), deep_and_text())
       == refusal(2, "kitchen: menus.lunch: Burger: its cheapest order costs -1.00")
   })
 }
@@ -1155,13 +1140,18 @@ const two_menus_toml = """
   menus.chicken = \{ name = "Wing Yard", dishes = [\{ name = "Wings", price = 8.25 }] }
   """
 
-const two_services_toml = """
-  services.dashly = \{ max_depth = 2, max_options = 5, max_items_per_dish = 1 }
-  services.eatnow = \{ max_depth = 1, max_options = 5, max_items_per_dish = 1 }
-  """
+const two_services = service("dashly", depth: 2, options: 5, items: 1)
+  + service("eatnow", depth: 1, options: 5, items: 1)
 
-// Runs the scene once those menus have been exported to the folder out.
-fn with_two_menus(scene: fn()) {
+fn burger_from(service_key: Str, ref: Str) -> Text {
+  order(service_key, ref, "burgers", "7.00", [`{ item = "Burger" }`])
+}
+
+fn wings_from(service_key: Str, ref: Str) -> Text {
+  order(service_key, ref, "chicken", "8.25", [`{ item = "Wings" }`])
+}
+
+test "two menus on one service may use the same ref" with scenarios {
   summary = """
     dashly/burgers: 1 of 1 dish exported
     dashly/chicken: 1 of 1 dish exported
@@ -1169,22 +1159,6 @@ fn with_two_menus(scene: fn()) {
     eatnow/chicken: 1 of 1 dish exported
 
     """
-  files = [("kitchen", two_menus_toml.bytes), ("services", two_services_toml.bytes)]
-  scenarios.run(main, autostart: false, files: files, () => {
-    expect run_command("kitchen services out") == CommandResult { stdout: summary }
-    scene()
-  })
-}
-
-fn burger_from(service: Str, ref: Str) -> Text {
-  order(service, ref, "burgers", "7.00", [`{ item = "Burger" }`])
-}
-
-fn wings_from(service: Str, ref: Str) -> Text {
-  order(service, ref, "chicken", "8.25", [`{ item = "Wings" }`])
-}
-
-test "two menus on one service may use the same ref" with scenarios {
   (burger, wings) = (burger_from("dashly", "7"), wings_from("dashly", "7"))
   expected = """
     dashly 7: Burger Barn
@@ -1204,15 +1178,11 @@ test "two menus on one service may use the same ref" with scenarios {
     dashly 7: REFUSED, already has a ticket
 
     """
-  with_two_menus(() => {
+  with_tool(() => {
+    expect run_export(two_menus_toml, two_services) == CommandResult { stdout: summary }
     expect run_tickets([burger, wings, wings_from("eatnow", "7"), burger, wings])
       == CommandResult { exit_code: 1, stdout: expected }
   })
-}
-
-// Returns options or dishes that are named "Topping 1", "Topping 2" and so on.
-fn numbered(name: Str, count: Size, fields: Str = "") -> Text {
-  List.filled_by(count, at => "\{ name = \"{name} {at + 1}\"{fields} }").join(", ")
 }
 
 test "salads get the same staggered headings at max_depth 4 as at 3" with scenarios {
@@ -1223,10 +1193,8 @@ test "salads get the same staggered headings at max_depth 4 as at 3" with scenar
     choices.size = \{ name = "Size", then = ["top"], options = [{numbered("Size", 3)}] }
     choices.top = \{ name = "Toppings", max = 91, options = [{toppings}] }
     """
-  limits = """
-    services.three = \{ max_depth = 3, max_options = 30, max_items_per_dish = 10 }
-    services.four = \{ max_depth = 4, max_options = 30, max_items_per_dish = 10 }
-    """
+  services = service("three", depth: 3, options: 30, items: 10)
+    + service("four", depth: 4, options: 30, items: 10)
   summary = """
     three/salads: 15 of 15 dishes exported
     four/salads: 15 of 15 dishes exported
@@ -1237,6 +1205,7 @@ test "salads get the same staggered headings at max_depth 4 as at 3" with scenar
   line = "\{ item = 'Salad 15', options = ['Size: Size 2', '{heading}', "
     + "'{heading} > Toppings (Topping 31 to Topping 60): Topping 40', "
     + "'{heading} > Toppings (Topping 61 to Topping 90): Topping 90'] }"
+  orders = ["three", "four"].map(key => order(key, "A1", "salads", "10.00", [line]))
   ticket = """
     A1: Salad Bar
     1 x Salad 15
@@ -1247,12 +1216,8 @@ test "salads get the same staggered headings at max_depth 4 as at 3" with scenar
 
     """
   with_tool(() => {
-    write_file("kitchen", kitchen)
-    write_file("limits", limits)
-    expect run_command("kitchen limits out") == CommandResult { stdout: summary }
-    expect run_tickets(["three", "four"].map(service => order(service, "A1", "salads", "10.00", [
-      line,
-    ]))) == CommandResult { stdout: "three {ticket}\nfour {ticket}" }
+    expect run_export(kitchen, services) == CommandResult { stdout: summary }
+    expect run_tickets(orders) == CommandResult { stdout: "three {ticket}\nfour {ticket}" }
   })
 }
 
@@ -1265,9 +1230,13 @@ test "a dish takes more items to do without pages, if the service allows that ma
     drink = \{ name = "Drink", options = [{numbered("Drink", 13)}] }
     """
   (limit, taken) = each((5, 5), (4, 2))
+  dashly = service("dashly", depth: 2, options: 3, items: limit)
   with_tool(() => {
-    lunch = export_lunch(menu, depth: 2, options: 3, items: limit)
-    expect lunch.report == "dashly/lunch: 1 of 1 dish exported\n  Bowl became {taken} items.\n"
+    expect run_export(lunch_with(menu), dashly) == CommandResult {
+      stdout: "dashly/lunch: 1 of 1 dish exported\n  Bowl became {taken} items.\n",
+    }
+
+    lunch = read_lunch()
     expect lunch.xml.contains("list 1 of") == (limit == 4)
     expect lunch.xml.contains(`name="1 to 3 of Topping 1 to Topping 3 + 0 to 3 of Topping 4 to`)
   })
@@ -1285,8 +1254,8 @@ fn expect_unreadable(ran: CommandResult, file: Str) {
 test "yesterday's catalog doesn't get a ticket for what's sold out today" with scenarios {
   fries = `{ item = "Meal", options = ["Side: Fries", "Side: Fries > Size: Large"] }`
   with_tool(() => {
-    _ = export_to("monday", meal_toml(is_sold_out: false))
-    _ = export_to("out", meal_toml(is_sold_out: true))
+    _ = run_export(meal_toml(is_sold_out: false), deep_and_text(), "monday")
+    _ = run_export(meal_toml(is_sold_out: true), deep_and_text())
     copy_file("monday/deep/burgers.dat", "out/deep/burgers.dat")
     ran = run_tickets([order("deep", "A1", "burgers", "10.70", [fries])])
     expect_unreadable(ran, "out/deep/burgers.dat")
@@ -1294,9 +1263,9 @@ test "yesterday's catalog doesn't get a ticket for what's sold out today" with s
 }
 
 test "a catalog with another export's price means no tickets, even for other menus" with scenarios {
-  with_two_menus(() => {
-    write_file("kitchen", two_menus_toml.replace("7.00", "9.00"))
-    _ = run_command("kitchen services dearer")
+  with_tool(() => {
+    expect run_export(two_menus_toml, two_services).exit_code == 0
+    _ = run_export(two_menus_toml.replace("7.00", "9.00"), two_services, "dearer")
     copy_file("dearer/dashly/burgers.dat", "out/dashly/burgers.dat")
     ran = run_tickets([wings_from("dashly", "8"), burger_from("dashly", "9")])
     expect_unreadable(ran, "out/dashly/burgers.dat")
@@ -1304,9 +1273,9 @@ test "a catalog with another export's price means no tickets, even for other men
 }
 
 test "another export's index doesn't hide a menu that's there" with scenarios {
-  with_two_menus(() => {
-    write_file("services", two_services_toml.replace("dashly", "grubgo"))
-    _ = run_command("kitchen services other")
+  with_tool(() => {
+    expect run_export(two_menus_toml, two_services).exit_code == 0
+    _ = run_export(two_menus_toml, two_services.replace("dashly", "grubgo"), "other")
     copy_file("other/menus.dat", "out/menus.dat")
     expect_unreadable(run_tickets([burger_from("dashly", "7")]), "out/dashly/burgers.dat")
   })
@@ -1348,14 +1317,12 @@ test "the report names each option that's off because a choice ran short, once" 
 
     """
   with_tool(() => {
-    write_file("kitchen", kitchen)
-    write_file("limits", two_services_toml)
-    expect run_command("kitchen limits out") == CommandResult { stdout: expected }
+    expect run_export(kitchen, two_services) == CommandResult { stdout: expected }
     expect read_file("out/report.txt") == expected
   })
 }
 
-test "those lines give the first short choice, and cover just the choices that a dish can reach"
+test "the report gives the first short choice of an option that's off, if a dish can reach it"
     with scenarios {
   kitchen = """
     [menus.deli]
@@ -1417,14 +1384,14 @@ test "those lines give the first short choice, and cover just the choices that a
 
     """
   with_tool(() => {
-    write_file("kitchen", kitchen)
-    write_file("limits", roomy_toml.replace("roomy", "deep").replace("9", "5"))
-    expect run_command("kitchen limits out") == CommandResult { exit_code: 1, stdout: expected }
+    expect run_export(kitchen, service("deep", depth: 3, options: 5, items: 1))
+      == CommandResult { exit_code: 1, stdout: expected }
     expect read_file("out/report.txt") == expected
   })
 }
 
-test "two choices with one name each get their line, even if those read the same" with scenarios {
+test "the report names an option that's off in each of two choices, even if they read the same"
+    with scenarios {
   menu = """
     dishes = [
       \{ name = "Meal", price = 9, choices = ["side"] },
@@ -1436,9 +1403,10 @@ test "two choices with one name each get their line, even if those read the same
     small_side = \{ name = "Side", min = 0, options = [\{ name = "Fries", choices = ["dip"] }] }
     dip = \{ name = "Dip", options = [\{ name = "Aioli", sold_out = true }] }
     """
+  summary = "dashly/lunch: 2 of 2 dishes exported\nSold out: Dip: Aioli\n"
+    + "Also off: Side: Fries needs 1 from Dip, which has 0 left.\n".repeat(2)
+  dashly = service("dashly", depth: 1, options: 1, items: 1)
   with_tool(() => {
-    expect export_lunch(menu, depth: 1, options: 1, items: 1).report
-      == "dashly/lunch: 2 of 2 dishes exported\nSold out: Dip: Aioli\n"
-        + "Also off: Side: Fries needs 1 from Dip, which has 0 left.\n".repeat(2)
+    expect run_export(lunch_with(menu), dashly) == CommandResult { stdout: summary }
   })
 }
