@@ -1,9 +1,10 @@
 // These tests run the real main on a simulated machine.
 import server/scenarios {
-  CommandResult, check_all_or_nothing, check_concurrent, read_file, remove_file, run_command,
-  write_file,
+  CommandResult, check_all_or_nothing, check_concurrent, read_file, run_command, write_file,
 }
-import ./end_to_end/samples { deep_and_text, meal_toml, two_services }
+import ./end_to_end/samples {
+  barn_kitchen, barn_services, burger_from, soup_from, two_menus_toml, two_services, wings_from,
+}
 import ./end_to_end/tool {
   order, refusal, run_export, run_tickets, service, with_tool, write_inputs,
 }
@@ -102,9 +103,6 @@ test "a damaged kitchen file is either refused or exported" (position: u16, new_
     }
   }
 }
-
-const barn_kitchen: [u8] = embed "../test/barn/kitchen.toml"
-const barn_services: [u8] = embed "../test/barn/services.toml"
 
 test "an export's report doesn't mention its catalogs" with scenarios {
   expected = """
@@ -408,10 +406,6 @@ test "one mistake in the orders means no tickets" with scenarios {
   })
 }
 
-fn soup_from(service_key: Str) -> Text {
-  order(service_key, "A1", "burgers", "5.00", [`{ item = "Soup" }`])
-}
-
 test "an order that's underpaid or overpaid is enough for exit code 1" with scenarios {
   paid = each("4.99", "5.01")
   with_tool(() => {
@@ -424,20 +418,6 @@ test "no orders print nothing" with scenarios {
   with_tool(() => {
     expect run_export(barn_kitchen, barn_services).exit_code == 1
     expect run_tickets([]) == CommandResult {}
-  })
-}
-
-test "an unreadable export means no tickets" with scenarios {
-  with_tool(() => {
-    expect run_export(barn_kitchen, barn_services).exit_code == 1
-    expect run_tickets([], export: "nope") == refusal(2, "nope: no such file or folder")
-    remove_file("out/deep/burgers.dat")
-    expect run_tickets([soup_from("flat")]).exit_code == 0
-    expect run_tickets([soup_from("flat"), soup_from("deep")])
-      == refusal(2, "out/deep/burgers.dat: no such file or folder")
-    remove_file("out/menus.dat")
-    expect run_tickets([soup_from("flat")])
-      == refusal(2, "out: it isn't an export, or it's one from before there were tickets")
   })
 }
 
@@ -483,19 +463,6 @@ test "the example's order gets the ticket that README.md shows" with scenarios {
   })
 }
 
-const two_menus_toml = """
-  menus.burgers = \{ name = "Burger Barn", dishes = [\{ name = "Burger", price = 7.00 }] }
-  menus.chicken = \{ name = "Wing Yard", dishes = [\{ name = "Wings", price = 8.25 }] }
-  """
-
-fn burger_from(service_key: Str, ref: Str) -> Text {
-  order(service_key, ref, "burgers", "7.00", [`{ item = "Burger" }`])
-}
-
-fn wings_from(service_key: Str, ref: Str) -> Text {
-  order(service_key, ref, "chicken", "8.25", [`{ item = "Wings" }`])
-}
-
 test "two menus on one service may use the same ref" with scenarios {
   summary = """
     dashly/burgers: 1 of 1 dish exported
@@ -527,44 +494,5 @@ test "two menus on one service may use the same ref" with scenarios {
     expect run_export(two_menus_toml, two_services) == CommandResult { stdout: summary }
     expect run_tickets([burger, wings, wings_from("eatnow", "7"), burger, wings])
       == CommandResult { exit_code: 1, stdout: expected }
-  })
-}
-
-fn copy_file(from: Str, to: Str) {
-  write_file(to, read_file(from) else panic("it was exported"))
-}
-
-fn expect_unreadable(ran: CommandResult, file: Str) {
-  expect ran.exit_code == 2 and ran.stdout == ""
-  expect ran.stderr.starts_with("flatten-menus: {file}: ")
-}
-
-test "yesterday's catalog doesn't get a ticket for what's sold out today" with scenarios {
-  fries = `{ item = "Meal", options = ["Side: Fries", "Side: Fries > Size: Large"] }`
-  with_tool(() => {
-    _ = run_export(meal_toml(is_sold_out: false), deep_and_text(), "monday")
-    _ = run_export(meal_toml(is_sold_out: true), deep_and_text())
-    copy_file("monday/deep/burgers.dat", "out/deep/burgers.dat")
-    ran = run_tickets([order("deep", "A1", "burgers", "10.70", [fries])])
-    expect_unreadable(ran, "out/deep/burgers.dat")
-  })
-}
-
-test "a catalog with another export's price means no tickets, even for other menus" with scenarios {
-  with_tool(() => {
-    expect run_export(two_menus_toml, two_services).exit_code == 0
-    _ = run_export(two_menus_toml.replace("7.00", "9.00"), two_services, "dearer")
-    copy_file("dearer/dashly/burgers.dat", "out/dashly/burgers.dat")
-    ran = run_tickets([wings_from("dashly", "8"), burger_from("dashly", "9")])
-    expect_unreadable(ran, "out/dashly/burgers.dat")
-  })
-}
-
-test "another export's index doesn't hide a menu that's there" with scenarios {
-  with_tool(() => {
-    expect run_export(two_menus_toml, two_services).exit_code == 0
-    _ = run_export(two_menus_toml, two_services.replace("dashly", "grubgo"), "other")
-    copy_file("other/menus.dat", "out/menus.dat")
-    expect_unreadable(run_tickets([burger_from("dashly", "7")]), "out/dashly/burgers.dat")
   })
 }
