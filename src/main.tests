@@ -4,7 +4,9 @@ import server/scenarios {
   CommandResult, check_all_or_nothing, check_concurrent, read_file, run_command, write_file,
 }
 import ./end_to_end/samples { barn_kitchen, barn_services }
-import ./end_to_end/tool { refusal, run_export, run_tickets, service, with_tool, write_inputs }
+import ./end_to_end/tool {
+  lunch_with, numbered, refusal, run_export, run_tickets, service, with_tool, write_inputs,
+}
 
 const example_kitchen: [u8] = embed "../example/kitchen.toml"
 const example_services: [u8] = embed "../example/services.toml"
@@ -84,6 +86,56 @@ test "an export's report doesn't mention its catalogs" with scenarios {
   })
 }
 
+test "the report gives each limit that a choice breaks, and a count too large to spell out"
+    with scenarios {
+  menu = """
+    dishes = [
+      \{ name = "Meal", price = 9.00, choices = ["side"] },
+      \{ name = "Bowl", price = 8.00, choices = ["toppings"] },
+    ]
+
+    [choices.side]
+    name = "Side"
+    options = [\{ name = "Fries", choices = ["size"] }, \{ name = "Salad" }]
+
+    [choices.size]
+    name = "Size"
+    then = ["sauce"]
+    options = [\{ name = "Small" }, \{ name = "Large", price = 1.20 }]
+
+    [choices.sauce]
+    name = "Sauce"
+    min = 0
+    options = [\{ name = "Ketchup" }, \{ name = "Aioli" }, \{ name = "BBQ" }]
+
+    [choices.toppings]
+    name = "Toppings"
+    min = 0
+    max = 70
+    options = [{numbered("Topping", 70)}]
+    """
+  services = service("tiny", depth: 1, options: 2, items: 4)
+    + service("text", depth: 0, options: 1, items: 9)
+  expected = """
+    tiny/lunch: 1 of 2 dishes exported
+      Meal is LEFT OUT: it would take 5 items (the limit is 4).
+        Side splits it 5 ways, because Side > Size > Sauce is 3 levels deep (the limit is 1), and Sauce has 3 options (the limit is 2).
+    text/lunch: 1 of 2 dishes exported
+      Meal became 9 items.
+      Bowl is LEFT OUT: it would take over 9 quintillion items (the limit is 9).
+        Toppings splits it over 9 quintillion ways, because the service has no options.
+
+    """
+  with_tool(() => {
+    expect run_export(lunch_with(menu), services)
+      == CommandResult { exit_code: 1, stdout: expected }
+
+    // An export that left dishes out is kept like any other.
+    expect run_command("kitchen services out")
+      == refusal(3, "out: it has to be a new or empty folder")
+  })
+}
+
 test "the exit code is 0 if every dish fits" with scenarios {
   with_tool(() => {
     expect run_export(example_kitchen, roomy_service).exit_code == 0
@@ -97,6 +149,24 @@ test "bad input names its file, and nothing is written" with scenarios {
     write_file("bad", "[services.x]\nmax_depth = ?")
     expect run_command("kitchen bad out") == refusal(2, "bad: Invalid value (at line 2, column 13)")
     expect read_file("out/report.txt") is none
+  })
+}
+
+test "a choice that leads back to itself stops the run" with scenarios {
+  menu = """
+    dishes = [\{ name = "Meal", price = 9.00, choices = ["side"] }]
+
+    [choices.side]
+    name = "Side"
+    options = [\{ name = "Fries", choices = ["size"] }, \{ name = "Salad" }]
+
+    [choices.size]
+    name = "Size"
+    options = [\{ name = "Small" }, \{ name = "Large", choices = ["side"] }]
+    """
+  with_tool(() => {
+    expect run_export(lunch_with(menu), service("dashly", depth: 9, options: 9, items: 9))
+      == refusal(2, "kitchen: menus.lunch: Meal: the choice side leads back to itself")
   })
 }
 

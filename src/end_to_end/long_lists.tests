@@ -223,3 +223,148 @@ test "a dish takes more items to do without pages, if the service allows that ma
     expect lunch.xml.contains(`name="1 to 3 of Topping 1 to Topping 3 + 0 to 3 of Topping 4 to`)
   })
 }
+
+const snack_bar_toml = """
+  [menus.bar]
+  name = "Snack Bar"
+  dishes = [
+    \{ name = "Platter", price = 8.00, choices = ["dips"] },
+    \{ name = "Pizza", price = 10.00, choices = ["toppings"] },
+    \{ name = "Meal", price = 9.00, choices = ["side"] },
+  ]
+
+  [choices.dips]
+  name = "Dips"
+  max = 6
+  options = [
+    \{ name = "Salsa", choices = ["heat"] }, \{ name = "Aioli" }, \{ name = "Hummus" },
+    \{ name = "Pesto", price = 0.50 }, \{ name = "Ranch" }, \{ name = "Tahini" },
+  ]
+
+  [choices.heat]
+  name = "Heat"
+  options = [\{ name = "Mild" }, \{ name = "Hot", price = 0.20 }]
+
+  [choices.toppings]
+  name = "Toppings"
+  min = 0
+  max = 6
+  options = [
+    \{ name = "Basil" }, \{ name = "Corn" }, \{ name = "Egg", price = 1.00 },
+    \{ name = "Ham", price = 1.50 }, \{ name = "Olives" }, \{ name = "Tuna" },
+  ]
+
+  [choices.side]
+  name = "Side"
+  options = [\{ name = "Fries", choices = ["size"] }, \{ name = "Salad", price = 0.75 }]
+
+  [choices.size]
+  name = "Size"
+  then = ["sauce"]
+  options = [\{ name = "Small" }, \{ name = "Large", price = 1.20 }]
+
+  [choices.sauce]
+  name = "Sauce"
+  min = 0
+  priced_by = "size"
+  options = [\{ name = "Ketchup" }, \{ name = "Mayo", prices = \{ Small = 0.40, Large = 0.65 } }]
+  """
+
+const three_depths = service("one", depth: 1, options: 5, items: 2)
+  + service("two", depth: 2, options: 5, items: 1)
+  + service("three", depth: 3, options: 5, items: 1)
+
+test "a list with a deep option is staggered only where there's a level to spare" with scenarios {
+  summary = """
+    one/bar: 3 of 3 dishes exported
+      Platter became 2 items.
+      Meal became 2 items.
+    two/bar: 3 of 3 dishes exported
+    three/bar: 3 of 3 dishes exported
+
+    """
+  salsa = "Dips: Salsa + 0 to 5 of Aioli to Tahini"
+  staggered = "Dips: 1 to 3 of Salsa to Hummus + 0 to 3 of Pesto to Tahini"
+  pesto = "{staggered} > Dips (Pesto to Tahini): Pesto"
+  pesto_alone = "\{ item = 'Platter', options = ['{staggered}', '{pesto}'] }"
+  orders = [
+    order("two", "A1", "bar", "8.70", [
+      "\{ item = 'Platter', options = ['{salsa}', '{salsa} > Salsa / Heat: Hot', "
+        + "'{salsa} > Dips: Pesto'] }",
+    ]),
+    order("three", "A2", "bar", "8.70", [
+      "\{ item = 'Platter', options = ['{staggered}', "
+        + "'{staggered} > Dips (Salsa to Hummus): Salsa', "
+        + "'{staggered} > Dips (Salsa to Hummus): Salsa > Heat: Hot', '{pesto}'] }",
+    ]),
+    order("two", "A3", "bar", "8.50", [pesto_alone]),
+    order("three", "A4", "bar", "8.50", [pesto_alone]),
+  ]
+  expected = """
+    two A1: Snack Bar
+    1 x Platter
+      Dips: Salsa
+        Heat: Hot
+      Dips: Pesto
+    Total 8.70
+
+    three A2: Snack Bar
+    1 x Platter
+      Dips: Salsa
+        Heat: Hot
+      Dips: Pesto
+    Total 8.70
+
+    two A3: REFUSED, line 1: unknown "{staggered}"
+
+    three A4: REFUSED, line 1: {staggered} > Dips (Salsa to Hummus) takes 1 to 3, not 0
+
+    """
+  with_tool(() => {
+    expect run_export(snack_bar_toml, three_depths) == CommandResult { stdout: summary }
+    expect run_tickets(orders) == CommandResult { exit_code: 1, stdout: expected }
+  })
+}
+
+test "a ticket doesn't show that a list was divided or put on pages" with scenarios {
+  pizza = `{ item = "Pizza", options = ["Toppings (Ham to Tuna): Ham", `
+    + `"Toppings (Basil to Egg): Egg"] }`
+  orders = [
+    order("one", "B1", "bar", "23.35", [
+      pizza,
+      `{ item = "Meal (Side: list 2 of 2)", `
+        + `options = ["Side: Fries (Size: Large (Sauce: Mayo))"] }`,
+    ]),
+    order("two", "B2", "bar", "23.35", [
+      pizza,
+      `{ item = "Meal", options = ["Side: Fries (Size: Large)", `
+        + `"Side: Fries (Size: Large) > Large / Sauce: Mayo"] }`,
+    ]),
+  ]
+  expected = """
+    one B1: Snack Bar
+    1 x Pizza
+      Toppings: Egg
+      Toppings: Ham
+    1 x Meal
+      Side: Fries
+        Size: Large
+          Sauce: Mayo
+    Total 23.35
+
+    two B2: Snack Bar
+    1 x Pizza
+      Toppings: Egg
+      Toppings: Ham
+    1 x Meal
+      Side: Fries
+        Size: Large
+          Sauce: Mayo
+    Total 23.35
+
+    """
+  with_tool(() => {
+    expect run_export(snack_bar_toml, three_depths).exit_code == 0
+    expect run_tickets(orders) == CommandResult { stdout: expected }
+  })
+}

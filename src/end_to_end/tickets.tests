@@ -327,5 +327,6 @@ test "no orders print nothing" with scenarios {
   with_tool(() => {
     expect run_export(barn_kitchen, barn_services).exit_code == 1
     expect run_tickets([]) == CommandResult {}
+    expect run_tickets(["# Nothing yet today.\n"]) == CommandResult {}
   })
 }

@@ -29,6 +29,14 @@ test "an unreadable export means no tickets" with scenarios {
   })
 }
 
+test "one service's folder isn't taken for an export, even with no orders" with scenarios {
+  with_tool(() => {
+    expect run_export(two_menus_toml, two_services).exit_code == 0
+    expect run_tickets([], export: "out/dashly")
+      == refusal(2, "out/dashly: it isn't an export, or it's one from before there were tickets")
+  })
+}
+
 test "yesterday's catalog doesn't get a ticket for what's sold out today" with scenarios {
   fries = `{ item = "Meal", options = ["Side: Fries", "Side: Fries > Size: Large"] }`
   with_tool(() => {
