@@ -6,8 +6,8 @@ import io
 import json { Json }
 import sha256
 import ./catalogs { Catalog }
-import ./listings { ServiceMenu }
 import ./names { Slug }
+import ./service_menus { ServiceMenu }
 
 // Each catalog's checksum, by its file's name.
 pub type Seals = Map<Text, Text>

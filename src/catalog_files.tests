@@ -7,7 +7,7 @@ fn menu_on(service: Slug, key: Slug, price: Money = 9) -> ServiceMenu {
   var dish = meal()
   model.change_part(edit dish, 0, part => part.price = price)
   limits = Limits { max_depth: 1, max_options: 9, max_items_per_dish: 1 }
-  listings.fit_menu(key, Menu { name: "Lunch", dishes: [dish] }, service, limits)
+  service_menus.fit_menu(key, Menu { name: "Lunch", dishes: [dish] }, service, limits)
 }
 
 fn files_of(menus: [ServiceMenu]) -> List<File> {

@@ -4,8 +4,8 @@
 // An item is kept as flat lists, because a menu can nest more deeply than JSON is read.
 import json { Json }
 import ./kitchen { Money, PartId }
-import ./listings { ServiceMenu }
 import ./offers { Offer }
+import ./service_menus { ServiceMenu }
 
 pub data Catalog { name: Text, dishes: List<Dish>, items: List<Item> }
   where every item in items {

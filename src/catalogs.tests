@@ -4,7 +4,7 @@ import ./model { meal, random_dish }
 import ./services { Limits }
 
 fn service_menu(dishes: [kitchen.Dish], limits: Limits) -> ServiceMenu {
-  listings.fit_menu("lunch", Menu { name: "Lunch", dishes }, "dashly", limits)
+  service_menus.fit_menu("lunch", Menu { name: "Lunch", dishes }, "dashly", limits)
 }
 
 fn meal_as_written() -> Catalog {

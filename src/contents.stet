@@ -1,8 +1,9 @@
 // Says what a service's XML menu and the cooks' table have to hold, for the claims in documents.
 // None of this runs.
 import ./kitchen { Dish, Money, PartId, whole_dish }
-import ./listings { Outcome, ServiceMenu }
+import ./listings { Outcome }
 import ./offers { Group, Offer }
+import ./service_menus { ServiceMenu }
 import ./xml_writer { Element }
 
 // One thing on a menu, and how many levels it's below the XML's root.

@@ -6,8 +6,9 @@ import sha256
 import ./catalogs { Catalog }
 import ./contents { Entry, Spot, id_of }
 import ./kitchen { Dish, whole_dish }
-import ./listings { Listing, ServiceMenu }
+import ./listings { Listing }
 import ./offers { Group, Offer }
+import ./service_menus { ServiceMenu }
 import ./xml_writer { Element, XmlWriter }
 
 pub data Documents { xml: Text, cooks_table: Text, catalog: Catalog }

@@ -5,7 +5,7 @@ import ./services { Limits }
 
 fn written(dish: Dish, max_depth: Size = 1) -> Documents {
   limits = Limits { max_depth, max_options: 9, max_items_per_dish: 1 }
-  write(listings.fit_menu("lunch", Menu { name: "Lunch", dishes: [dish] }, "dashly", limits))
+  write(service_menus.fit_menu("lunch", Menu { name: "Lunch", dishes: [dish] }, "dashly", limits))
 }
 
 fn rows_for(dish: Dish) -> List<List<Text>> { csv.rows(written(dish).cooks_table, ',') }

@@ -2,9 +2,8 @@
 import ./audit
 import ./census
 import ./clashes
-import ./kitchen { Choice, Dish, Menu, PartId, whole_dish }
+import ./kitchen { Choice, Dish, PartId, whole_dish }
 import ./layouts { Layout }
-import ./names { Slug }
 import ./offers { Offer, Order, are_renamed }
 import ./orders
 import ./planner
@@ -30,110 +29,7 @@ spec fn never_sells_marked(dish: Dish, item: Offer) -> Bool {
   }
 }
 
-pub data LeftOut { dish: Text, reason: Text, causes: List<Text> }
-pub type Outcome = listed(Listing) | left_out(LeftOut)
-
-// One of the kitchen's menus, on one service.
-pub type ServiceMenu {
-  pub readonly service: Slug,
-  pub readonly key: Slug,
-  pub readonly name: Text,
-  pub readonly outcomes: List<Outcome>,
-}
-  // No two items have the same name, even if they're for different dishes.
-  claim item_names(@outcomes).all_distinct(name => name)
-
-spec fn item_names(outcomes: [Outcome]) -> [Text] {
-  outcomes.flat_map(outcome => listed_names(outcome))
-}
-
-spec fn listed_names(outcome: Outcome) -> [Text] {
-  if outcome is :listed(listing) { listing.items.map(item => item.name) } else { [] }
-}
-
-spec fn is_about(outcome: Outcome, dish: Dish) -> Bool {
-  match outcome {
-    :listed(listing) => listing.dish == dish
-    :left_out(left_out) => left_out.dish == dish.name()
-  }
-}
-
-spec fn is_acceptable(outcome: Outcome, limits: Limits) -> Bool {
-  if outcome is :listed(listing) { offers.keep_limits(listing.items, limits) }
-}
-
-// A dish with no orders left has to be left out. Otherwise, one that the service would accept as
-// it's written is never left out, and any other only if its plan has too many items.
-spec fn may_be_left_out(dish: Dish, limits: Limits) -> Bool {
-  if orders.from_kitchen(dish).is_empty() { return true }
-  not planner.fits_as_written(dish, whole_dish, limits.max_depth, limits.max_options)
-    and if planner.plan(dish, limits) returns layout {
-      layout.count > limits.max_items_per_dish or layout.count == layouts.countless
-    }
-}
-
-pub fn fit_menu(key: Slug, menu: Menu, service: Slug, limits: Limits) -> ServiceMenu {
-  claim result.service == service, result.key == key, result.name == menu.name
-
-  // No dish goes missing.
-  claim result.outcomes.size == menu.dishes.size
-  claim every at in 0..menu.dishes.size { is_about(result.outcomes[at], menu.dishes[at]) }
-  claim every at, dish in menu.dishes {
-    if result.outcomes[at] is :left_out(_) { may_be_left_out(dish, limits) }
-  }
-
-  // A listed dish has at least one item, and breaks none of the service's limits.
-  claim every outcome in result.outcomes { is_acceptable(outcome, limits) }
-
-  outcomes = number_items(menu.dishes.map(dish => fit(dish, limits)))
-  ServiceMenu { service, key, name: menu.name, outcomes }
-}
-
-// Items of different dishes can clash too, so the whole menu's are numbered together.
-fn number_items(take outcomes: List<Outcome>) -> List<Outcome> {
-  claim item_names(result).all_distinct(name => name)
-  claim result.size == outcomes.size
-  claim every at in 0..result.size { is_renamed(result[at], outcomes[at]) }
-
-  names = clashes.numbered(outcomes.flat_map(outcome => outcome.names()))
-  var renamed = List<Outcome>(), start = 0
-  for at, outcome in take outcomes {
-    invariant renamed.size == at, start == item_names((old outcomes)[..at]).size
-    invariant start <= names.size, item_names(renamed) == names[..start]
-
-    end = start + outcome.names().size
-    renamed.push(outcome.with_names(names[start..end]))
-    start = end
-  }
-
-  renamed
-}
-
-// Nothing differs but the items' own names.
-spec fn is_renamed(outcome: Outcome, original: Outcome) -> Bool {
-  :listed(was) = original else return outcome == original
-  outcome is :listed(now) and now.dish == was.dish and are_renamed(now.items, was.items)
-}
-
-fn Outcome.names(self) -> List<Text> {
-  claim result == listed_names(self)
-
-  :listed(listing) = self else return []
-  listing.items.map(item => item.name)
-}
-
-fn Outcome.with_names(take self, names: [Text]) -> Outcome {
-  proved require names.size == listed_names(self).size
-  claim listed_names(result) == names
-  claim is_renamed(result, self)
-
-  match take self {
-    :listed(listing) => :listed(listing.with_names(names))
-    :left_out(left_out) => :left_out(left_out)
-  }
-}
-
-fn Listing.with_names(take self, names: [Text]) -> Listing {
+pub fn Listing.with_names(take self, names: [Text]) -> Listing {
   proved require names.size == @items.size
   claim result.items.map(item => item.name) == names
   claim result.dish == @dish, are_renamed(result.items, @items)
@@ -150,7 +46,31 @@ fn Listing.with_names(take self, names: [Text]) -> Listing {
   Listing { dish, items }
 }
 
-fn fit(dish: Dish, limits: Limits) -> Outcome {
+pub data LeftOut { dish: Text, reason: Text, causes: List<Text> }
+pub type Outcome = listed(Listing) | left_out(LeftOut)
+
+pub spec fn is_about(outcome: Outcome, dish: Dish) -> Bool {
+  match outcome {
+    :listed(listing) => listing.dish == dish
+    :left_out(left_out) => left_out.dish == dish.name()
+  }
+}
+
+pub spec fn is_acceptable(outcome: Outcome, limits: Limits) -> Bool {
+  if outcome is :listed(listing) { offers.keep_limits(listing.items, limits) }
+}
+
+// A dish with no orders left has to be left out. Otherwise, one that the service would accept as
+// it's written is never left out, and any other only if its plan has too many items.
+pub spec fn may_be_left_out(dish: Dish, limits: Limits) -> Bool {
+  if orders.from_kitchen(dish).is_empty() { return true }
+  not planner.fits_as_written(dish, whole_dish, limits.max_depth, limits.max_options)
+    and if planner.plan(dish, limits) returns layout {
+      layout.count > limits.max_items_per_dish or layout.count == layouts.countless
+    }
+}
+
+pub fn fit(dish: Dish, limits: Limits) -> Outcome {
   claim is_about(result, dish)
   claim is_acceptable(result, limits)
   claim if result is :left_out(_) { may_be_left_out(dish, limits) }

@@ -53,16 +53,6 @@ test "a dish is listed if the service has room for an item for each order" (
   expect fit(dish, limits) is :listed(_)
 }
 
-test "a dish that's left out takes no name from the others" {
-  var crowded = meal()
-  name = each("Meal", "Meal #2")
-  model.change_part(edit crowded, whole_dish, part => part.name = name)
-  menu = Menu { name: "Lunch", dishes: [crowded, plain_dish(), meal(), plain_dish()] }
-  limits = Limits { max_depth: 0, max_options: 1, max_items_per_dish: 1 }
-  expect fit_menu("lunch", menu, "dashly", limits).outcomes.map(outcome => outcome.names())
-    == [[], ["Meal"], [], ["Meal #2"]]
-}
-
 test "what's sold out isn't counted or blamed when a dish doesn't fit" {
   // The napkin, two drinks, and the sauces for both sizes.
   dish = with_sold_out(meal_with_drink(), [5, 6, 7, 8, 9, 10, 11])

@@ -11,10 +11,10 @@ import system
 import ./catalog_files
 import ./documents
 import ./kitchen_file
-import ./listings { ServiceMenu }
 import ./orders_file
 import ./report
 import ./sales { Counter }
+import ./service_menus { ServiceMenu }
 import ./services
 import ./stock
 import ./tickets
@@ -94,7 +94,9 @@ fn export_menus(kitchen_toml: cli.File, services_toml: cli.File, out: cli.File) 
   kitchen = load(kitchen_toml, kitchen_file.parse)
   var menus = List<ServiceMenu>()
   for service, limits in load(services_toml, services.parse) {
-    for key, menu in kitchen.menus { menus.push(listings.fit_menu(key, menu, service, limits)) }
+    for key, menu in kitchen.menus {
+      menus.push(service_menus.fit_menu(key, menu, service, limits))
+    }
   }
 
   summary = report.describe(menus, kitchen.marks, stock.losses(kitchen.menus))

@@ -177,7 +177,7 @@ test "a damaged kitchen file is either refused or exported" (position: u16, new_
   kitchen = kitchen_file.parse(source.utf8_lossy()) catch _ { return }
   for service_key, limits in services.parse(example_services.utf8_lossy()) {
     for key, menu in kitchen.menus {
-      _ = documents.write(listings.fit_menu(key, menu, service_key, limits))
+      _ = documents.write(service_menus.fit_menu(key, menu, service_key, limits))
     }
   }
 }

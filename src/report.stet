@@ -1,6 +1,7 @@
 // Tells the kitchen what became of each dish on each service, and which options are off.
 import ./kitchen { Mark }
-import ./listings { Outcome, ServiceMenu }
+import ./listings { Outcome }
+import ./service_menus { ServiceMenu }
 import ./stock { Loss }
 
 spec fn explains(text: [u8], outcome: Outcome) -> Bool {

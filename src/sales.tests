@@ -1,13 +1,13 @@
 import random
 import ./documents
 import ./kitchen { Dish, Menu }
-import ./listings
 import ./model { add_choice, kitchen_sales, meal, random_dish }
+import ./service_menus
 import ./services { Limits }
 
 fn counter_for(dish: Dish, max_depth: Int, max_options: Int) -> Counter {
   limits = Limits { max_depth, max_options, max_items_per_dish: 10_000 }
-  menu = listings.fit_menu("lunch", Menu { name: "Lunch", dishes: [dish] }, "dashly", limits)
+  menu = service_menus.fit_menu("lunch", Menu { name: "Lunch", dishes: [dish] }, "dashly", limits)
   Counter(documents.write(menu).catalog)
 }
 
