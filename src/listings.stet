@@ -1,12 +1,13 @@
-// What becomes of each dish on a service: it's listed, or else left out with the reasons.
+// What becomes of each dish on a service: it's listed, or else left out with the reason.
 import ./audit
 import ./census
 import ./clashes
-import ./kitchen { Choice, Dish, PartId, whole_dish }
-import ./layouts { Layout }
+import ./kitchen { Dish, whole_dish }
+import ./layouts
 import ./offers { Offer, Order, are_renamed }
 import ./orders
 import ./planner
+import ./reasons { Reason }
 import ./services { Limits }
 import ./stock
 
@@ -46,7 +47,7 @@ pub fn Listing.with_names(take self, names: [Text]) -> Listing {
   Listing { dish, items }
 }
 
-pub data LeftOut { dish: Text, reason: Text, causes: List<Text> }
+pub data LeftOut { dish: Text, reason: Reason }
 pub type Outcome = listed(Listing) | left_out(LeftOut)
 
 pub spec fn is_about(outcome: Outcome, dish: Dish) -> Bool {
@@ -75,11 +76,16 @@ pub fn fit(dish: Dish, limits: Limits) -> Outcome {
   claim is_acceptable(result, limits)
   claim if result is :left_out(_) { may_be_left_out(dish, limits) }
 
-  if not stock.can_order(dish, whole_dish) { return :left_out(explain_shortage(dish)) }
+  if not stock.can_order(dish, whole_dish) {
+    return :left_out(LeftOut { dish: dish.name(), reason: reasons.for_shortage(dish) })
+  }
 
   layout = planner.plan(dish, limits)
   if layout.count > limits.max_items_per_dish or layout.count == layouts.countless {
-    return :left_out(explain(dish, layout, limits))
+    return :left_out(LeftOut {
+      dish: dish.name(),
+      reason: reasons.for_layout(dish, layout, limits),
+    })
   }
 
   var items = layout.variants()
@@ -91,81 +97,4 @@ pub fn fit(dish: Dish, limits: Limits) -> Outcome {
 
   if not census.passes(dish, items) { panic("the planner lost or repeated an order") }
   :listed(Listing { dish, items })
-}
-
-fn explain_shortage(dish: Dish) -> LeftOut {
-  var causes = List<Text>()
-  add_shortages(dish, whole_dish, edit causes)
-  LeftOut { dish: dish.name(), reason: "too many of its options are sold out", causes }
-}
-
-// Follows the required choices that have run short, down to the marks that are to blame.
-fn add_shortages(dish: Dish, id: PartId, edit causes: List<Text>) {
-  part = dish.parts[id]
-  if part.is_sold_out { return }
-  for choice in part.choices {
-    shortage = stock.shortage(dish, choice) else continue
-    _ = causes.push_unique("{part.name} {shortage}.")
-    for option in choice.options { add_shortages(dish, option, edit causes) }
-  }
-}
-
-fn explain(dish: Dish, layout: Layout, limits: Limits) -> LeftOut {
-  var causes = List<Text>()
-  for at, choice in stock.choices_left(dish, whole_dish) {
-    ways = layout.choices()[at].count
-    if ways > 1 {
-      excesses = excesses_of(dish, choice, limits).join(", and ")
-      causes.push("{choice.name} splits it {in_words(ways)} ways, because {excesses}.")
-    }
-  }
-
-  reason = "it would take {in_words(layout.count)} items (the limit is {limits.max_items_per_dish})"
-  LeftOut { dish: dish.name(), reason, causes }
-}
-
-fn in_words(count: Int) -> Text {
-  if count == layouts.countless { "over 9 quintillion" } else { count.with_commas() }
-}
-
-// Says which of the service's limits the choice breaks, not counting what's sold out.
-fn excesses_of(dish: Dish, choice: Choice, limits: Limits) -> List<Text> {
-  var excesses = List<Text>()
-  chain = deepest_chain(dish, choice)
-  if limits.max_depth == 0 {
-    return ["the service has no options"]
-  } else if chain.size > limits.max_depth {
-    excesses.push(
-      "{chain.join(" > ")} is {chain.size} levels deep (the limit is {limits.max_depth})"
-    )
-  }
-
-  add_long_choices(dish, choice, limits.max_options, edit excesses)
-  excesses
-}
-
-fn deepest_chain(dish: Dish, choice: Choice) -> List<Text> {
-  var deepest = List<Text>()
-  for option in choice.options {
-    for below in stock.choices_left(dish, option) {
-      chain = deepest_chain(dish, below)
-      if chain.size > deepest.size { deepest = chain }
-    }
-  }
-
-  [choice.name] + deepest
-}
-
-fn add_long_choices(dish: Dish, choice: Choice, limit: Int, edit excesses: List<Text>) {
-  if choice.options.size > limit {
-    _ = excesses.push_unique(
-      "{choice.name} has {choice.options.size} options (the limit is {limit})"
-    )
-  }
-
-  for option in choice.options {
-    for below in stock.choices_left(dish, option) {
-      add_long_choices(dish, below, limit, edit excesses)
-    }
-  }
 }

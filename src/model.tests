@@ -111,6 +111,13 @@ pub fn meal() -> Dish {
   dish
 }
 
+pub fn meal_with_drink() -> Dish {
+  var dish = meal()
+  add_choice(edit dish, 0, "Napkin", 0, 1, "Yes")
+  add_choice(edit dish, 0, "Drink", 1, 1, "A B C D E F G")
+  dish
+}
+
 // Returns a dish of any shape, with few enough orders to list.
 pub fn random_dish(seed: u64) -> Dish {
   var rng = random.new(seed), dish = plain_dish()

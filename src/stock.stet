@@ -43,18 +43,20 @@ pub fn choices_left(dish: Dish, id: PartId) -> List<Choice> {
   choices
 }
 
-// Returns words such as "needs 1 from Size, which has 0 left", if the choice has run short.
-pub fn shortage(dish: Dish, choice: Choice) -> Text? {
+// A choice that has run short: it has fewer options left than its `min`.
+pub data Shortage { choice: Text, min: Size, left: Size }
+
+pub fn shortage(dish: Dish, choice: Choice) -> Shortage? {
   claim (result is none) == (with_orders(dish, choice).size >= choice.min)
 
   left = options_left(dish, choice).size
   if left >= choice.min { return none }
-  "needs {choice.min} from {choice.name}, which has {left} left"
+  Shortage { choice: choice.name, min: choice.min, left }
 }
 
 // An option that isn't marked, but is off because a choice that it asks has run short. `position`
 // is that of its choice in the kitchen's file, and then its own in that choice.
-pub data Loss { position: (Size, Size), choice: Text, option: Text, shortage: Text }
+pub data Loss { position: (Size, Size), choice: Text, option: Text, shortage: Shortage }
 
 // Each of the choice's options can be ordered, is marked, or is among the losses.
 spec fn accounts_for(losses: [Loss], dish: Dish, choice: Choice) -> Bool {
