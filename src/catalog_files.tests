@@ -1,4 +1,5 @@
 import system { FakeDisk }
+import ./documents
 import ./kitchen { Menu, Money }
 import ./model { meal }
 import ./services { Limits }
@@ -10,8 +11,10 @@ fn menu_on(service: Slug, key: Slug, price: Money = 9) -> ServiceMenu {
   service_menus.fit_menu(key, Menu { name: "Lunch", dishes: [dish] }, service, limits)
 }
 
+fn catalog_of(menu: ServiceMenu) -> Catalog { documents.write(menu).catalog }
+
 fn files_of(menus: [ServiceMenu]) -> List<File> {
-  files = menus.map(menu => catalog_file(menu, catalogs.of_menu(menu, blank_rows())))
+  files = menus.map(menu => catalog_file(menu, catalog_of(menu)))
   files + [index_file(menus, Map.of(files, file => (file.name, file.seal)))]
 }
 
@@ -24,8 +27,6 @@ fn disk_with_export() -> FakeDisk {
   disk
 }
 
-fn blank_rows() -> List<List<Text>> { List.filled(9, ["id", "", "Side"]) }
-
 with Fs, Disk, FileInfo, FileControl = disk_with_export()
 
 fn lunch(service: Str) -> MenuKey { MenuKey { service, menu: "lunch" } }
@@ -36,8 +37,7 @@ fn problem(wanted: MenuKey) -> Text {
 }
 
 test "a catalog reads back as it was saved" {
-  expect load("out", [lunch("dashly")]).values()
-    == [catalogs.of_menu(menu_on("dashly", "lunch"), blank_rows())]
+  expect load("out", [lunch("dashly")]).values() == [catalog_of(menu_on("dashly", "lunch"))]
 }
 
 test "a menu that the export never had isn't found" {
@@ -144,8 +144,7 @@ test "however two exports are mixed, a menu reads as its index's export had it, 
 
     if found == right {
       exported = today.menus().filter(menu => menu.service == key.service and menu.key == key.menu)
-      expect load("out", [key]).values()
-        == exported.map(menu => catalogs.of_menu(menu, blank_rows()))
+      expect load("out", [key]).values() == exported.map(menu => catalog_of(menu))
     } else {
       expect problem(key).starts_with("out/{name}: ")
     }

@@ -5,7 +5,6 @@
 import json { Json }
 import ./kitchen { Money, PartId }
 import ./offers { Offer }
-import ./service_menus { ServiceMenu }
 
 pub data Catalog { name: Text, dishes: List<Dish>, items: List<Item> }
   where every item in items {
@@ -43,25 +42,49 @@ fn picks_within(item: Item, parts: Size) -> Bool {
     and item.options.all(option => option.entry.picks.all(pick => pick < parts))
 }
 
-// The ids and the ways down are taken from the cooks' table, so the two can't disagree. It has a
-// row for each item and option, in the order of the XML.
-const id_column = 0
-const group_column = 2
+// Makes a catalog of what it's given, which has to come in the order of the XML. An item belongs to
+// the latest dish, and a group or an option to the latest item.
+pub type Builder { dishes: List<Dish> = [], items: List<Draft> = [] }
 
-pub fn of_menu(menu: ServiceMenu, rows: [List<Text>]) -> Catalog {
-  var dishes = List<Dish>(), items = List<Item>(), first_row = 0
-  for outcome in menu.outcomes {
-    :listed(listing) = outcome else continue
-    for offer in listing.items {
-      item = flattened(offer, dishes.size, rows[first_row..])
-      first_row += 1 + item.options.size
-      items.push(item)
-    }
+// An item that's still growing. Item's own `where` would go over it again at each addition.
+data Draft { dish: Size, entry: Entry, groups: List<Group> = [], options: List<Option> = [] }
 
-    dishes.push(Dish { labels: labels_of(listing.dish) })
+pub fn Builder.new() -> Builder { Builder {} }
+
+pub fn Builder.add_dish(edit self, dish: kitchen.Dish) {
+  @dishes.push(Dish { labels: labels_of(dish) })
+}
+
+pub fn Builder.add_item(edit self, id: Str, item: Offer) {
+  @items.push(Draft { dish: @dishes.size - 1, entry: entry_of(id, item) })
+}
+
+// Returns the group's position in its item.
+pub fn Builder.add_group(edit self, way: Str, group: offers.Group, owner: Size?) -> Size {
+  edit groups = @items[@items.size - 1].groups
+  groups.push(Group { way, min: group.min, max: group.max, owner })
+  groups.size - 1
+}
+
+// Returns the option's position in its item.
+pub fn Builder.add_option(edit self, id: Str, option: Offer, group: Size) -> Size {
+  edit options = @items[@items.size - 1].options
+  options.push(Option { entry: entry_of(id, option), group })
+  options.size - 1
+}
+
+pub fn Builder.finish(take self, name: Str) -> Catalog {
+  var items = List<Item>()
+  for draft in take @items {
+    Draft { dish, entry, groups, options } = take draft
+    items.push(Item { dish, entry, groups, options })
   }
 
-  Catalog { name: menu.name, dishes, items }
+  Catalog { name, dishes: take @dishes, items }
+}
+
+fn entry_of(id: Str, offer: Offer) -> Entry {
+  Entry { id, name: offer.name, price: offer.price, picks: offer.picks }
 }
 
 fn labels_of(dish: kitchen.Dish) -> List<Label> {
@@ -76,31 +99,4 @@ fn labels_of(dish: kitchen.Dish) -> List<Label> {
   }
 
   labels
-}
-
-// The first of the rows is the item's own.
-fn flattened(item: Offer, dish: Size, rows: [List<Text>]) -> Item {
-  var builder = ItemBuilder { option_rows: rows[1..] }
-  builder.add_groups(item, owner: none)
-  Item { dish, entry: entry_of(item, rows[0]), groups: builder.groups, options: builder.options }
-}
-
-data ItemBuilder { option_rows: [List<Text>], groups: List<Group> = [], options: List<Option> = [] }
-
-fn ItemBuilder.add_groups(edit self, offer: Offer, owner: Size?) {
-  for group in offer.groups {
-    // The next row is that of the group's first option.
-    way = @option_rows[@options.size][group_column]
-    group_at = @groups.size
-    @groups.push(Group { way, min: group.min, max: group.max, owner })
-    for option in group.options {
-      at = @options.size
-      @options.push(Option { entry: entry_of(option, @option_rows[at]), group: group_at })
-      @add_groups(option, owner: at)
-    }
-  }
-}
-
-fn entry_of(offer: Offer, row: [Text]) -> Entry {
-  Entry { id: row[id_column], name: offer.name, price: offer.price, picks: offer.picks }
 }

@@ -1,6 +1,8 @@
+import csv
 import ./documents
 import ./kitchen { Menu }
 import ./model { meal, random_dish }
+import ./service_menus { ServiceMenu }
 import ./services { Limits }
 
 fn service_menu(dishes: [kitchen.Dish], limits: Limits) -> ServiceMenu {
@@ -59,7 +61,7 @@ fn Item.is_copy(self, at: Size?, offer: Offer) -> Bool {
 type Levels = Int where 0 <= it <= 4
 type Few = Int where 1 <= it <= 8
 
-test "a catalog has just the listed items, with the XML's ids" (
+test "a catalog has just the listed items, with the XML's ids and the table's ways down" (
   seeds: [u64; 3],
   max_depth: Levels,
   max_options: Few,
@@ -78,4 +80,9 @@ test "a catalog has just the listed items, with the XML's ids" (
   tags = written.xml.lines().filter(line => line.contains(" price="))
   expect items.flat_map(item => [item.entry.id] + item.options.map(option => option.entry.id))
     == tags.map(tag => "{tag.split('"').list()[1]}")
+
+  option_rows = csv.rows(written.cooks_table, ',')[1..].filter(row => not row[2].is_empty())
+  expect option_rows.map(row => (row[0], row[2])) == items.flat_map(item => {
+    item.options.map(option => (option.entry.id, item.groups[option.group].way))
+  })
 }

@@ -1,5 +1,5 @@
-// Writes a service's XML menu and the cooks' table. One walk makes both, so each item and option in
-// the menu has its row in the table. The catalog for tickets is made from that table.
+// Writes a service's XML menu, the cooks' table and the catalog for tickets. One walk makes all
+// three. It works out each id and each way down once, and gives it to each, so they can't disagree.
 import codec
 import csv
 import sha256
@@ -31,11 +31,11 @@ pub fn write(menu: ServiceMenu) -> Documents {
     attributes: [("id", menu.key), ("name", menu.name), ("service", menu.service)],
   }
 
-  MenuWriter { elements, rows, .. } = take walk(menu)
+  MenuWriter { elements, rows, catalog, .. } = take walk(menu)
   Documents {
     xml: XmlWriter.to_document([root] + elements),
     cooks_table: to_csv(rows),
-    catalog: catalogs.of_menu(menu, rows),
+    catalog: catalog.finish(menu.name),
   }
 }
 
@@ -66,6 +66,7 @@ fn to_csv(rows: [List<Text>]) -> Text {
 type MenuWriter {
   elements: List<Element> = [],
   rows: List<List<Text>> = [],
+  catalog: catalogs.Builder = catalogs.Builder(),
   ids: Set<Text> = Set(),
   written: ProofOnly<List<Entry>> = proof_only([]),
 }
@@ -73,17 +74,24 @@ type MenuWriter {
   claim contents.translate(@rows, @elements, @written)
   claim every element in @elements { @ids.has(id_of(element)) }
 
-// Where an offer is in the menu. An item is in no group. An option's group is given by the whole
-// way down from its item, such as "Side: Fries > Size".
-data Place { dish: read Dish, item: Str, parent_id: Text, group: Text? = none, level: Size = 1 }
+// Where an offer is in the menu. An item is in no group.
+data Place { dish: read Dish, item: Str, parent_id: Text, group: InGroup? = none, level: Size = 1 }
+
+// An option's group, by the whole way down from its item, such as "Side: Fries > Size", and by its
+// position in the catalog's item.
+data InGroup { way: Text, position: Size }
+
+// The offer that has a group. If it's an option, `position` is where it is in the catalog's item.
+data Owner { id: Str, name: Str, position: Size? }
 
 spec fn spot_of(place: Place) -> Spot {
-  Spot { dish: place.dish, item: place.item.bytes, way: place.group?.bytes, level: place.level }
+  Spot { dish: place.dish, item: place.item.bytes, way: place.group?.way.bytes, level: place.level }
 }
 
 fn MenuWriter.add_listing(edit self, listing: Listing, menu_id: Str) {
   claim @written == old @written + contents.of_items(listing.dish, listing.items)
 
+  @catalog.add_dish(listing.dish)
   for item in listing.items {
     @add_offer(item, Place { dish: listing.dish, item: item.name, parent_id: menu_id })
   }
@@ -93,17 +101,32 @@ fn MenuWriter.add_offer(edit self, offer: Offer, place: Place) {
   claim @written == old @written + contents.of_offer(offer, spot_of(place))
 
   id = @start_offer(offer, place)
-  for group in offer.groups { @add_group(group, id, offer.name, place) }
+  var owner = Owner { id, name: offer.name, position: none }
+  if place.group is some(group) {
+    owner.position = @catalog.add_option(id, offer, group.position)
+  } else {
+    @catalog.add_item(id, offer)
+  }
+
+  for group in offer.groups { @add_group(group, owner, place) }
 }
 
-// The owner is the offer that has the group, and `place` is where that offer is.
-fn MenuWriter.add_group(edit self, group: Group, owner_id: Str, owner: Str, place: Place) {
-  claim @written == old @written + contents.of_group(group, owner, spot_of(place))
+// `place` is where the group's owner is.
+fn MenuWriter.add_group(edit self, group: Group, owner: Owner, place: Place) {
+  claim @written == old @written + contents.of_group(group, owner.name, spot_of(place))
 
-  id = @start_group(group, owner_id, place.level + 1)
-  above = if place.group is some(way) { "{way}: {owner} > " } else { "" }
-  inside = Place { ..place, parent_id: id, group: "{above}{group.name}", level: place.level + 2 }
-  prove spot_of(inside) == contents.spot_in(group, owner, spot_of(place))
+  id = @start_group(group, owner.id, place.level + 1)
+  above = if place.group is some(outer) { "{outer.way}: {owner.name} > " } else { "" }
+  way = "{above}{group.name}"
+  position = @catalog.add_group(way, group, owner.position)
+  inside = Place {
+    ..place,
+    parent_id: id,
+    group: InGroup { way, position },
+    level: place.level + 2,
+  }
+
+  prove spot_of(inside) == contents.spot_in(group, owner.name, spot_of(place))
   for at, option in group.options {
     invariant @written
       == old @written
@@ -126,7 +149,7 @@ fn MenuWriter.start_offer(edit self, offer: Offer, place: Place) -> Text {
   row: List<Text> = [
     id,
     place.item,
-    place.group else "",
+    place.group?.way else "",
     option,
     price,
     place.dish.name(),
