@@ -7,33 +7,31 @@ import json { Json }
 import sha256
 import ./catalogs { Catalog }
 import ./names { Slug }
-import ./service_menus { ServiceMenu }
 
 // Each catalog's checksum, by its file's name.
-pub type Seals = Map<Text, Text>
+type Seals = Map<Text, Text>
 
 // Every menu is exported for every service. An earlier version saved no seals.
-data Index { services: Set<Slug>, menus: Set<Slug>, seals: Seals = Map() }
+pub type Index { services: Set<Slug>, menus: Set<Slug>, seals: Seals = Map() }
 Index is Json { is_saved = true }
 
 const index_name = "menus.dat"
 
 // The name is a path inside the export.
-pub data File { name: Text, seal: Text, contents: Text }
+pub type File { pub readonly name: Text, pub readonly contents: Text, seal: Text }
 
-pub fn index_file(menus: [ServiceMenu], take seals: Seals) -> File {
-  index = Index {
-    services: Set.of(menus.map(menu => menu.service)),
-    menus: Set.of(menus.map(menu => menu.key)),
-    seals,
-  }
+pub fn Index.new() -> Index { Index { services: Set(), menus: Set() } }
 
-  sealed(index_name, json.encode(index))
+// Lists the catalog in the index, and returns its file.
+pub fn Index.add(edit self, service: Slug, menu: Slug, catalog: Catalog) -> File {
+  file = sealed(catalog_name(service, menu), json.encode(catalog))
+  @services.add(service)
+  @menus.add(menu)
+  @seals[file.name] = file.seal
+  file
 }
 
-pub fn catalog_file(menu: ServiceMenu, catalog: Catalog) -> File {
-  sealed(catalog_name(menu.service, menu.key), json.encode(catalog))
-}
+pub fn Index.to_file(self) -> File { sealed(index_name, json.encode(self)) }
 
 fn catalog_name(service: Str, menu: Str) -> Text { "{service}/{menu}.dat" }
 

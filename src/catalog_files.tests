@@ -2,6 +2,7 @@ import system { FakeDisk }
 import ./documents
 import ./kitchen { Menu, Money }
 import ./model { meal }
+import ./service_menus { ServiceMenu }
 import ./services { Limits }
 
 fn menu_on(service: Slug, key: Slug, price: Money = 9) -> ServiceMenu {
@@ -14,8 +15,12 @@ fn menu_on(service: Slug, key: Slug, price: Money = 9) -> ServiceMenu {
 fn catalog_of(menu: ServiceMenu) -> Catalog { documents.write(menu).catalog }
 
 fn files_of(menus: [ServiceMenu]) -> List<File> {
-  files = menus.map(menu => catalog_file(menu, catalog_of(menu)))
-  files + [index_file(menus, Map.of(files, file => (file.name, file.seal)))]
+  var index = Index(), files = List<File>()
+  for menu in menus {
+    files.push(index.add(menu.service, menu.key, catalog_of(menu)))
+  }
+
+  files + [index.to_file()]
 }
 
 fn disk_with_export() -> FakeDisk {

@@ -74,18 +74,17 @@ fn save(out: Path, menus: [ServiceMenu], summary: Str) {
   }
 
   file_trees.save_tree_with(out, options, (edit tree) => {
-    var seals: catalog_files.Seals = Map()
+    var index = catalog_files.Index()
     for menu in menus {
       written = documents.write(menu)
       tree.add_file("{menu.service}/{menu.key}.xml", add => add(written.xml))
       tree.add_file("{menu.service}/{menu.key}.csv", add => add(written.cooks_table))
-      catalog = catalog_files.catalog_file(menu, written.catalog)
+      catalog = index.add(menu.service, menu.key, written.catalog)
       tree.add_file(catalog.name, add => add(catalog.contents))
-      seals[catalog.name] = catalog.seal
     }
 
-    index = catalog_files.index_file(menus, seals)
-    tree.add_file(index.name, add => add(index.contents))
+    index_file = index.to_file()
+    tree.add_file(index_file.name, add => add(index_file.contents))
     tree.add_file("report.txt", add => add(summary))
   })
 }
