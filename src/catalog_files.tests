@@ -1,6 +1,7 @@
 import system { FakeDisk }
 import ./documents
-import ./kitchen { Menu, Money }
+import ./helpers { fit_lunch }
+import ./kitchen { Money }
 import ./model { meal }
 import ./service_menus { ServiceMenu }
 import ./services { Limits }
@@ -9,7 +10,7 @@ fn menu_on(service: Slug, key: Slug, price: Money = 9) -> ServiceMenu {
   var dish = meal()
   model.change_part(edit dish, 0, part => part.price = price)
   limits = Limits { max_depth: 1, max_options: 9, max_items_per_dish: 1 }
-  service_menus.fit_menu(key, Menu { name: "Lunch", dishes: [dish] }, service, limits)
+  fit_lunch([dish], limits, service, key)
 }
 
 fn catalog_of(menu: ServiceMenu) -> Catalog { documents.write(menu).catalog }

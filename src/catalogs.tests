@@ -1,17 +1,12 @@
 import csv
 import ./documents
-import ./kitchen { Menu }
+import ./helpers { Few, Levels, fit_lunch }
 import ./model { meal, random_dish }
-import ./service_menus { ServiceMenu }
 import ./services { Limits }
-
-fn service_menu(dishes: [kitchen.Dish], limits: Limits) -> ServiceMenu {
-  service_menus.fit_menu("lunch", Menu { name: "Lunch", dishes }, "dashly", limits)
-}
 
 fn meal_as_written() -> Catalog {
   limits = Limits { max_depth: 3, max_options: 9, max_items_per_dish: 1 }
-  documents.write(service_menu([meal()], limits)).catalog
+  documents.write(fit_lunch([meal()], limits)).catalog
 }
 
 test "each part is labeled with its choice, and how far down it is" {
@@ -58,16 +53,13 @@ fn Item.is_copy(self, at: Size?, offer: Offer) -> Bool {
   true
 }
 
-type Levels = Int where 0 <= it <= 4
-type Few = Int where 1 <= it <= 8
-
 test "a catalog has just the listed items, with the XML's ids and the table's ways down" (
   seeds: [u64; 3],
   max_depth: Levels,
   max_options: Few,
 ) {
   limits = Limits { max_depth, max_options, max_items_per_dish: 12 }
-  menu = service_menu(seeds.map(seed => random_dish(seed)), limits)
+  menu = fit_lunch(seeds.map(seed => random_dish(seed)), limits)
   written = documents.write(menu)
   items = written.catalog.items
   listed = menu.outcomes.flat_map(outcome => {

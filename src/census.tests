@@ -50,13 +50,15 @@ test "one lost order is caught among more than an Int can count" {
   expect not passes(dish, [item])
 }
 
-type Levels = Int where 1 <= it <= 3
-type Few = Int where 2 <= it <= 8
+// These are narrower than the usual limits. Damage is done to groups, and with no levels an item
+// has none. With one option to a group, there would be none to drop or to pick along with it.
+type SomeLevels = Int where 1 <= it <= 3
+type Several = Int where 2 <= it <= 8
 
 test "the census agrees with listing every order" (
   seed: u64,
-  max_depth: Levels,
-  max_options: Few,
+  max_depth: SomeLevels,
+  max_options: Several,
   damages: List<(Small, Small, List<Small>, Damage)>,
 ) {
   dish = random_dish(seed)

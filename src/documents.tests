@@ -1,11 +1,11 @@
 import glue
-import ./kitchen { Menu }
+import ./helpers { fit_lunch }
 import ./model { add_choice, meal, plain_dish }
 import ./services { Limits }
 
 fn written(dish: Dish, max_depth: Size = 1) -> Documents {
   limits = Limits { max_depth, max_options: 9, max_items_per_dish: 1 }
-  write(service_menus.fit_menu("lunch", Menu { name: "Lunch", dishes: [dish] }, "dashly", limits))
+  write(fit_lunch([dish], limits))
 }
 
 fn rows_for(dish: Dish) -> List<List<Text>> { csv.rows(written(dish).cooks_table, ',') }

@@ -1,3 +1,4 @@
+import ./helpers { mistake_in }
 import ./model
 
 const example_bytes: [u8] = embed "../example/kitchen.toml"
@@ -9,14 +10,9 @@ fn burger_meal(source: Str) -> Dish {
   (menus.get("burgers") else panic("the example has this menu")).dishes[0]
 }
 
-fn mistake_in(source: Str) -> Text {
-  _ = parse(source) catch e { return e.message }
-  "no mistake"
-}
-
 // Returns what's wrong with the example after one edit.
 fn mistake_after(original: Str, edited: Str) -> Text {
-  mistake_in(example().replace(original, edited))
+  mistake_in(example().replace(original, edited), parse)
 }
 
 test "a choice is spelled out at each use, and the size sets the sauce's price" {
@@ -144,7 +140,7 @@ test "a mark hides no mistake" {
     ("0.65", "92233720368547758.07"),
   )
   source = example().replace(original, edited)
-  expect mistake_in(source) != "no mistake"
-  expect mistake_in(marked(source, ["Fries", "Small", "Large", "Aioli", "Bacon"]))
-    == mistake_in(source)
+  expect mistake_in(source, parse) != "no mistake"
+  expect mistake_in(marked(source, ["Fries", "Small", "Large", "Aioli", "Bacon"]), parse)
+    == mistake_in(source, parse)
 }

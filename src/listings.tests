@@ -1,12 +1,10 @@
+import ./helpers { Few, Levels }
 import ./model { kitchen_sales, meal_with_drink, random_dish }
 
 test "a dish that needs just as many items as the service allows is listed" {
   outcome = fit(meal_with_drink(), Limits { max_depth: 1, max_options: 2, max_items_per_dish: 12 })
   expect outcome is :listed(listing) and listing.items.size == 12
 }
-
-type Levels = Int where 0 <= it <= 4
-type Few = Int where 1 <= it <= 8
 
 test "a dish is listed if the service has room for an item for each order" (
   seed: u64,

@@ -1,3 +1,5 @@
+import ./helpers { mistake_in }
+
 const soup_toml = """
   [[orders]]
   service = "flat"
@@ -9,8 +11,7 @@ const soup_toml = """
 
 // Returns what's wrong with the order after one edit.
 fn mistake_after(original: Str, edited: Str) -> Text {
-  _ = parse(soup_toml.replace(original, edited)) catch e { return e.message }
-  "no mistake"
+  mistake_in(soup_toml.replace(original, edited), parse)
 }
 
 test "an order is read as it's written" {

@@ -1,6 +1,7 @@
 import random
 import ./audit
 import ./census
+import ./helpers { Few, Levels }
 import ./model { add_choice, kitchen_sales, meal, plain_dish, random_dish, service_sales }
 import ./offers { Offer }
 
@@ -245,9 +246,6 @@ fn have_distinct_names(siblings: [Offer]) -> Bool {
     and Set.of(siblings.map(offer => offer.name)).size == siblings.size
     and siblings.all(offer => offer.groups.all(group => have_distinct_names(group.options)))
 }
-
-type Levels = Int where 0 <= it <= 4
-type Few = Int where 1 <= it <= 8
 
 test "any dish keeps exactly its orders and prices, within any limits" (
   seed: u64,

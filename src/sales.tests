@@ -1,14 +1,13 @@
 import random
 import ./documents
-import ./kitchen { Dish, Menu }
+import ./helpers { Few, Levels, fit_lunch }
+import ./kitchen { Dish }
 import ./model { add_choice, kitchen_sales, meal, random_dish }
-import ./service_menus
 import ./services { Limits }
 
 fn counter_for(dish: Dish, max_depth: Int, max_options: Int) -> Counter {
   limits = Limits { max_depth, max_options, max_items_per_dish: 10_000 }
-  menu = service_menus.fit_menu("lunch", Menu { name: "Lunch", dishes: [dish] }, "dashly", limits)
-  Counter(documents.write(menu).catalog)
+  Counter(documents.write(fit_lunch([dish], limits)).catalog)
 }
 
 // Returns the food and the cents for a meal with these options, or else why it's refused.
@@ -48,9 +47,6 @@ test "the first group in the XML to be miscounted is named, however deep it is" 
   expect answer([fries]) == "Side: Fries > Size takes 1 to 1, not 0"
   expect answer([salad]) == "Drink takes 1 to 1, not 0"
 }
-
-type Levels = Int where 0 <= it <= 4
-type Few = Int where 1 <= it <= 8
 
 test "whatever is sold is one of the kitchen's orders, at its price" (
   seed: u64,

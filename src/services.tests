@@ -1,9 +1,6 @@
-const dashly = "[services.dashly]\nmax_depth = 2\nmax_options = 10\nmax_items_per_dish = 4"
+import ./helpers { mistake_in }
 
-fn mistake_in(source: Str) -> Text {
-  _ = parse(source) catch e { return e.message }
-  "no mistake"
-}
+const dashly = "[services.dashly]\nmax_depth = 2\nmax_options = 10\nmax_items_per_dish = 4"
 
 test "a service's limits are read" {
   expect parse(dashly).get("dashly")
@@ -11,13 +8,14 @@ test "a service's limits are read" {
 }
 
 test "limits that make no sense are refused" {
-  expect mistake_in(dashly.replace("2", "-1")) == "services.dashly.max_depth: can't be negative"
-  expect mistake_in(dashly.replace("10", "0"))
+  expect mistake_in(dashly.replace("2", "-1"), parse)
+    == "services.dashly.max_depth: can't be negative"
+  expect mistake_in(dashly.replace("10", "0"), parse)
     == "services.dashly.max_options: has to be at least 1"
-  expect mistake_in("[services]") == "services: needs at least one service"
+  expect mistake_in("[services]", parse) == "services: needs at least one service"
 }
 
 test "a service's key can't lead out of the output folder" {
-  expect mistake_in(dashly.replace("dashly", `"../up"`))
+  expect mistake_in(dashly.replace("dashly", `"../up"`), parse)
     == "services.../up: its name has to be made of a-z, 0-9, - and _"
 }

@@ -1,7 +1,7 @@
 import ./documents
-import ./kitchen { Menu, Money }
+import ./helpers { fit_lunch }
+import ./kitchen { Money }
 import ./model { meal }
-import ./service_menus
 import ./services { Limits }
 
 // The meal is on the lunch menu of the services a and "a b".
@@ -9,8 +9,7 @@ fn counters(price: Money) -> Map<MenuKey, Counter> {
   var dish = meal()
   model.change_part(edit dish, 0, part => part.price = price)
   limits = Limits { max_depth: 3, max_options: 9, max_items_per_dish: 1 }
-  menu = service_menus.fit_menu("lunch", Menu { name: "Lunch", dishes: [dish] }, "a", limits)
-  counter = Counter(documents.write(menu).catalog)
+  counter = Counter(documents.write(fit_lunch([dish], limits, service: "a")).catalog)
   Map.of(["a", "a b"], service => (MenuKey { service, menu: "lunch" }, counter))
 }
 

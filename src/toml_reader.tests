@@ -1,12 +1,11 @@
+import ./helpers { mistake_in }
+
 type Amount = Decimal(2)
 data Sample is Json { amount: Amount }
 
-fn cents(amount: Str) -> Int { decode<Sample>("amount = {amount}").amount.units }
+fn parse(source: Str) -> Sample { decode<Sample>(source) }
 
-fn mistake_in(source: Str) -> Text {
-  _ = decode<Sample>(source) catch e { return e.message }
-  "no mistake"
-}
+fn cents(amount: Str) -> Int { parse("amount = {amount}").amount.units }
 
 test "amounts are exact, however TOML spells them" {
   expect cents("0.29") == 29
@@ -22,14 +21,16 @@ test "an amount that isn't whole cents is refused" {
 }
 
 test "a mistake says where it is" {
-  expect mistake_in("\namount = ?") == "Invalid value (at line 2, column 10)"
-  expect mistake_in("[services]") == "services: isn't allowed here"
-  expect mistake_in("") == "amount: is needed"
-  expect mistake_in("amount = 1\namonut = 2") == "amonut: isn't allowed here. Did you mean amount?"
+  expect mistake_in("\namount = ?", parse) == "Invalid value (at line 2, column 10)"
+  expect mistake_in("[services]", parse) == "services: isn't allowed here"
+  expect mistake_in("", parse) == "amount: is needed"
+  expect mistake_in("amount = 1\namonut = 2", parse)
+    == "amonut: isn't allowed here. Did you mean amount?"
 }
 
 test "a byte-order mark is skipped" { expect decode<Sample>("\u{feff}amount = 1").amount == 1 }
 
 test "nesting that would overflow Python's stack is refused" {
-  expect mistake_in("amount = {"[".repeat(5000)}") == "its tables or arrays are nested too deeply"
+  expect mistake_in("amount = {"[".repeat(5000)}", parse)
+    == "its tables or arrays are nested too deeply"
 }
