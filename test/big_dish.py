@@ -3,15 +3,10 @@
 
 The time has to grow with the number of options, and not with its square.
 """
-import os
 import resource
-import subprocess
 from pathlib import Path
 
-
-def choice(key, count, *settings):
-    options = ", ".join(f"{{name = '{key} {n}', price = 0.{n:02}}}" for n in range(count))
-    return "\n".join([f"[choices.{key}]", f"name = '{key}'", f"options = [{options}]", *settings])
+from helpers import choice, run_program
 
 
 def bowl(bases):
@@ -49,9 +44,7 @@ def export(kitchen, depth, out):
     start = cpu_seconds()
     Path("kitchen").write_text("\n".join(kitchen))
     Path("services").write_text(f"services.s = {{max_depth = {depth}, max_options = 50, max_items_per_dish = 500}}")
-    run = subprocess.run(
-        [os.environ["PROGRAM"], "kitchen", "services", out], capture_output=True, text=True, timeout=60
-    )
+    run = run_program("kitchen", "services", out, timeout=60)
     assert run.returncode == 0, (run.stdout, run.stderr)
     return cpu_seconds() - start
 
@@ -68,7 +61,7 @@ assert Path("largest/s/m.xml").read_text().count("<option ") == 111_110
 # With every topping sold out, the shortage reaches the dish by 10,000 ways, but each cause is given once.
 kitchen = "\n".join(bowl(10)).replace("name = 'topping ", "sold_out = true, name = 'topping ")
 Path("kitchen").write_text(kitchen)
-run = subprocess.run([os.environ["PROGRAM"], "kitchen", "services", "none"], capture_output=True, text=True, timeout=60)
+run = run_program("kitchen", "services", "none", timeout=60)
 causes, _, also_off = run.stdout.partition("Sold out: ")
 assert (run.returncode, causes.count("which has 0 left."), run.stdout.count("Sold out: ")) == (1, 41, 10), run.stderr
 assert also_off.count("Also off: ") == 40

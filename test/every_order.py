@@ -16,7 +16,6 @@ import itertools
 import os
 import random
 import re
-import subprocess
 import tomllib
 from collections import Counter, defaultdict
 from decimal import Decimal
@@ -24,6 +23,7 @@ from pathlib import Path
 from xml.etree import ElementTree
 
 import ticket_model
+from helpers import run_program
 
 MAX_ORDERS = 300
 SERVICES = {
@@ -281,7 +281,7 @@ def check_menu(path, limits, expected, report):
 
 
 def check_export(out, expected, ending=""):
-    run = subprocess.run([os.environ["PROGRAM"], "kitchen", "services", out], capture_output=True, text=True)
+    run = run_program("kitchen", "services", out)
     assert run.returncode == int("LEFT OUT" in run.stdout), (out, run.stderr)
     assert run.stdout.endswith(ending), (out, ending)
     sections = re.split(r"\n(?=\S)", run.stdout.removesuffix(ending))
@@ -293,7 +293,7 @@ def check_export(out, expected, ending=""):
 
 
 def check_refusal(out, message):
-    run = subprocess.run([os.environ["PROGRAM"], "kitchen", "services", out], capture_output=True, text=True)
+    run = run_program("kitchen", "services", out)
     assert (run.returncode, run.stdout, run.stderr) == (2, "", f"flatten-menus: kitchen: {message}\n"), (out, message)
     assert not Path(out).exists()
 
@@ -339,7 +339,7 @@ def check_marks(rng, kitchen, unmarked, out):
         ticket_model.check_tickets(rng, kitchen, out, met)
 
     write_kitchen(with_marked_deleted(kitchen))
-    subprocess.run([os.environ["PROGRAM"], "kitchen", "services", f"{out}-deleted"], capture_output=True)
+    run_program("kitchen", "services", f"{out}-deleted")
     for file in [*Path(out).glob("*/*.xml"), *Path(out).glob("*/*.csv")]:
         assert file.read_bytes() == Path(f"{out}-deleted", file.relative_to(out)).read_bytes(), file
 

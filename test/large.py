@@ -1,14 +1,8 @@
 #!/usr/bin/env python3
 """Runs $PROGRAM on a large kitchen, whose dishes each have over a trillion possible orders."""
-import os
-import subprocess
 from pathlib import Path
 
-
-def choice(key, count, *settings):
-    options = ", ".join(f"{{name = '{key} {n}', price = 0.{n:02}}}" for n in range(count))
-    return "\n".join([f"[choices.{key}]", f"name = '{key}'", f"options = [{options}]", *settings])
-
+from helpers import choice, run_program
 
 dishes = ", ".join(
     f"{{name = 'Meal {n}', price = 9.50, choices = ['side', 'drink', 'topping']}}" for n in range(40)
@@ -26,7 +20,7 @@ Path("services").write_text("\n".join(
     for depth in range(4)
 ))
 
-run = subprocess.run([os.environ["PROGRAM"], "kitchen", "services", "out"], capture_output=True, text=True)
+run = run_program("kitchen", "services", "out")
 assert run.returncode == 1, run.stderr
 assert run.stdout.count(": 40 of 40 dishes exported") == 15
 assert run.stdout.count(": 0 of 40 dishes exported") == 5

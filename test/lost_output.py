@@ -1,21 +1,17 @@
 #!/usr/bin/env python3
 """Runs both of $PROGRAM's commands with an output that takes nothing, or only a part."""
-import os
-import subprocess
 from pathlib import Path
 
-
-def start(arguments, output):
-    return subprocess.Popen([os.environ["PROGRAM"], *arguments], stdout=output, stderr=subprocess.PIPE, text=True)
+from helpers import run_program, start
 
 
 def to_full_disk(arguments):
     with open("/dev/full", "w") as full:
-        return start(arguments, full)
+        return start(*arguments, stdout=full)
 
 
 def to_reader_that_stops(arguments):
-    run = start(arguments, subprocess.PIPE)
+    run = start(*arguments)
     assert run.stdout.read(1), arguments
     run.stdout.close()
     return run
@@ -47,7 +43,13 @@ for items, usual_code in [(2, 0), (1, 1)]:
 
         # The export stays.
         assert Path(out, "report.txt").read_text().endswith(f"Sold out: C: {NAME}\n")
-        assert start(["tickets", "orders", out], subprocess.DEVNULL).wait() == usual_code
+        assert run_program("tickets", "orders", out).returncode == usual_code
+
+# A short ticket could be lost in a buffer. This one is underpaid, which alone would give exit code 1.
+Path("kitchen").write_text("menus.m = {name = 'M', dishes = [{name = 'Soup', price = 4}]}")
+Path("orders").write_text("orders = [{service = 's', ref = '7', menu = 'm', paid = 3, lines = [{item = 'Soup'}]}]")
+assert run_program("kitchen", "services", "short").returncode == 0
+expect_loss(to_full_disk(["tickets", "orders", "short"]))
 
 # With no orders there's nothing to lose.
 Path("orders").write_text("")

@@ -1,12 +1,13 @@
 #!/usr/bin/env python3
 """Runs $PROGRAM's tickets command on a great many orders, and on a very deep menu."""
 import os
-import subprocess
 from pathlib import Path
 
+from helpers import run_program
 
-def run(*arguments):
-    done = subprocess.run([os.environ["PROGRAM"], *arguments], capture_output=True, text=True, timeout=120)
+
+def output_of(*arguments):
+    done = run_program(*arguments, timeout=120)
     assert done.returncode == 0, done.stderr
     return done.stdout
 
@@ -29,7 +30,7 @@ Path("kitchen").write_text("\n".join([
     ),
 ]))
 Path("services").write_text(f"services.s = {{max_depth = {DEPTH}, max_options = {TOPPINGS}, max_items_per_dish = 1}}")
-run("kitchen", "services", "out")
+output_of("kitchen", "services", "out")
 
 # All that tickets need moves with the export. A menu that no order uses isn't even opened.
 Path("kitchen").unlink()
@@ -43,7 +44,7 @@ Path("orders").write_text("".join([
     *(order(n, 999 * 2, "Bowl", [f"Topping: T{n % TOPPINGS}"]) for n in range(ORDERS)),
 ]))
 before = {path: path.stat().st_mtime_ns for path in Path().rglob("*")}
-deep, wide, *others = run("tickets", "orders", "moved").split("\n\n")
+deep, wide, *others = output_of("tickets", "orders", "moved").split("\n\n")
 assert deep.splitlines()[2:-1] == ["  " * (n + 1) + "C: o" for n in range(DEPTH)]
 assert wide.splitlines()[2:-1] == [f"  Topping: T{n}" for n in range(TOPPINGS)]
 assert [each.splitlines()[2] for each in others] == [f"  Topping: T{n % TOPPINGS}" for n in range(ORDERS)]

@@ -42,10 +42,3 @@ expect_text err 'no such file or folder'
 
 expect_exit 0 "$PROGRAM" --help
 expect_text out usage
-
-# The one order is underpaid, which alone would give exit code 1.
-cat > orders.toml <<'END'
-orders = [{ service = "dashly", ref = "7", menu = "lunch", paid = 4, lines = [{ item = "Soup & bread" }] }]
-END
-expect_exit 101 sh -c '"$PROGRAM" tickets orders.toml export > /dev/full'
-expect_text err "couldn't write the output"

@@ -5,12 +5,12 @@ words, their order and the price.
 """
 import csv
 import json
-import os
-import subprocess
 from collections import namedtuple
 from decimal import Decimal
 from pathlib import Path
 from xml.etree import ElementTree
+
+from helpers import run_program
 
 CASES = ["a ticket", "PAID", "no menu", "already", "unknown", "repeated", "stray", "takes"]
 
@@ -168,5 +168,5 @@ def check_tickets(rng, kitchen, out, met):
         expected.append(f"{service} {order['ref']}: {text}\n")
 
     Path("orders").write_text(f"orders = {to_toml(orders)}")
-    run = subprocess.run([os.environ["PROGRAM"], "tickets", "orders", out], capture_output=True, encoding="utf-8")
+    run = run_program("tickets", "orders", out)
     assert (run.returncode, run.stdout, run.stderr) == (int(not is_settled), "\n".join(expected), ""), out
