@@ -1,10 +1,11 @@
 // Checks that a dish's items offer each of the kitchen's orders, and none of them twice.
 //
 // The orders are too many to compare one by one, and counting them would let a repeated order hide
-// a lost one. So each part gets a random number, called its mark. An order's weight is the product
-// of its marks, and a list's fingerprint is the sum of its orders' weights, modulo a prime. That
-// takes one pass over a menu. For a dish of n parts, the chance that two different lists of valid
-// orders have the same fingerprint is at most about n in 2^61 (the Schwartz-Zippel lemma).
+// a lost one. So each part gets a random number, called its factor. An order's weight is the
+// product of its parts' factors, and a list's fingerprint is the sum of its orders' weights, modulo
+// a prime. That takes one pass over a menu. For a dish of n parts, the chance that two different
+// lists of valid orders have the same fingerprint is at most about n in 2^61 (the Schwartz-Zippel
+// lemma).
 import random
 import ./kitchen { Choice, Dish, PartId, whole_dish }
 import ./offers { Group, Offer }
@@ -19,7 +20,7 @@ spec fn weight(parts: [PartId]) -> Int {
   claim result >= 0
 
   last = parts.last() else return 1
-  weight(parts[..parts.size - 1]) * mark(last)
+  weight(parts[..parts.size - 1]) * factor(last)
 }
 
 spec fn total_weight(list: [Picks]) -> Int {
@@ -156,7 +157,7 @@ fn one_order(parts: [PartId]) -> Tally {
   claim result.orders == [Picks { parts }]
 
   var product: Fingerprint = 1
-  for part in parts { product = multiply(product, mark(part)) }
+  for part in parts { product = multiply(product, factor(part)) }
 
   Tally { fingerprint: product, orders: proof_only([Picks { parts }]) }
 }
@@ -181,7 +182,7 @@ fn Tally.times(self, other: Tally) -> Tally {
 }
 
 // The seed is fixed, so that a run can be repeated.
-fn mark(id: PartId) -> Fingerprint {
+fn factor(id: PartId) -> Fingerprint {
   var rng = random.stream(0, id)
   Int(rng.next() % u64(prime))
 }

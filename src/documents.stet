@@ -60,7 +60,7 @@ fn to_csv(rows: [List<Text>]) -> Text {
   sheet.write_row(columns)
   for row in rows { sheet.write_row(row) }
 
-  "\u{feff}{sheet.take_text()}"  // Excel needs this mark to read UTF-8.
+  "\u{feff}{sheet.take_text()}"  // Excel needs a BOM to read UTF-8.
 }
 
 type MenuWriter {

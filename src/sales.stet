@@ -4,7 +4,7 @@ import ./directories { Directory, Handle, is_only_fit }
 import ./kitchen { PartId }
 import ./names { Name }
 import ./orders_file { Line }
-import ./selections { Selection, count_in, full_name, is_allowed, is_meant }
+import ./selections { Selection, count_in, way_to, is_allowed, is_meant }
 
 // A catalog that's ready to be ordered from. `options` has a directory for each item.
 pub type Counter { pub readonly catalog: Catalog, items: Directory, options: List<Directory> }
@@ -20,7 +20,7 @@ spec fn are_item_handles(handles: [Handle], catalog: Catalog) -> Bool {
 
 spec fn are_option_handles(handles: [Handle], item: Item) -> Bool {
   handles.size == item.options.size and every at, option in item.options {
-    handles[at].id == option.entry.id and handles[at].name == full_name(item, option)
+    handles[at].id == option.entry.id and handles[at].name == way_to(item, option)
   }
 }
 

@@ -26,11 +26,12 @@ pub spec fn is_meant(catalog: Catalog, line: Line, selection: Selection) -> Bool
 
 pub spec fn means_option(item: Item, text: [u8], meant: Size) -> Bool {
   meant < item.options.size and every at, option in item.options {
-    (text == option.entry.id or text == full_name(item, option)) == (at == meant)
+    (text == option.entry.id or text == way_to(item, option)) == (at == meant)
   }
 }
 
-pub spec fn full_name(item: Item, option: Option) -> [u8] {
+// How an order gives an option by name, such as "Side: Fries > Size: Large".
+pub spec fn way_to(item: Item, option: Option) -> [u8] {
   group = item.groups.get(option.group) else return []
   group.way + ": " + option.entry.name
 }
