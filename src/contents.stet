@@ -7,7 +7,7 @@ import ./service_menus { ServiceMenu }
 import ./xml_writer { Element }
 
 // One thing on a menu, and how many levels it's below the XML's root.
-pub spec type Entry = offer(Offer, Spot) | group(Group, level: Int)
+pub spec type Node = offer(Offer, Spot) | group(Group, level: Int)
 
 // `way` is the way down to an option's group, and is none for an item.
 pub spec data Spot { dish: Dish, item: List<u8>, way: List<u8>?, level: Int }
@@ -28,25 +28,25 @@ pub spec fn is_table_of(menu: ServiceMenu, elements: [Element], rows: [List<Text
   elements.size > 0 and translate(rows, elements[1..], of_outcomes(menu.outcomes))
 }
 
-pub spec fn of_outcomes(outcomes: [Outcome]) -> [Entry] {
+pub spec fn of_outcomes(outcomes: [Outcome]) -> [Node] {
   outcomes.flat_map(outcome => of_outcome(outcome))
 }
 
-pub spec fn of_outcome(outcome: Outcome) -> [Entry] {
+pub spec fn of_outcome(outcome: Outcome) -> [Node] {
   if outcome is :listed(listing) { of_items(listing.dish, listing.items) } else { [] }
 }
 
-pub spec fn of_items(dish: Dish, items: [Offer]) -> [Entry] {
+pub spec fn of_items(dish: Dish, items: [Offer]) -> [Node] {
   items.flat_map(item => of_offer(item, Spot { dish, item: item.name.bytes, way: none, level: 1 }))
 }
 
-pub spec fn of_offer(offer: Offer, spot: Spot) -> [Entry] {
-  [Entry.offer(offer, spot)] + offer.groups.flat_map(group => of_group(group, offer.name, spot))
+pub spec fn of_offer(offer: Offer, spot: Spot) -> [Node] {
+  [Node.offer(offer, spot)] + offer.groups.flat_map(group => of_group(group, offer.name, spot))
 }
 
 // `owner` is the name of the offer that has the group, and `spot` is where that offer is.
-pub spec fn of_group(group: Group, owner: [u8], spot: Spot) -> [Entry] {
-  [Entry.group(group, spot.level + 1)]
+pub spec fn of_group(group: Group, owner: [u8], spot: Spot) -> [Node] {
+  [Node.group(group, spot.level + 1)]
     + group.options.flat_map(option => of_offer(option, spot_in(group, owner, spot)))
 }
 
@@ -55,14 +55,14 @@ pub spec fn spot_in(group: Group, owner: [u8], spot: Spot) -> Spot {
   Spot { ..spot, way: above + group.name, level: spot.level + 2 }
 }
 
-pub spec fn show(elements: [Element], entries: [Entry]) -> Bool {
-  elements.size == entries.size
+pub spec fn show(elements: [Element], nodes: [Node]) -> Bool {
+  elements.size == nodes.size
     and elements.all_distinct(element => id_of(element))
-    and every at, entry in entries { shows(elements[at], entry) }
+    and every at, node in nodes { shows(elements[at], node) }
 }
 
-pub spec fn shows(element: Element, entry: Entry) -> Bool {
-  match entry {
+pub spec fn shows(element: Element, node: Node) -> Bool {
+  match node {
     :offer(offer, spot) => element.level == spot.level
       and element.tag == (if spot.way is none { "item" } else { "option" })
       and element.attributes is [("id", _), ("name", name), ("price", price)]
@@ -82,14 +82,14 @@ pub spec fn id_of(element: Element) -> Text {
 }
 
 // Each item and option has a row with its id, and there are no other rows.
-pub spec fn translate(rows: [List<Text>], elements: [Element], entries: [Entry]) -> Bool {
-  elements.size == entries.size
-    and rows.size == entries.count(entry => entry is :offer(_, _))
-    and every at, entry in entries { has_row(rows, id_of(elements[at]), entry) }
+pub spec fn translate(rows: [List<Text>], elements: [Element], nodes: [Node]) -> Bool {
+  elements.size == nodes.size
+    and rows.size == nodes.count(node => node is :offer(_, _))
+    and every at, node in nodes { has_row(rows, id_of(elements[at]), node) }
 }
 
-pub spec fn has_row(rows: [List<Text>], id: [u8], entry: Entry) -> Bool {
-  if entry is :offer(offer, spot) { rows.any(row => translates(row, id, offer, spot)) }
+pub spec fn has_row(rows: [List<Text>], id: [u8], node: Node) -> Bool {
+  if node is :offer(offer, spot) { rows.any(row => translates(row, id, offer, spot)) }
 }
 
 pub spec fn translates(row: [Text], offer_id: [u8], offer: Offer, spot: Spot) -> Bool {

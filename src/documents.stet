@@ -4,7 +4,7 @@ import codec
 import csv
 import sha256
 import ./catalogs { Catalog }
-import ./contents { Entry, Spot, id_of }
+import ./contents { Node, Spot, id_of }
 import ./kitchen { Dish, whole_dish }
 import ./listings { Listing }
 import ./offers { Group, Offer }
@@ -68,7 +68,7 @@ type MenuWriter {
   rows: List<List<Text>> = [],
   catalog: catalogs.Builder = catalogs.Builder(),
   ids: Set<Text> = Set(),
-  written: ProofOnly<List<Entry>> = proof_only([]),
+  written: ProofOnly<List<Node>> = proof_only([]),
 }
   claim contents.show(@elements, @written)
   claim contents.translate(@rows, @elements, @written)
@@ -130,7 +130,7 @@ fn MenuWriter.add_group(edit self, group: Group, owner: Owner, place: Place) {
   for at, option in group.options {
     invariant @written
       == old @written
-        + [Entry.group(group, place.level + 1)]
+        + [Node.group(group, place.level + 1)]
         + group.options[..at].flat_map(done => contents.of_offer(done, spot_of(inside)))
 
     @add_offer(option, inside)
@@ -139,7 +139,7 @@ fn MenuWriter.add_group(edit self, group: Group, owner: Owner, place: Place) {
 
 // Adds the offer's own element and its row, and returns its id.
 fn MenuWriter.start_offer(edit self, offer: Offer, place: Place) -> Text {
-  claim @written == old @written + [Entry.offer(offer, spot_of(place))]
+  claim @written == old @written + [Node.offer(offer, spot_of(place))]
 
   paths = offer.picks.filter(pick => pick != whole_dish).map(pick => place.dish.parts[pick].path)
   tag = if place.group is none { "item" } else { "option" }
@@ -164,13 +164,13 @@ fn MenuWriter.start_offer(edit self, offer: Offer, place: Place) -> Text {
   prove contents.translates(row, id, offer, spot_of(place))
   @rows.push(row)
   @elements.push(element)
-  @written = proof_only(@written + [Entry.offer(offer, spot_of(place))])
+  @written = proof_only(@written + [Node.offer(offer, spot_of(place))])
   id
 }
 
 // Adds the group's own element, and returns its id.
 fn MenuWriter.start_group(edit self, group: Group, owner_id: Str, level: Size) -> Text {
-  claim @written == old @written + [Entry.group(group, level)]
+  claim @written == old @written + [Node.group(group, level)]
 
   // A name that was given up still uses its id, which mustn't pass to a later group of that name.
   if group.clashing_name is some(name) { _ = new_id(edit @ids, "group", [owner_id, name]) }
@@ -182,7 +182,7 @@ fn MenuWriter.start_group(edit self, group: Group, owner_id: Str, level: Size) -
     attributes: [("id", id), ("name", group.name), ("min", "{group.min}"), ("max", "{group.max}")],
   })
 
-  @written = proof_only(@written + [Entry.group(group, level)])
+  @written = proof_only(@written + [Node.group(group, level)])
   id
 }
 

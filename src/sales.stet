@@ -1,13 +1,13 @@
 // Checks one line of an order against an exported menu, and works out its food and its price.
 import ./catalogs { Catalog, Group, Item, Label }
-import ./directories { Directory, Handle, is_only_fit }
 import ./kitchen { PartId }
+import ./lookups { Handle, Lookup, is_only_fit }
 import ./names { Name }
 import ./orders_file { Line }
-import ./selections { Selection, count_in, way_to, is_allowed, is_meant }
+import ./selections { Selection, count_in, is_allowed, is_meant, way_to }
 
-// A catalog that's ready to be ordered from. `options` has a directory for each item.
-pub type Counter { pub readonly catalog: Catalog, items: Directory, options: List<Directory> }
+// A catalog that's ready to be ordered from. `options` has a lookup for each item.
+pub type Counter { pub readonly catalog: Catalog, items: Lookup, options: List<Lookup> }
   claim are_item_handles(@items.handles, @catalog)
   claim @options.size == @catalog.items.size
     and every at, item in @catalog.items { are_option_handles(@options[at].handles, item) }
@@ -27,8 +27,8 @@ spec fn are_option_handles(handles: [Handle], item: Item) -> Bool {
 pub fn Counter.new(take catalog: Catalog) -> Counter {
   claim result.catalog == catalog
 
-  items = Directory(item_handles(catalog))
-  options = catalog.items.map(item => Directory(option_handles(item)))
+  items = Lookup(item_handles(catalog))
+  options = catalog.items.map(item => Lookup(option_handles(item)))
   Counter { catalog, items, options }
 }
 
@@ -90,13 +90,13 @@ pub fn Counter.sell(self, line: Line) -> Sale {
   }
 }
 
-fn find_one(directory: Directory, text: Str) -> Size {
-  claim if succeeds { is_only_fit(directory.handles, text, result) }
+fn find_one(lookup: Lookup, text: Str) -> Size {
+  claim if succeeds { is_only_fit(lookup.handles, text, result) }
   claim every at: Size {
-    if is_only_fit(directory.handles, text, at) { succeeds }
+    if is_only_fit(lookup.handles, text, at) { succeeds }
   }
 
-  match directory.find(text) {
+  match lookup.find(text) {
     :one(at) => at
     :nothing => fail refusal("unknown", text)
     :several(_, _) => fail refusal("ambiguous", text)
@@ -109,24 +109,24 @@ spec fn are_found(handles: [Handle], texts: [Name], found: [Size]) -> Bool {
     and every at, text in texts { is_only_fit(handles, text, found[at]) }
 }
 
-fn find_each(directory: Directory, texts: [Name]) -> List<Size> {
-  claim if succeeds { are_found(directory.handles, texts, result) }
+fn find_each(lookup: Lookup, texts: [Name]) -> List<Size> {
+  claim if succeeds { are_found(lookup.handles, texts, result) }
   claim every meant: List<Size> {
-    if are_found(directory.handles, texts, meant) { succeeds }
+    if are_found(lookup.handles, texts, meant) { succeeds }
   }
 
   var found = List<Size>(), seen = Set<Size>()
   for done, text in texts {
-    invariant are_found(directory.handles, texts[..done], found)
+    invariant are_found(lookup.handles, texts[..done], found)
     invariant every each: Size { seen.has(each) == found.has(each) }
 
-    at = find_one(directory, text)
+    at = find_one(lookup, text)
     if seen.has(at) {
       // Whatever is meant by the two texts is the same.
       spec earlier = found.find(at) else 0
-      prove earlier < done and is_only_fit(directory.handles, texts[earlier], at)
+      prove earlier < done and is_only_fit(lookup.handles, texts[earlier], at)
       prove every meant: List<Size> {
-        if are_found(directory.handles, texts, meant) { meant[earlier] == at and meant[done] == at }
+        if are_found(lookup.handles, texts, meant) { meant[earlier] == at and meant[done] == at }
       }
 
       fail refusal("repeated", text)

@@ -6,7 +6,7 @@ pub data Handle { id: Text, name: Text }
 // Things are given by their positions among the handles. Of several, only two are.
 pub type Match = nothing | one(Size) | several(Size, Size)
 
-pub type Directory { matches: Map<Text, Match>, pub readonly handles: ProofOnly<List<Handle>> }
+pub type Lookup { matches: Map<Text, Match>, pub readonly handles: ProofOnly<List<Handle>> }
   claim every text: Text { is_match(@handles, text, @matches.get(text) else :nothing) }
 
 pub spec fn fits(handle: Handle, text: [u8]) -> Bool { text == handle.id or text == handle.name }
@@ -24,7 +24,7 @@ pub spec fn is_match(handles: [Handle], text: [u8], found: Match) -> Bool {
   }
 }
 
-pub fn Directory.new(handles: [Handle]) -> Directory {
+pub fn Lookup.new(handles: [Handle]) -> Lookup {
   claim result.handles == handles
 
   var matches = Map<Text, Match>()
@@ -37,7 +37,7 @@ pub fn Directory.new(handles: [Handle]) -> Directory {
     if handle.name != handle.id { add(edit matches, handle.name, at) }
   }
 
-  Directory { matches, handles: proof_only(handles) }
+  Lookup { matches, handles: proof_only(handles) }
 }
 
 fn add(edit matches: Map<Text, Match>, text: Str, at: Size) {
@@ -47,20 +47,20 @@ fn add(edit matches: Map<Text, Match>, text: Str, at: Size) {
   }
 }
 
-pub fn Directory.find(self, text: Str) -> Match {
+pub fn Lookup.find(self, text: Str) -> Match {
   claim is_match(@handles, text, result)
 
   @matches.get(text) else :nothing
 }
 
 test "a text that fits two things is never taken for either" {
-  directory = Directory([
+  lookup = Lookup([
     Handle { id: "i-1", name: "Soup" },
     Handle { id: "i-2", name: "Soup" },
     Handle { id: "i-3", name: "i-1" },
     Handle { id: "i-4", name: "i-4" },
   ])
-  expect directory.find("Soup") == :several(0, 1) and directory.find("i-1") == :several(0, 2)
-  expect directory.find("i-2") == :one(1) and directory.find("i-4") == :one(3)
-  expect directory.find("soup") == :nothing
+  expect lookup.find("Soup") == :several(0, 1) and lookup.find("i-1") == :several(0, 2)
+  expect lookup.find("i-2") == :one(1) and lookup.find("i-4") == :one(3)
+  expect lookup.find("soup") == :nothing
 }
