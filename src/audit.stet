@@ -10,14 +10,14 @@ import ./kitchen {
   times_picked, whole_dish,
 }
 import ./offers {
-  Group, Offer, Order, cents_charged, group_lines, is_allowed, is_answered, option_lines, receipt,
+  Basket, Group, Offer, cents_charged, group_lines, is_allowed, is_answered, option_lines, receipt,
   translated,
 }
 import ./reaches { Reach, cover, covers, lies_between }
 
 pub spec fn is_faithful(dish: Dish, item: Offer) -> Bool {
-  every order: Order {
-    if is_allowed(item, order) { is_right(dish, receipt(item, order)) }
+  every basket: Basket {
+    if is_allowed(item, basket) { is_right(dish, receipt(item, basket)) }
   }
 }
 
@@ -48,8 +48,10 @@ pub fn passes(dish: Dish, item: Offer) -> Bool {
 }
 
 spec fn keeps_part(item: Offer, id: Int, choices: [Choice]) -> Bool {
-  every order: Order {
-    if is_allowed(item, order) { is_part_valid(id, choices, translated(receipt(item, order))) }
+  every basket: Basket {
+    if is_allowed(item, basket) {
+      is_part_valid(id, choices, translated(receipt(item, basket)))
+    }
   }
 }
 
@@ -157,9 +159,9 @@ spec fn total_score(dish: Dish, harm: Harm, lines: [Offer]) -> Int {
 }
 
 spec fn is_within(dish: Dish, harm: Harm, item: Offer, most: Int) -> Bool {
-  every order: Order {
-    if is_allowed(item, order) {
-      score(dish, harm, translated(receipt(item, order)), cents_charged(receipt(item, order)))
+  every basket: Basket {
+    if is_allowed(item, basket) {
+      score(dish, harm, translated(receipt(item, basket)), cents_charged(receipt(item, basket)))
         <= most
     }
   }
@@ -169,21 +171,21 @@ fn stays_within(dish: Dish, harm: Harm, item: Offer, index: [Reach], most: Int) 
   proved require cover(index, item)
   claim if result { is_within(dish, harm, item, most) }
 
-  prove every order: Order { adds_up(dish, harm, receipt(item, order)) } by {
-    scores_add_up(dish, harm, receipt(item, order))
+  prove every basket: Basket { adds_up(dish, harm, receipt(item, basket)) } by {
+    scores_add_up(dish, harm, receipt(item, basket))
   }
 
   worst_order(dish, harm, item, index) <= most
 }
 
 spec fn bounds_orders(dish: Dish, harm: Harm, offer: Offer, bound: Int) -> Bool {
-  every order: Order {
-    if is_allowed(offer, order) { total_score(dish, harm, receipt(offer, order)) <= bound }
+  every basket: Basket {
+    if is_allowed(offer, basket) { total_score(dish, harm, receipt(offer, basket)) <= bound }
   }
 }
 
 spec fn bounds_answers(dish: Dish, harm: Harm, group: Group, bound: Int) -> Bool {
-  every answers: List<Order?> {
+  every answers: List<Basket?> {
     if is_answered(group, answers) {
       total_score(dish, harm, option_lines(group.options, answers)) <= bound
     }
@@ -204,12 +206,12 @@ fn worst_order(dish: Dish, harm: Harm, offer: Offer, index: [Reach]) -> Int {
     worsts.push(worst_answer(dish, harm, group, index[at]))
   }
 
-  prove every order: Order {
-    if is_allowed(offer, order) {
-      total_score(dish, harm, group_lines(offer.groups, order.groups)) <= worsts.sum()
+  prove every basket: Basket {
+    if is_allowed(offer, basket) {
+      total_score(dish, harm, group_lines(offer.groups, basket.groups)) <= worsts.sum()
     }
   } by {
-    groups_bounded(dish, harm, offer.groups, order.groups, worsts)
+    groups_bounded(dish, harm, offer.groups, basket.groups, worsts)
   }
 
   line_score(dish, harm, offer) + worsts.sum()
@@ -238,7 +240,7 @@ fn worst_answer(dish: Dish, harm: Harm, group: Group, reach: Reach) -> Int {
   cutoff = exact_cutoff(worsts, group)
   up_to_cutoff = max(i128(cutoff) * group.min, i128(cutoff) * group.max)
   bound = Int(up_to_cutoff + sum_above(worsts, cutoff))
-  prove every answers: List<Order?> {
+  prove every answers: List<Basket?> {
     if is_answered(group, answers) {
       total_score(dish, harm, option_lines(group.options, answers)) <= bound
     }
@@ -304,7 +306,7 @@ proof fn groups_bounded(
   dish: Dish,
   harm: Harm,
   groups: [Group],
-  answers: [List<Order?>],
+  answers: [List<Basket?>],
   worsts: [Int],
 ) {
   require answers.size == groups.size, worsts.size == groups.size
@@ -322,14 +324,14 @@ proof fn options_bounded(
   dish: Dish,
   harm: Harm,
   options: [Offer],
-  answers: [Order?],
+  answers: [Basket?],
   worsts: [Int],
   cutoff: Int,
 ) {
   require answers.size == options.size, worsts.size == options.size
   require every i in 0..options.size { bounds_orders(dish, harm, options[i], worsts[i]) }
   require every i in 0..options.size {
-    if answers[i] is some(order) { is_allowed(options[i], order) }
+    if answers[i] is some(basket) { is_allowed(options[i], basket) }
   }
 
   claim total_score(dish, harm, option_lines(options, answers))
@@ -349,7 +351,7 @@ proof fn group_is_harmless(dish: Dish, harm: Harm, group: Group, reach: Reach) {
     offer_is_harmless(dish, harm, group.options[i], reach.below[i], reach.low, reach.high)
   }
 
-  prove every answers: List<Order?> {
+  prove every answers: List<Basket?> {
     if is_answered(group, answers) {
       total_score(dish, harm, option_lines(group.options, answers)) <= 0
     }
@@ -374,11 +376,11 @@ proof fn offer_is_harmless(
     group_is_harmless(dish, harm, offer.groups[i], index[i])
   }
 
-  prove every order: Order {
-    if is_allowed(offer, order) {
-      total_score(dish, harm, group_lines(offer.groups, order.groups)) <= 0
+  prove every basket: Basket {
+    if is_allowed(offer, basket) {
+      total_score(dish, harm, group_lines(offer.groups, basket.groups)) <= 0
     }
   } by {
-    groups_bounded(dish, harm, offer.groups, order.groups, offer.groups.map(_ => 0))
+    groups_bounded(dish, harm, offer.groups, basket.groups, offer.groups.map(_ => 0))
   }
 }

@@ -7,9 +7,9 @@
 // lists of valid orders have the same fingerprint is at most about n in 2^61 (the Schwartz-Zippel
 // lemma).
 import random
+import ./enumeration { Picks }
 import ./kitchen { Choice, Dish, PartId, whole_dish }
 import ./offers { Group, Offer }
-import ./orders { Picks }
 
 // Wrapping at 2^64 wouldn't do, since a product of 64 even numbers would be 0.
 const prime = (1 << 61) - 1
@@ -32,15 +32,18 @@ spec fn total_weight(list: [Picks]) -> Int {
 spec fn fingerprint(list: [Picks]) -> Int { total_weight(list) % prime }
 
 pub spec fn fingerprints_match(dish: Dish, items: [Offer]) -> Bool {
-  fingerprint(orders.from_service(items)) == fingerprint(orders.from_kitchen(dish))
+  fingerprint(enumeration.from_service(items)) == fingerprint(enumeration.from_kitchen(dish))
 }
 
 pub proof fn renaming_is_safe(dish: Dish, items: [Offer], renamed: [Offer]) {
   require fingerprints_match(dish, items), offers.are_renamed(renamed, items)
   claim fingerprints_match(dish, renamed)
 
-  prove every at, item in items { orders.of_offer(item) == orders.of_offer(renamed[at]) }
-  prove orders.from_service(items) == orders.from_service(renamed)
+  prove every at, item in items {
+    enumeration.of_offer(item) == enumeration.of_offer(renamed[at])
+  }
+
+  prove enumeration.from_service(items) == enumeration.from_service(renamed)
 }
 
 pub fn passes(dish: Dish, items: [Offer]) -> Bool {
@@ -48,7 +51,7 @@ pub fn passes(dish: Dish, items: [Offer]) -> Bool {
 
   var offered = no_orders()
   for at, item in items {
-    invariant offered.orders == orders.from_service(items[..at])
+    invariant offered.orders == enumeration.from_service(items[..at])
 
     offered = offered.plus(of_offer(item))
   }
@@ -61,56 +64,60 @@ type Tally { fingerprint: Fingerprint, orders: ProofOnly<List<Picks>> }
   claim @fingerprint == fingerprint(@orders)
 
 fn of_part(dish: Dish, id: PartId) -> Tally {
-  claim result.orders == orders.of_part(dish, id)
+  claim result.orders == enumeration.of_part(dish, id)
 
   if dish.parts[id].is_sold_out { return no_orders() }
   choices = dish.parts[id].choices
   tallies = choices.map(choice => of_choice(dish, choice))
   prove every choice in choices {
-    orders.of_each_option(dish, id, choice.options)
-      == choice.options.map(option => orders.of_part(dish, option))
+    enumeration.of_each_option(dish, id, choice.options)
+      == choice.options.map(option => enumeration.of_part(dish, option))
   } by {
-    orders.no_option_is_skipped(dish, id, choice.options)
+    enumeration.no_option_is_skipped(dish, id, choice.options)
   }
 
-  prove lists_of(tallies) == orders.of_each_choice(dish, id, choices)
+  prove lists_of(tallies) == enumeration.of_each_choice(dish, id, choices)
   one_of_each([id], tallies)
 }
 
 fn of_choice(dish: Dish, choice: Choice) -> Tally {
-  claim result.orders
-    == orders.answers(choice.options.map(id => orders.of_part(dish, id)), choice.min, choice.max)
+  claim result.orders == enumeration.answers(
+    choice.options.map(id => enumeration.of_part(dish, id)),
+    choice.min,
+    choice.max,
+  )
 
   options = choice.options.map(id => of_part(dish, id))
-  prove lists_of(options) == choice.options.map(id => orders.of_part(dish, id))
+  prove lists_of(options) == choice.options.map(id => enumeration.of_part(dish, id))
   answers(options, choice.min, choice.max)
 }
 
 fn of_offer(offer: Offer) -> Tally {
-  claim result.orders == orders.of_offer(offer)
+  claim result.orders == enumeration.of_offer(offer)
 
   tallies = offer.groups.map(group => of_group(group))
-  prove lists_of(tallies) == offer.groups.map(group => orders.of_group(group))
+  prove lists_of(tallies) == offer.groups.map(group => enumeration.of_group(group))
   one_of_each(offer.picks, tallies)
 }
 
 fn of_group(group: Group) -> Tally {
-  claim result.orders == orders.of_group(group)
+  claim result.orders == enumeration.of_group(group)
 
   options = group.options.map(option => of_offer(option))
-  prove lists_of(options) == group.options.map(option => orders.of_offer(option))
+  prove lists_of(options) == group.options.map(option => enumeration.of_offer(option))
   answers(options, group.min, group.max)
 }
 
 spec fn lists_of(tallies: [Tally]) -> [List<Picks>] { tallies.map(tally => tally.orders) }
 
 fn one_of_each(base: [PartId], tallies: [Tally]) -> Tally {
-  claim result.orders == orders.one_of_each(Picks { parts: base }, lists_of(tallies))
+  claim result.orders == enumeration.one_of_each(Picks { parts: base }, lists_of(tallies))
 
   var product = one_order(base)
   for at, tally in tallies {
     // The product has one order from each of the tallies so far.
-    invariant product.orders == orders.one_of_each(Picks { parts: base }, lists_of(tallies)[..at])
+    invariant product.orders
+      == enumeration.one_of_each(Picks { parts: base }, lists_of(tallies)[..at])
 
     product = product.times(tally)
   }
@@ -119,12 +126,12 @@ fn one_of_each(base: [PartId], tallies: [Tally]) -> Tally {
 }
 
 fn answers(options: [Tally], least: Size, most: Size) -> Tally {
-  claim result.orders == orders.answers(lists_of(options), least, most)
+  claim result.orders == enumeration.answers(lists_of(options), least, most)
 
   ways = by_number_chosen(options, most)
   var total = no_orders()
   for at, tally in ways[least..] {
-    invariant total.orders == orders.answers(lists_of(options), least, least + at - 1)
+    invariant total.orders == enumeration.answers(lists_of(options), least, least + at - 1)
 
     total = total.plus(tally)
   }
@@ -135,13 +142,17 @@ fn answers(options: [Tally], least: Size, most: Size) -> Tally {
 // Returns the ways to choose none of the options, then one, and so on.
 fn by_number_chosen(options: [Tally], most: Size) -> List<Tally> {
   claim result.size == most + 1
-  claim every count, tally in result { tally.orders == orders.choosing(lists_of(options), count) }
+  claim every count, tally in result {
+    tally.orders == enumeration.choosing(lists_of(options), count)
+  }
 
   spec lists = lists_of(options)
   var ways = [one_order([])] + List.filled(most, no_orders())
   for at, option in options {
     // Each entry has the ways to choose that many of the options so far.
-    invariant every count, tally in ways { tally.orders == orders.choosing(lists[..at], count) }
+    invariant every count, tally in ways {
+      tally.orders == enumeration.choosing(lists[..at], count)
+    }
 
     for count in reverse 1..ways.size {
       ways[count] = ways[count].plus(ways[count - 1].times(option))
@@ -172,12 +183,12 @@ fn Tally.plus(self, other: Tally) -> Tally {
 }
 
 fn Tally.times(self, other: Tally) -> Tally {
-  claim result.orders == orders.paired(@orders, other.orders)
+  claim result.orders == enumeration.paired(@orders, other.orders)
 
   proof totals_multiply(@orders, other.orders)
   Tally {
     fingerprint: multiply(@fingerprint, other.fingerprint),
-    orders: proof_only(orders.paired(@orders, other.orders)),
+    orders: proof_only(enumeration.paired(@orders, other.orders)),
   }
 }
 
@@ -197,7 +208,8 @@ proof fn weights_multiply(a: [PartId], b: [PartId]) {
 
 // This is why the orders never have to be listed.
 proof fn totals_multiply(firsts: [Picks], seconds: [Picks]) {
-  claim total_weight(orders.paired(firsts, seconds)) == total_weight(firsts) * total_weight(seconds)
+  claim total_weight(enumeration.paired(firsts, seconds))
+    == total_weight(firsts) * total_weight(seconds)
 
   if firsts.last() is some(last) {
     totals_multiply(firsts[..firsts.size - 1], seconds)

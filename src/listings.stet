@@ -2,10 +2,10 @@
 import ./audit
 import ./census
 import ./clashes
+import ./enumeration
 import ./kitchen { Dish, whole_dish }
 import ./layouts
-import ./offers { Offer, Order, are_renamed }
-import ./orders
+import ./offers { Basket, Offer, are_renamed }
 import ./planner
 import ./reasons { Reason }
 import ./services { Limits }
@@ -21,9 +21,9 @@ pub type Listing { pub readonly dish: Dish, pub readonly items: List<Offer> }
 
 // No order for the item sends the cooks anything that's sold out.
 spec fn never_sells_marked(dish: Dish, item: Offer) -> Bool {
-  every order: Order {
-    if offers.is_allowed(item, order) {
-      every pick in offers.translated(offers.receipt(item, order)) {
+  every basket: Basket {
+    if offers.is_allowed(item, basket) {
+      every pick in offers.translated(offers.receipt(item, basket)) {
         dish.parts.get(pick) is some(part) and not part.is_sold_out
       }
     }
@@ -64,7 +64,7 @@ pub spec fn is_acceptable(outcome: Outcome, limits: Limits) -> Bool {
 // A dish with no orders left has to be left out. Otherwise, one that the service would accept as
 // it's written is never left out, and any other only if its plan has too many items.
 pub spec fn may_be_left_out(dish: Dish, limits: Limits) -> Bool {
-  if orders.from_kitchen(dish).is_empty() { return true }
+  if enumeration.from_kitchen(dish).is_empty() { return true }
   not planner.fits_as_written(dish, whole_dish, limits.max_depth, limits.max_options)
     and if planner.plan(dish, limits) returns layout {
       layout.count > limits.max_items_per_dish or layout.count == layouts.countless

@@ -73,39 +73,39 @@ pub spec fn are_renamed(items: [Offer], originals: [Offer]) -> Bool {
     and every at, item in items { item == Offer { ..originals[at], name: item.name } }
 }
 
-// A customer's order for an offer. For each option of each group, it has none if the option wasn't
-// chosen, and otherwise the order for that option.
-pub data Order { groups: List<List<Order?>> }
+// What a customer chooses below an offer. For each option of each group, it has none if the option
+// wasn't chosen, and otherwise the basket for that option.
+pub data Basket { groups: List<List<Basket?>> }
 
-pub spec fn is_allowed(offer: Offer, order: Order) -> Bool {
-  order.groups.size == offer.groups.size
-    and every i in 0..offer.groups.size { is_answered(offer.groups[i], order.groups[i]) }
+pub spec fn is_allowed(offer: Offer, basket: Basket) -> Bool {
+  basket.groups.size == offer.groups.size
+    and every i in 0..offer.groups.size { is_answered(offer.groups[i], basket.groups[i]) }
 }
 
-pub spec fn is_answered(group: Group, answers: [Order?]) -> Bool {
+pub spec fn is_answered(group: Group, answers: [Basket?]) -> Bool {
   answers.size == group.options.size
     and group.min <= answers.count(answer => answer is not none) <= group.max
     and every i in 0..group.options.size {
-      if answers[i] is some(order) { is_allowed(group.options[i], order) }
+      if answers[i] is some(basket) { is_allowed(group.options[i], basket) }
     }
 }
 
 // The lines of an order's receipt: the offer itself, and each option chosen at any depth below it.
-pub spec fn receipt(offer: Offer, order: Order) -> [Offer] {
-  [offer] + group_lines(offer.groups, order.groups)
+pub spec fn receipt(offer: Offer, basket: Basket) -> [Offer] {
+  [offer] + group_lines(offer.groups, basket.groups)
 }
 
-pub spec fn group_lines(groups: [Group], answers: [List<Order?>]) -> [Offer] {
+pub spec fn group_lines(groups: [Group], answers: [List<Basket?>]) -> [Offer] {
   if groups.size == 0 or answers.size != groups.size { return [] }
   last = groups.size - 1
   group_lines(groups[..last], answers[..last]) + option_lines(groups[last].options, answers[last])
 }
 
-pub spec fn option_lines(options: [Offer], answers: [Order?]) -> [Offer] {
+pub spec fn option_lines(options: [Offer], answers: [Basket?]) -> [Offer] {
   if options.size == 0 or answers.size != options.size { return [] }
   last = options.size - 1
   earlier = option_lines(options[..last], answers[..last])
-  if answers[last] is some(order) { earlier + receipt(options[last], order) } else { earlier }
+  if answers[last] is some(basket) { earlier + receipt(options[last], basket) } else { earlier }
 }
 
 // The kitchen order that the cooks get by looking up each line of a receipt.
@@ -114,7 +114,7 @@ pub spec fn translated(lines: [Offer]) -> [PartId] { lines.flat_map(line => line
 pub spec fn cents_charged(lines: [Offer]) -> Int { lines.sum(line => line.price.units) }
 
 pub spec fn never_pays_customer(item: Offer) -> Bool {
-  every order: Order {
-    if is_allowed(item, order) { cents_charged(receipt(item, order)) >= 0 }
+  every basket: Basket {
+    if is_allowed(item, basket) { cents_charged(receipt(item, basket)) >= 0 }
   }
 }

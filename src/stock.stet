@@ -2,11 +2,11 @@
 //
 // The dish keeps all of its parts, so the audit and the census judge the items by the kitchen's own
 // choices and prices, and rely on nothing here.
+import ./enumeration { Picks }
 import ./kitchen { Choice, Dish, Menu, PartId }
 import ./names { Slug }
-import ./orders { Picks }
 
-pub spec fn has_orders(dish: Dish, id: PartId) -> Bool { orders.of_part(dish, id).size > 0 }
+pub spec fn has_orders(dish: Dish, id: PartId) -> Bool { enumeration.of_part(dish, id).size > 0 }
 
 pub spec fn with_orders(dish: Dish, choice: Choice) -> [PartId] {
   choice.options.filter(option => has_orders(dish, option))
@@ -129,18 +129,22 @@ proof fn orders_need_options(dish: Dish, id: PartId) {
       and every choice in dish.parts[id].choices { with_orders(dish, choice).size >= choice.min })
 
   choices = dish.parts[id].choices
-  lists = orders.of_each_choice(dish, id, choices)
+  lists = enumeration.of_each_choice(dish, id, choices)
   each_list_is_needed(Picks { parts: [id] }, lists)
   prove every at, choice in choices {
     (lists[at].size > 0) == (with_orders(dish, choice).size >= choice.min)
   } by {
-    orders.no_option_is_skipped(dish, id, choice.options)
-    answers_need_options(orders.of_each_option(dish, id, choice.options), choice.min, choice.max)
+    enumeration.no_option_is_skipped(dish, id, choice.options)
+    answers_need_options(
+      enumeration.of_each_option(dish, id, choice.options),
+      choice.min,
+      choice.max,
+    )
   }
 }
 
 proof fn each_list_is_needed(base: Picks, lists: [List<Picks>]) {
-  claim (orders.one_of_each(base, lists).size > 0) == every list in lists { list.size > 0 }
+  claim (enumeration.one_of_each(base, lists).size > 0) == every list in lists { list.size > 0 }
 
   if lists.last() is some(last) { each_list_is_needed(base, lists[..lists.size - 1]) }
 }
@@ -148,7 +152,7 @@ proof fn each_list_is_needed(base: Picks, lists: [List<Picks>]) {
 proof fn answers_need_options(options: [List<Picks>], least: Int, most: Int) {
   require least >= 0
   decreases max(most - least + 1, 0)
-  claim (orders.answers(options, least, most).size > 0)
+  claim (enumeration.answers(options, least, most).size > 0)
     == (least <= most and least <= options.count(list => list.size > 0))
 
   if least <= most {
@@ -159,7 +163,7 @@ proof fn answers_need_options(options: [List<Picks>], least: Int, most: Int) {
 
 proof fn choosing_needs_options(options: [List<Picks>], count: Int) {
   require count >= 0
-  claim (orders.choosing(options, count).size > 0)
+  claim (enumeration.choosing(options, count).size > 0)
     == (count <= options.count(list => list.size > 0))
 
   if count > 0 and options.last() is some(last) {
