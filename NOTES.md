@@ -29,12 +29,13 @@
 - An optional choice with no options left isn't asked, but a choice with one left is.
 - A level of depth goes unused where using it would take more items.
 - A menu whose dishes are all left out is written with no items.
-- The report has a line for each option that's sold out or also off, even if two of them read the same.
+- An option that's sold out or also off gets one line in the report, however many dishes use it, and even if another line reads the same.
 - An id changes only where its own name, food or layout does, or that of something above it, so a change of price keeps it. A clash of names changes only the ids of what's renamed, and of what's below that.
 - An export's parent folder has to exist. An empty folder is replaced by the new one, so it can't be given as "." or by a link, and may not keep its permissions.
 
 ### Tickets
 - A menu's .dat from another export is accepted if it's the same, byte for byte, as this export's own.
+- If menus.dat lists a menu but has no checksum for it, an order for that menu makes the export unreadable, with advice to export again.
 - A text that's one item's id and another's name is ambiguous.
 - A note isn't trimmed. It counts as blank if it's blank once its spaces are put in.
 - A file with no orders prints nothing and exits with 0, if the export can be read.

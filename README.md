@@ -1,21 +1,49 @@
 # Delivery Menu Flattener
 
-Turns a kitchen's nested menus into the shallower XML menus that delivery services accept, with the same orders at the same prices, and writes a table that translates orders back for the cooks. It can then turn the services' orders into kitchen tickets. It's written in Stet, and calls Python's `tomllib` and `xml.etree.ElementTree` in a sandbox.
+A kitchen's menus can nest deeply: a meal has a side, the side has a size, and the size sets the price of a sauce. Delivery services accept only a few levels, and short lists. The command flatten-menus turns the kitchen's menus into XML menus that each service accepts, with the same orders at the same prices. It then turns the services' orders back into tickets for the cooks.
 
-    stet build    # needs Python 3.11 or later, and a C compiler
-    tmp/main example/kitchen.toml example/services.toml tmp/export
-    tmp/main tickets example/orders.toml tmp/export
+It's written in Stet, and calls Python's `tomllib` and `xml.etree.ElementTree` in a sandbox.
 
-Keep the folder main.foreign beside the program. An export's last argument is a new or empty folder, since the cooks need an earlier export's tables until its menus are taken down. It appears whole or not at all, and gets SERVICE/MENU.xml, the cooks' SERVICE/MENU.csv, some .dat files for tickets, and report.txt, which is also printed. Here is part of it:
+## From a kitchen's file to a ticket
+You need Stet, a C compiler and Python 3.11 or later. Build the command, and keep the folder flatten-menus.foreign beside it.
 
+    $ stet build -o tmp/flatten-menus
+
+Export the example's menus for its three services. The command prints a report, and exits with 1 because one dish doesn't fit one service.
+
+    $ tmp/flatten-menus example/kitchen.toml example/services.toml tmp/export
+    dashly/burgers: 2 of 2 dishes exported
+    dashly/chicken: 2 of 2 dishes exported
     eatnow/burgers: 2 of 2 dishes exported
       Burger meal became 3 items.
+    eatnow/chicken: 2 of 2 dishes exported
+      Box of fries became 2 items.
     textabite/burgers: 1 of 2 dishes exported
       Burger meal is LEFT OUT: it would take 28 items (the limit is 10).
         Side splits it 7 ways, because the service has no options.
         Extras splits it 4 ways, because the service has no options.
+      Burger became 4 items.
+    textabite/chicken: 2 of 2 dishes exported
+      Box of fries became 6 items.
 
-The exit code is 0 if every dish was exported, 1 if the menus were written but a dish was left out, 2 for bad input, and 3 if the folder couldn't be written. If either command can't print all of its output, as on a full disk or a closed pipe, it says so on standard error and exits with 101, whatever became of the dishes or the orders. A saved export stays.
+The menu to upload to dashly is tmp/export/dashly/burgers.xml. When orders come in, print their tickets from the same export.
+
+    $ tmp/flatten-menus tickets example/orders.toml tmp/export
+    dashly A18: Burger Barn
+    2 x Burger meal
+      Side: Fries
+        Size: Large
+      NOTE: No salt
+    Total 21.40
+
+| Exit code | From an export | From tickets |
+|-|-|-|
+| 0 | Every dish was exported. | Every order got a ticket and was paid exactly. |
+| 1 | The menus were written, but a dish was left out. | An order was refused, or another amount was paid. |
+| 2 | The input has a mistake, so nothing was written. | The orders have a mistake or the export is unreadable, so there are no tickets. |
+| 3 | The folder couldn't be written. | |
+
+If either command can't print all of its output, as on a full disk or a closed pipe, it says so on standard error and exits with 101 instead. An export that was saved stays.
 
 ## The kitchen's file
 ```toml
@@ -38,33 +66,17 @@ min = 0             # min and max are 1 unless you set them
 priced_by = "size"  # a choice that leads to this one
 options = [{ name = "Aioli", prices = { Small = 0.40, Large = 0.65 } }]
 ```
-An option's price is added to the dish's, and one with no price is free. Where `prices` leaves a size out, `price` has to cover it.
+An option's price is added to the dish's, and an option with no price is free. Where `prices` leaves a size out, `price` has to cover it. An option's price may be negative, but it's a mistake if a dish's cheapest valid order costs less than 0.00. If your file is named tickets, give it as ./tickets.
 
-An option's price may be negative. But a dish whose cheapest valid order costs less than 0.00 is bad input, whatever the services, and nothing is written:
+To mark an option as sold out, add `sold_out = true` to it. Only an option can be marked. It's then on no menu and in no table, and nor is anything below it. The rest is laid out as if it had been deleted, at the same prices. The file is checked for mistakes as though nothing were marked, so `prices` may name a sold-out size, and the cheapest order counts sold-out options.
 
-    flatten-menus: kitchen.toml: menus.lunch: Burger: its cheapest order costs -3.00
+A choice has run short if it has fewer options left than its `min`. An option that asks that choice is taken off too, and a dish that asks it is left out. The report ends with lines such as these, which don't affect the exit code:
 
-An item's own price may still be negative, which a service might not accept. A 1.00 wrap with a Small at -2.00 and a required filling at 3.00 can become the item "Wrap (Size: Small)" at -1.00.
-
-### Sold out
-```toml
-options = [{ name = "Fries", sold_out = true }, { name = "Salad" }]
-```
-`sold_out` is true or false, and false unless you set it. Only an option may have it. A sold-out option, with all that's below it, is on no menu and in no table, wherever its choice is used. The rest is laid out as if it had been deleted, at the same prices. So a dish may take fewer items, or fit where it didn't. Rarely it takes more, or is left out, as can happen with a higher max_options (see below).
-
-The file is checked for mistakes as though nothing were marked. So `prices` may name a sold-out size, and a dish's cheapest order counts sold-out options.
-
-A choice that has fewer options left than its `min` can't be answered. An option that asks it is taken off too, and a dish that asks it is left out. After the menus, the report has a line for each mark, by choice in the file's order, even if no dish uses the choice.
-
-    dashly/burgers: 1 of 2 dishes exported
-      Burger meal is LEFT OUT: too many of its options are sold out.
-        Burger meal needs 1 from Side, which has 0 left.
-    Sold out: Side: Fries
-    Sold out: Side: Salad
-
-It ends with a line for each unmarked option that's off because a choice that it asks has run short. That names the first such choice, with the option's `choices` before `then`. The lines are in the file's order, once however many dishes use them, and cover each choice that a dish would reach with nothing marked. Neither kind of line affects the exit code, but a dish that's left out does.
-
+    Sold out: Size: Small
+    Sold out: Size: Large
     Also off: Side: Fries needs 1 from Size, which has 0 left.
+
+Each mark gets a line, even if no dish uses its choice. Each option that's also off gets one, if a dish would reach it with nothing marked. That line names its first short choice, taking its `choices` before `then`. Both kinds are in the file's order.
 
 ## The services' file
 ```toml
@@ -74,8 +86,10 @@ max_options = 5         # options in one group
 max_items_per_dish = 5  # separate items that one dish may become
 ```
 
-## What it writes
-Those two files give this menu. Each item, group and option also has an `id`, left out here.
+## The export
+An export goes in a new or empty folder, because the cooks need an earlier one until its menus are taken down. It appears whole or not at all. It holds report.txt, SERVICE/MENU.xml, the cooks' table SERVICE/MENU.csv, and .dat files for tickets.
+
+The two files above give this menu. Each item, group and option also has an `id`, and on a deeper service an option holds groups too.
 ```xml
 <menu id="burgers" name="Burger Barn" service="eatnow">
   <item name="Burger meal" price="9.50">
@@ -89,31 +103,23 @@ Those two files give this menu. Each item, group and option also has an `id`, le
   </item>
 </menu>
 ```
-On a deeper service, an option holds groups too. To translate an order by hand, look up its item and each chosen option in the CSV, by id or by name. The "group" column gives the whole way down from the item, in the names that the service shows, as in `Side: Fries > Size: Large > Sauce`. Make the rows' "kitchen dish" with all of their "kitchen choices", such as `Side: Fries; Side: Fries > Size: Large`.
+To translate an order by hand, look up its item and each option in the table, by id or by name. Make the rows' "kitchen dish" with all of their "kitchen choices". The "group" column gives the whole way down from the item, as in `Side: Fries > Size: Large > Sauce`. An id means the same food from one export to the next.
 
-A choice that fits is left as it is. Any other is combined with the choices below it, divided into several groups, put under headings or turned into separate dishes, whichever takes the fewest items. Those are the only layouts tried, so a person might sometimes fit a dish that the command can't. A higher max_options may even, rarely, lose a dish, where an option comes to fill a group and parts its neighbors.
+### Layouts
+A choice that fits is left as it is. Any other is combined with the choices below it, divided into groups, put under headings or turned into separate items, whichever takes the fewest items. A higher max_depth never loses a dish.
 
-A long list is cut into runs, and an item or a heading is named for its run, as in "Meal (Drink: Cola or Juice)". If the run may be left empty, the name says so: "Meal (Drink: Tea or Water or None)", or where several may be picked, "0 to 3 of Feta to Tofu".
+A long list is cut into runs, and an item or a heading is named for its run, as in "Meal (Drink: Cola or Juice)". If the run may be left empty, its name says so, as in "Tea or Water or None" or "0 to 3 of Feta to Tofu".
 
-"At least one" of a long list is *staggered*, if its max lets every option be picked and each option fits as one entry. It takes one item or heading for each run, which requires one or more from that run, offers any from the later runs, and offers none from the earlier ones. Six toppings at three to a group give "Bowl (Toppings: 1 to 3 of Bean to Corn + 0 to 3 of Feta to Tofu)" and "Bowl (Toppings: 1 to 3 of Feta to Tofu)". A choice that can be staggered is, unless that takes more items, even in a dish that needs pages for another choice.
+"At least one" of a long list can be *staggered*, if its `max` lets every option be picked and each option fits as one entry. Each run then gets an item or a heading, which requires one or more from that run and offers any from the later runs. Six toppings at three to a group give "Bowl (Toppings: 1 to 3 of Bean to Corn + 0 to 3 of Feta to Tofu)" and "Bowl (Toppings: 1 to 3 of Feta to Tofu)". A choice that can be staggered is, unless that takes more items, even in a dish that needs pages for another choice.
 
-*Pages* have names such as "Meal (Side: list 1 of 2)". A dish that fits without them, staggered or not, gets none, even if they'd take fewer items.
+*Pages* have names such as "Meal (Side: list 1 of 2)". A dish that fits without them gets none, even if they'd take fewer items.
 
-## Names that clash
-A group that moves up a level is named for the options that lead to it, as in "Small / Sauce". If groups of one item or option would share a name, each gives the choice before every such option: "Wings: Small / Sauce" and "Fries: Small / Sauce".
+### Names that clash
+A group that moves up a level is named for the options that lead to it, as in "Small / Sauce". If groups of one item or option would share a name, each gives the choice before every such option, as in "Wings: Small / Sauce" and "Fries: Small / Sauce".
 
-Among a menu's items, a group's options, or groups that still clash, the first in the XML keeps its name. Each later one with that name gets " #2", " #3" and so on: the lowest number that gives a name which nothing beside it has. The table uses the same names.
-
-Looking up by name has these limits, and looking up by id has none of them:
-- If the kitchen's own names contain " > " or ": ", two ways down can read the same. Group "A: B" with option "C", and group "A" with option "B: C", both give "A: B: C > ".
-- Names are compared exactly, so two that differ only in capitals, in spaces or in how an accent is encoded aren't numbered.
-- Numbers follow the order of the XML, so "#2" can be another food in a later export. Use the table that came with the menu.
-- The table adds a ' where a spreadsheet could take a name for a formula, as in `'=1+1`. It adds none to a name such as 1/2 or 007, which a spreadsheet may show as a date or a number.
-
-The "kitchen choices" column has a limit of its own, however a row is found. If the kitchen's names contain " > ", ": " or "; ", two foods can read the same there.
+Among a menu's items, a group's options or groups that still clash, the first in the XML keeps its name. Each later one gets " #2", " #3" and so on, with the lowest number that makes its name unique there.
 
 ## Tickets
-`flatten-menus tickets ORDERS EXPORT` prints a ticket for each order, in the file's order, and writes nothing. To export a kitchen's file that's named tickets, call it ./tickets.
 ```toml
 [[orders]]
 service = "dashly"
@@ -127,82 +133,85 @@ options = ["Side: Fries (Size: Large)"]
 quantity = 2      # from 1 to 999, and 1 unless you set it
 note = "No salt"
 ```
-An order needs all five keys and a line, and a line needs only its item. Give an item by id or name, and an option by id or as "GROUP: OPTION", with the whole way down as in the table's group column. Names are as the service shows them, with no ' added. Options come in any order, and include headings.
+An order needs those four keys and a line, and a line needs only its item. Give an item by id or name, and an option by id or as "GROUP: OPTION", where GROUP is the whole way down. Names are as the service shows them. Options include headings, and come in any order.
 
-    dashly A18: Burger Barn
-    2 x Burger meal
-      Side: Fries
-        Size: Large
-      NOTE: No salt
-    Total 21.40
+Tickets are printed in the file's order. A ticket has the kitchen's own names, in the kitchen's order, and the export's prices. If another amount was paid, it ends "Total 21.40, but PAID 21.00". In a note, each character that a name can't hold becomes a space.
 
-A ticket has the kitchen's own names, in the kitchen's order, and the export's prices. If another amount was paid, it ends "Total 21.40, but PAID 21.00". In a note, each character that a name can't hold becomes a space.
+An order that the menu doesn't allow gets one line, such as `dashly A18: REFUSED, line 1: unknown "Soup"`. It gives the first of these reasons that applies:
+1. `no menu SERVICE/MENU` means that the export never had that menu.
+2. `already has a ticket` means that an earlier order in this file got one, with the same service, menu and ref.
+3. Each line is then checked in turn.
+   - The item, and then each option, is `unknown` if it fits nothing, `ambiguous` if it fits several things, or `repeated` if it was already given.
+   - An option is `stray` if it's given without the one directly above it. The first is named.
+   - `GROUP takes MIN to MAX, not COUNT` names the first group in the XML with too few or too many.
 
-An order that the exported menu doesn't allow gets one line, such as `dashly A18: REFUSED, line 1: unknown "Soup"`, with the first of these reasons:
-1. `no menu SERVICE/MENU`, if the export never had it.
-2. `already has a ticket`, if an earlier order in this file, with that service, menu and ref, got one. Other files and earlier runs aren't remembered.
-3. For each line in turn:
-   - For the item and then each option, `unknown` if it fits nothing, `ambiguous` if it fits several, or `repeated` if that option was already given.
-   - `stray`, for the first option that's given without the one directly above it.
-   - `GROUP takes MIN to MAX, not COUNT`, for the first such group in the XML.
-
-The exit code is 0 if every order got a ticket and was paid exactly, and otherwise 1. A mistake in ORDERS or an unreadable export gives 2, and no tickets.
-
-The export alone decides the answer, wherever it's moved. So a sold-out option is `unknown` to an export that was made with the mark, and an earlier one still gives its ticket. Tickets read its menus.dat, and SERVICE/MENU.dat for each menu that an order names. Those *catalogs* have checksums, so don't edit them. The export is unreadable if such a menu's .dat doesn't belong with the menus.dat beside it: it's missing, it differs from the one that was exported, or it's there though menus.dat doesn't list it. An export from before menus.dat kept those checksums is refused, so export again. If the kitchen's names contain ": ", or a choice is named NOTE, two different lines of a ticket can read the same.
+The export alone decides the answer, wherever it's moved. So an option that has since sold out still gets its ticket from an earlier export. From the export, the command reads only menus.dat and the *catalog*, SERVICE/MENU.dat, of each menu that an order names. The export is unreadable if one of those is missing, has changed, or doesn't belong with that menus.dat.
 
 ## Limits
-Besides those given above:
-- Nothing bounds a menu's size, or warns of it. A deal of any 3 of 12 pizzas, each with 3 sizes and up to 3 of 30 toppings on either half or the whole, can make 212 MB of XML, in a minute and 7 GB. The report only says how many items it became.
-- Marking one small option as sold out can take a whole dish off a service, if the option above it then comes to fill a list. The report blames the list, and not the mark.
-- Adding one topping can lose a dish, since a list is only staggered if its `max` lets every option be picked. At max_depth 1 and 10 to a group, "1 to 30" of 30 toppings takes 3 items, but of 31 it takes 648. The report doesn't say that raising `max` would help. Nor is "at least 2" ever staggered.
-- Several lists that can be staggered are weighed together if they're below the same one of a dish's choices. So, rarely, one stays unstaggered because staggering them all would take more items.
-- A long list gets only one level of headings. So one of 101 wines, at 10 to a group, never fits in one item, however deep the service is.
-- A mark can move a name to other food. If Fries has sizes and another dish is named "Fries (Size: Large)", marking Large hands that name to the other dish. Run orders against the export that they were placed from.
-- Editing or removing an XML file or a table isn't noticed. If a price is changed there, tickets still give the one that was exported.
-- Running tickets twice on one file prints every ticket twice. If orders are added to one file through the day, the earlier ones would be cooked again.
+**Fitting a dish**
+- Only the layouts above are tried, so a person might fit a dish that the command can't.
+- A long list gets one level of headings. So one of 101 wines, at 10 to a group, never fits in one item.
+- Adding one option can lose a dish, if its list can no longer be staggered. At max_depth 1 and 10 to a group, "1 to 30" of 30 toppings takes 3 items, but of 31 it takes 648. The report doesn't say that raising `max` would help. "At least 2" is never staggered.
+- Several lists below the same one of a dish's choices are weighed together for staggering. So, rarely, one stays unstaggered because staggering them all would take more items.
+- Rarely, a higher max_options or a mark makes a dish take more items, or loses it, because an option comes to fill a list. The report blames the list.
+- An item's own price can be negative, which a service might not accept. A 1.00 wrap with a Small at -2.00 and a required filling at 3.00 can become "Wrap (Size: Small)" at -1.00.
+
+**Names.** Looking up by id avoids all of these but the last.
+- Names are compared exactly, so two that differ only in capitals, spaces or the encoding of an accent aren't numbered.
+- A name can pass to other food in a later export, since "#2" follows the order of the XML and a mark can free a name. Use the table and the export that an order was placed from.
+- The table adds a ' where a spreadsheet could take a name for a formula, as in `'=1+1`. Leave that out of an order. It adds none to 1/2 or 007, which a spreadsheet may show as a date or a number.
+- If the kitchen's names contain " > " or ": ", two ways down can read the same.
+- With those or "; " in the names, two foods can read the same in "kitchen choices". So can two lines of a ticket, with ": " in the names or a choice named NOTE.
+
+**Tickets**
+- Editing or removing an XML file or a table isn't noticed, so tickets still give the price that was exported.
+- Earlier runs aren't remembered, so running tickets twice on one file prints every ticket twice.
 - An orders file that's still being written may be read as if it were whole. One that's cut just before a note gives the ticket without the note, and exit code 0.
 
-## How sure it is
-The proofs start once the files have been read, and stop before anything is written. So the kitchen's prices and marks, below, are those that were read. Reading and writing are only tested, except that it's proved that either command fails if the system reports that its output couldn't be printed.
+**Size and time**
+- Nothing bounds a menu's size, or warns of it. A deal of any 3 of 12 pizzas, each with 3 sizes and up to 3 of 30 toppings on either half or the whole, can make 212 MB of XML, in a minute and 7 GB. Limits far above a service's real ones cost more too.
+- A shared choice is spelled out at each use, so each level multiplies the cost. Five levels of ten options take about 2 seconds and 200 MB for one service.
+- A kitchen of 200 dishes, each with 38 trillion possible orders, takes about 10 seconds and 300 MB for four services. A ticket from it takes 0.3 seconds and 50 MB, and one from each of its menus takes 0.6 seconds and 300 MB.
+- Tickets for 50,000 orders take about 7 seconds and 60 MB, mostly to read the TOML.
 
-**Proved of an export**
+## How sure it is
+The proofs start once the files have been read, and stop before anything is written. So they go by the prices and marks that were read.
+
+### Proved
+Of an export, this is proved:
 - No valid kitchen order has an option without the one that leads to it, such as a size without its fries.
 - On each service, every dish is either exported or left out.
-- The report names each dish that's left out, with its reason, each option that's marked as sold out, and each other option of a dish that's off because a choice that it asks has run short. Where two such lines would read the same, it's only proved that one is there.
 - A dish that can still be ordered is never left out if it already fits the service, not counting the options that can't be ordered. If it doesn't fit, it's left out only when the command counts too many items for it.
+- The report names each dish that's left out, with its reason, each option that's marked, and each option of a dish that's off because a choice has run short. Where two such lines would read the same, it's only proved that one is there.
 - No two items of a menu have exactly the same name. Nor do two groups of one item or option, or two options of one group.
 - The XML is made from just the exported dishes' items, groups and options, in order and properly nested. Each has its name, its price or its min and max, and an id that's unique in that menu.
 - The cooks' table is made from one row for each of those items and options. A row has the same id, names and price as the XML, and the kitchen's dish and choices that it stands for.
 
-**Proved of tickets.** These rules go by the menu's catalog, which is the .dat file that the export saved. That it matches the XML and the kitchen is only tested.
+Of tickets, this is proved, going by the menu's catalog:
 - An order is accepted if the catalog allows every line, unless an earlier order in the file, with that service, menu and ref, was accepted. Any other is refused.
 - In an accepted order, each id or name fits just one item, or just one of that item's options.
-- A ticket is made from just the food that the catalog gives for each line, in the catalog's order however the options were given. Its total is the catalog's prices times the quantities.
+- A ticket is made from just the food that the catalog gives for each line, in the catalog's order. Its total is the catalog's prices times the quantities.
 - The tickets command changes no file.
 
-**Checked on every run.** The flattening itself isn't proved. Instead each dish's items are checked before anything is written, and a failure would stop the command with a panic. It's proved that every exported dish has passed, and that passing means this:
+It's also proved that either command fails if the system reports that its output couldn't be printed.
+
+### Checked on every run
+The flattening itself isn't proved. Each dish's items are checked before anything is written, and a failure would stop the command with a panic. It's proved that every exported dish has passed, and that passing means this:
 - Every order that its items allow is a valid kitchen order, with each required choice answered and nothing that's sold out.
-- Each such order costs the kitchen's price to the cent, whatever else is sold out. None costs less than 0.00.
+- Each such order costs the kitchen's price to the cent, and none costs less than 0.00.
 - The dish has at least one item, and keeps to the service's limits on items, depth and options.
-- A checksum of all the orders on the service matches one of all the kitchen's orders that have nothing sold out. So no order is lost or offered twice, unless the two match by coincidence. For a dish of 1,000 options that chance is under one in 10^15, which src/census.stet argues but doesn't prove.
+- A checksum of the orders on the service matches one of the kitchen's orders that have nothing sold out. So no order is lost or offered twice, unless the two match by coincidence. For a dish of 1,000 options that chance is under one in 10^15, which src/census.stet argues but doesn't prove.
 
-**Only tested**
-- Those checks pass, so that a valid kitchen is exported without a panic.
-- Reading the TOML gives the right names, prices, bounds and marks, and the right wording for each of the "kitchen choices". A mark changes no price that's read, and hides no mistake.
-- Marking options gives the same XML and tables as deleting them, so no name mentions one.
-- A dish is refused for its discounts just if an order would cost less than 0.00 with nothing sold out, and the message gives the cheapest order's price.
-- A dish that fits is left as it is. For any other, the layouts are counted correctly, and the one with the fewest items is chosen, without pages if that fits. A long "at least one" is staggered unless that takes more items. A higher max_depth never loses a dish.
-- Each item, group and option has a name, and an item's or an option's name gives the food that it adds. A customer can go without the food in a name just if the name says so. The checks on every run go by the food and the price, and not by names.
-- The report's counts and reasons are right, and each is under the right service and menu. The "Sold out" and "Also off" lines come last, in the file's order. No option that can be ordered is said to be off.
-- Things that clash get just the new names given above, an order's names lead to the same rows as its ids, and an id keeps its meaning in a later export.
-- The text of the XML and CSV files is right.
-- Each menu is saved for each service, under that service's limits, all or nothing, and with the right exit code.
-- A catalog has the XML's ids, names, groups and prices, and the kitchen's food in the kitchen's words and order. So a ticket is for an order that the XML allows, at the kitchen's price, and reads the same through any service.
-- The tickets command reads the orders and the right catalogs, and notices a damaged export, or a .dat file from a different one.
-- Each ticket and refusal is printed, with the right text, and the exit code is right.
+### Only tested
+- A valid kitchen passes those checks, and so is exported without a panic.
+- The input files are read correctly, and their mistakes are refused, including an order that would cost less than 0.00.
+- Marking options gives the same XML and tables as deleting them, changes no price and hides no mistake.
+- Layouts are counted and chosen as described above.
+- Names give the food that they add, say whether it can be left out, and lead to the same rows as ids. Clashes are renamed as described above, and an id keeps its meaning.
+- The report's counts, causes and order are right, and nothing that can be ordered is said to be off.
+- The text of the XML and CSV files is right, including the wording of the "kitchen choices". Each menu is saved for each service, under that service's limits, all or nothing.
+- A catalog matches the XML and the kitchen. So a ticket is for an order that the XML allows, at the kitchen's price, and reads the same through any service.
+- The tickets command reads the right catalogs, and notices a damaged or mixed export.
+- The tickets' and refusals' text and the exit codes are right.
 
-test/every_order.py tries the whole way from the TOML to the files. It exports random kitchens with several menus, dishes and shared choices, places every order in the XML, and compares the table's translations with the TOML. It looks up each line by name too. Then it compares the tickets for random orders, right and wrong, with those of a slow model that never reads a catalog. It does all of that again with random options sold out.
-
-A kitchen of 200 dishes, each with 38 trillion possible orders, takes about 10 seconds and 250 MB for four services (test/large.py). A shared choice is spelled out at each use, so time and memory multiply with each level of them. Five levels of ten options make 111,110, which take about 2 seconds and 200 MB for one service (test/big_dish.py). Limits far above a service's real ones cost more too.
-
-Tickets for 50,000 orders take about 7 seconds and 60 MB, mostly to read the TOML. One order from that kitchen of 200 dishes takes 0.3 seconds and 50 MB, and one from each of its menus takes 0.6 seconds and 300 MB.
+`stet prove` runs the proofs, and `stet test --scripts` runs the tests. The widest is test/every_order.py, which exports random kitchens, places every order that the XML allows, and compares each with the kitchen's file. It also compares the tickets for random orders with those of a slow model.
